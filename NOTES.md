@@ -1,0 +1,19 @@
+# Notes
+
+## Open questions about the spec
+- **Who is ever made to change schools, if those already enrolled finish where they are?** A redraw
+  alone moves nobody. A member may also order a block's pupils to *transfer* to the school of its
+  area, as to fill a new building, and the reports count those children.
+- **Is a baby counted in a school and grade?** No. The rule is taken to mean children of school age,
+  which is 5 to 10 (kindergarten to grade 5). Younger children are counted by block and age.
+- **Who wins?** The spec names four measures and no way to weigh them, so a report ranks the towns
+  on each and names no overall winner. There's no budget either: cost is one of the measures.
+
+## Rules that must always hold
+1. Every attendance area is one connected piece, with its school in it.
+2. Each child of school age is counted in exactly one school and grade.
+3. A classroom adds no places until its construction has finished.
+4. Every player faces the same births and arrivals, whatever they decide.
+5. An enrolled child finishes where they are, unless I order a transfer, and then my report counts it.
+6. Each year is played once, for everyone together, with the last plan that I saved in time.
+7. Nobody else sees or changes my plan, and nobody outside the committee sees our game.
