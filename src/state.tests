@@ -1,0 +1,40 @@
+// These tests break each rule in `State.rules` on purpose. The routes never do, so nothing else
+// would notice if a rule were weakened or removed.
+
+fn game_of(ids: [Str]) -> Game {
+  Game { name: "Test", years: 15, members: ids.map(id => Member { id, name: id }) }
+}
+
+// Ann and Bo are in the game "g".
+fn sample() -> State {
+  var state = State {}
+  state.games.insert("g", game_of(["ann", "bo"]))
+  state
+}
+
+// Returns the name or the message of the first rule that this edit of the sample breaks.
+fn broken_rule(user_id: Str, make_edit: fn(edit State)) -> Text? {
+  before = sample()
+  var after = copy before, tx = saved_state.fake_tx(user_id, Moment.epoch())
+  make_edit(edit after)
+  saved_state.run_rules(before, after, edit tx)
+  tx.broken_rule.map(broken => "{broken.text()}")
+}
+
+fn start_games(edit state: State, count: Int) {
+  for i in 0..count { state.games.insert("{i}", game_of(["ann"])) }
+}
+
+test "a member is in at most 20 games" {
+  expect broken_rule("ann", state => start_games(edit state, 19)) is none
+  expect broken_rule("ann", state => start_games(edit state, 20))
+    == "You're in too many games. Leave one first."
+}
+
+test "a deleted account leaves its games, and a game goes with its last member" {
+  var state = sample(), tx = saved_state.fake_tx("ann", Moment.epoch())
+  start_games(edit state, 2)
+  state.remove_member(edit tx, "ann")
+  expect state.games.all().keys() == ["g"]
+  expect state.games.get("g")?.members == [Member { id: "bo", name: "bo" }]
+}
