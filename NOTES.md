@@ -17,3 +17,8 @@
 5. An enrolled child finishes where they are, unless I order a transfer, and then my report counts it.
 6. Each year is played once, for everyone together, with the last plan that I saved in time.
 7. Nobody else sees or changes my plan, and nobody outside the committee sees our game.
+
+## Other rules
+- Whoever has a game's invitation may join it, even someone who has left. Nobody can be expelled.
+- The chair is the member who has been in the game longest. A game is deleted when its last member leaves.
+- A game has at most 30 members, and a member is in at most 20 games, counting finished ones.

@@ -1,16 +1,31 @@
-// The routes for starting a game.
+// The routes for starting, joining and leaving a game.
+import codec
+import error
 import json { Json }
 import server/http { Created, Reply, Request, Response, SignedIn }
 import server/saved_state { Tx }
 import server/verbs { Verbs }
+import ./access
 import ./state { database, Game, GameName, Member, YearCount }
 
-pub fn add_routes(edit router: http.Router<Text>) { router.write("POST /games", create) }
+pub fn add_routes(edit router: http.Router<Text>) {
+  router.write("POST /games", create)
+  router.write("POST /games/join", join)
+  router.read("GET /games", list)
+  router.read("GET /games/:id", show)
+  router.write("DELETE /games/:id/me", leave)
+}
 
-data GameReply is Json { id: Text, name: Text, years: Int, members: List<Text> }
+data GameReply is Json { id: Text, name: Text, years: Int, invitation: Text, members: List<Text> }
 
 fn reply_for(id: Str, game: Game) -> GameReply {
-  GameReply { id, name: game.name, years: game.years, members: game.members.map(each => each.name) }
+  GameReply {
+    id,
+    name: game.name,
+    years: game.years,
+    invitation: game.invitation,
+    members: game.members.map(each => each.name),
+  }
 }
 
 fn calling_member(tx: Tx) -> Member {
@@ -23,8 +38,52 @@ data NewGame is Json { name: GameName, years: YearCount = 15 }
 fn create(caller: SignedIn<Text>, request: Request, new: NewGame) -> Response {
   database.write(request, caller, (state, tx) => {
     id = tx.new_id()
-    game = Game { name: new.name, years: new.years, members: [calling_member(tx)] }
+    game = Game {
+      name: new.name,
+      years: new.years,
+      invitation: codec.hex(Random.bytes(16)),
+      members: [calling_member(tx)],
+    }
+
     state.games.insert(id, game)
+    tx.mark_response_secret()
     Created(reply_for(id, game)).respond()
+  })
+}
+
+data Invitation is Json { invitation: Text }
+
+fn join(caller: SignedIn<Text>, request: Request, given: Invitation) -> Response {
+  database.write(request, caller, (state, tx) => {
+    var (id, game) = access.invited_game(state, given.invitation)
+    if game.has_member(tx.user_id) {
+      fail error.conflict("you're already in this game", code: "already_joined")
+    }
+
+    game.members.push(calling_member(tx))
+    state.games.put(id, game)
+    tx.mark_response_secret()
+    Created(reply_for(id, game)).respond()
+  })
+}
+
+data GamesReply is Json { games: List<GameReply> }
+
+fn list(caller: SignedIn<Text>, request: Request) -> GamesReply {
+  database.read(request, state => {
+    own = state.games.all_with_key(it => it.member, caller.id).to_list()
+    GamesReply { games: own.map(((id, game)) => reply_for(id, game)) }
+  })
+}
+
+fn show(caller: SignedIn<Text>, request: Request, id: Str) -> GameReply {
+  database.read(request, state => reply_for(id, access.seat(state, caller.id, id).game))
+}
+
+fn leave(caller: SignedIn<Text>, request: Request, id: Str) -> Response {
+  database.write(request, caller, (state, tx) => {
+    seat = access.seat(state, tx.user_id, id)
+    state.leave(seat.game_id, seat.member_id)
+    http.empty(204)
   })
 }

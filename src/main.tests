@@ -1,4 +1,6 @@
 // These tests run the real server on a simulated network, disk and clock.
+import json
+import tasks
 import server/access_test { Customer }
 import server/request_search
 import server/scenarios { Reply, TestClient, anonymous, as_user, day, kill, start, wait }
@@ -9,9 +11,15 @@ fn sign_up(name: Str) -> TestClient {
   as_user(name).with_login(anonymous().post("/join", "name={name}&password={name}+password", :form))
 }
 
-fn log_in(name: Str) -> TestClient {
-  as_user(name)
-    .with_login(anonymous().post("/login", "name={name}&password={name}+password", :form))
+fn join(client: TestClient, game: Reply) -> Reply {
+  client.post("/games/join", json.object().put("invitation", game.text_at("invitation")).finish())
+}
+
+// Starts a game of three years whose chair is the first of these people, and returns its path.
+fn start_game(people: [TestClient]) -> Text {
+  game = people[0].post("/games", `{"name":"Millbrook","years":3}`)
+  for person in people[1..] { expect join(person, game).status() == 201 }
+  "/games/{game.text_at("id")}"
 }
 
 test "a game needs a name, and lasts 15 years unless it asks for 1 to 40" with scenarios {
@@ -25,15 +33,45 @@ test "a game needs a name, and lasts 15 years unless it asks for 1 to 40" with s
   })
 }
 
-// A customer is a committee.
+test "only those who were invited see a game, and only until they leave" with scenarios {
+  with_server(() => {
+    (ann, bo, cy) = (sign_up("ann"), sign_up("bo"), sign_up("cy"))
+    game = start_game([ann, bo])
+    expect bo.get(game).json_at("members") == `["ann","bo"]`
+    expect bo.get("/games").int_at("games.size") == 1
+
+    expect cy.get(game).status() == 404 and cy.get("/games").int_at("games.size") == 0
+    expect cy.post("/games/join", `{"invitation":"a guess"}`).status() == 404
+
+    expect ann.delete("{game}/me").status() == 204
+    expect ann.get(game).status() == 404
+    expect bo.get(game).json_at("members") == `["bo"]`
+  })
+}
+
+test "people who join at the same moment each get one seat" with scenarios {
+  with_server(() => {
+    (ann, bo, cy) = (sign_up("ann"), sign_up("bo"), sign_up("cy"))
+    game = start_game([ann])
+    invited = ann.get(game)
+    statuses = simulate(only: [], () => tasks.map([bo, bo, cy], who => join(who, invited).status()))
+    expect statuses.sorted() == [201, 201, 409]
+    expect ann.get(game).int_at("members.size") == 3
+  })
+}
+
+// A customer is a committee. The tests start more games for it, so its leaver has to leave them
+// all.
 fn set_up_customer(name: Str) -> Customer {
-  (chair, spare) = (sign_up(name), log_in(name))
-  Customer { people: [chair], leavers: [(spare, spare.new_request("POST", "/logout", ""))] }
+  (chair, member, leaver) = (sign_up(name), sign_up("{name}_member"), sign_up("{name}_leaver"))
+  created = chair.post("/games", json.object().put("name", name).finish())
+  for person in [member, leaver] { expect join(person, created).status() == 201 }
+  Customer { people: [chair, member], leavers: [(leaver, leaver.new_request("DELETE", "/me", ""))] }
 }
 
 test "each route keeps committees apart" with scenarios {
   set_time_limit(5m)
-  access_test.run(with_server, set_up_customer)
+  access_test.run(with_server, set_up_customer, [:shared_input("POST /games/join", "invitation")])
 }
 
 test "no sequence of requests breaks a rule" (seed: request_search.Seed) with scenarios {

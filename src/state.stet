@@ -3,6 +3,7 @@ import server/saved_state { Tx }
 import server/store
 
 pub const max_games_each = 20
+pub const max_members = 30
 
 pub type GameName = Text where 1 <= it.char_count() <= 80
 pub type YearCount = Int where 1 <= it <= 40
@@ -10,14 +11,15 @@ pub type YearCount = Int where 1 <= it <= 40
 pub data Member { id: Text, name: Text }
 
 // The members are in the order that they joined, and the first of them is the chair.
-pub data Game { name: GameName, years: YearCount, members: List<Member> }
+pub data Game { name: GameName, years: YearCount, invitation: Text, members: List<Member> }
 
 pub fn Game.has_member(self, id: Str) -> Bool { @members.any(member => member.id == id) }
 
-pub data GameIndexes { member: store.Index<Text> }
+pub data GameIndexes { invitation: store.Index<Text>, member: store.Index<Text> }
 
 pub GameIndexes is store.Indexes<Text, Game> {
   fn add_keys(edit self, _id: Text, game: Game) {
+    @invitation.add_unique(game.invitation)
     for member in game.members { @member.add(member.id) }
   }
 }
@@ -43,13 +45,19 @@ pub fn State.remove_member(edit self, edit tx: Tx, _member_id: Str) {
 pub State is saved_state.Stored {
   keeps_members = true
 
-  fn rules(_before: State, after: State, edit tx: Tx) {
+  fn rules(before: State, after: State, edit tx: Tx) {
     State { games } = after  // A new table won't compile until it's listed here.
 
     tx.guard_rule(
       "a member is in at most 20 games",
       games.count_by(it => it.member, tx.user_id) <= max_games_each,
       message: "You're in too many games. Leave one first.",
+    )
+
+    tx.guard_rule(
+      "a game has at most 30 members",
+      games.all_new_values(before.games, game => game.members.size, size => size <= max_members),
+      message: "This game is full.",
     )
   }
 }

@@ -1,14 +1,14 @@
 // These tests break each rule in `State.rules` on purpose. The routes never do, so nothing else
 // would notice if a rule were weakened or removed.
 
-fn game_of(ids: [Str]) -> Game {
-  Game { name: "Test", years: 15, members: ids.map(id => Member { id, name: id }) }
+fn game_of(invitation: Str, ids: [Str]) -> Game {
+  Game { name: "Test", years: 15, invitation, members: ids.map(id => Member { id, name: id }) }
 }
 
 // Ann and Bo are in the game "g".
 fn sample() -> State {
   var state = State {}
-  state.games.insert("g", game_of(["ann", "bo"]))
+  state.games.insert("g", game_of("g", ["ann", "bo"]))
   state
 }
 
@@ -22,13 +22,24 @@ fn broken_rule(user_id: Str, make_edit: fn(edit State)) -> Text? {
 }
 
 fn start_games(edit state: State, count: Int) {
-  for i in 0..count { state.games.insert("{i}", game_of(["ann"])) }
+  for i in 0..count { state.games.insert("{i}", game_of("{i}", ["ann"])) }
 }
 
 test "a member is in at most 20 games" {
   expect broken_rule("ann", state => start_games(edit state, 19)) is none
   expect broken_rule("ann", state => start_games(edit state, 20))
     == "You're in too many games. Leave one first."
+}
+
+fn add_members(edit state: State, count: Int) {
+  expect state.games.update("g", game => {
+    for i in 0..count { game.members.push(Member { id: "{i}", name: "{i}" }) }
+  })
+}
+
+test "a game has at most 30 members" {
+  expect broken_rule("ann", state => add_members(edit state, 28)) is none
+  expect broken_rule("ann", state => add_members(edit state, 29)) == "This game is full."
 }
 
 test "a deleted account leaves its games, and a game goes with its last member" {

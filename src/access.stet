@@ -1,0 +1,21 @@
+// Who may do what. Handlers reach a game only through these functions, and don't test the caller
+// themselves.
+import error
+import ./state { Game, State }
+
+// Shows that the caller is a member of a game.
+pub check Seat { pub game_id: Text, pub member_id: Text, pub game: Game }
+
+// Another committee's game gets 404, as if it didn't exist.
+pub fn seat(state: State, member_id: Str, game_id: Str) -> Seat {
+  claim if succeeds { result.game.members.any(member => member.id == member_id) }
+
+  game = error.found(state.games.get(game_id))
+  if not game.has_member(member_id) { fail error.not_found() }
+  Seat { game_id, member_id, game }
+}
+
+// Returns the game that an invitation is to, and its id. Whoever has the invitation may join.
+pub fn invited_game(state: State, invitation: Str) -> (Text, Game) {
+  error.found(state.games.find(it => it.invitation, invitation))
+}
