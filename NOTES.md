@@ -22,3 +22,4 @@
 - Whoever has a game's invitation may join it, even someone who has left. Nobody can be expelled.
 - The chair is the member who has been in the game longest. A game is deleted when its last member leaves.
 - A game has at most 30 members, and a member is in at most 20 games, counting finished ones.
+- Nobody moves house or leaves town. Births rise and fall over 14 years, and a new estate is announced each year, five years ahead.

@@ -1,0 +1,139 @@
+// The homes and children of an invented town. Nothing here knows of schools or players, so no
+// decision can change who is born or who arrives.
+import arrays
+import random { Rng }
+import ./grid { Block, block_count, blocks }
+
+pub const first_school_age = 5
+pub const grade_count = 6  // Kindergarten, which is grade 0, and grades 1 to 5.
+
+const oldest_age = first_school_age + grade_count - 1
+const years_of_notice = 5  // How long before an estate opens it's announced.
+const homes_filled_each_year = 60
+const years_an_estate_is_young = 10
+const wave_years = 14
+
+// The id tells apart children who were born on one block in one year.
+pub data Child { id: Int, home: Block, born: Int }
+
+pub fn Child.age_in(self, year: Int) -> Int { year - @born }
+
+// Returns none for a child who is too young or too old for school.
+pub fn Child.grade_in(self, year: Int) -> Int? {
+  claim result == if 5 <= year - @born <= 10 { some(year - @born - 5) } else { none }
+
+  age = @age_in(year)
+  if first_school_age <= age <= oldest_age { age - first_school_age } else { none }
+}
+
+// New housing, whose first families move in during the year that it opens.
+pub data Estate { block: Block, homes: Int, opens: Int }
+
+pub fn Estate.homes_filled_by(self, year: Int) -> Int {
+  if year < @opens { 0 } else { min(@homes, (year - @opens + 1) * homes_filled_each_year) }
+}
+
+pub type Population {
+  seed: Int,  // This gives away every future year, so it never leaves the module.
+  pub readonly year: Int,
+  old_homes: [Int; block_count],
+  pub readonly estates: List<Estate> = [],
+  pub readonly children: Set<Child> = Set(),  // All who haven't yet finished school.
+  next_id: Int = 0,
+  pub readonly births: Int = 0,    // In this year.
+  pub readonly arrivals: Int = 0,  // In this year.
+}
+
+// The rest of the map is fields, where the estates go up.
+fn is_in_old_town(block: Block) -> Bool { block.column() <= 6 and 1 <= block.row() <= 6 }
+
+// The town in year 0, just before the game begins.
+pub fn Population.new(seed: Int) -> Population {
+  year = -(oldest_age + 1)
+  var rng = random.stream(seed, year)
+  old_homes = arrays.map(blocks, block => {
+    if is_in_old_town(block) { rng.between(60, 140) } else { rng.between(2, 12) }
+  })
+
+  // Living through the earlier years gives the town children of every age.
+  var population = Population { seed, year, old_homes }
+  while population.year < 0 { population.advance() }
+  population
+}
+
+pub fn Population.homes_in(self, block: Block) -> Int {
+  estates = @estates.filter(estate => estate.block == block)
+  @old_homes[block.index] + estates.sum(estate => estate.homes_filled_by(@year))
+}
+
+pub fn Population.advance(edit self) {
+  claim @year == old @year + 1
+
+  // No child vanishes before they've finished school.
+  claim every child in old @children {
+    if @year - child.born <= 10 { @children.has(child) }
+  }
+
+  year = @year + 1
+  (@year, @births, @arrivals) = (year, 0, 0)
+  @children.retain(child => child.age_in(year) <= oldest_age)
+
+  var rng = random.stream(@seed, year)
+  for home in blocks {
+    births = @draw_births(edit rng, home)
+    for _ in 0..births { @add_child(home, age: 0) }
+    @births += births
+
+    arrivals = @draw_arrivals(edit rng, home)
+    for _ in 0..arrivals { @add_child(home, age: rng.between(1, oldest_age)) }
+    @arrivals += arrivals
+  }
+
+  if year + years_of_notice >= 1 { @estates.push(@draw_estate(edit rng)) }
+}
+
+fn Population.add_child(edit self, home: Block, age: Int) {
+  @children.add(Child { id: @next_id, home, born: @year - age })
+  @next_id += 1
+}
+
+// Returns how many of the homes something happens to, if it happens to this many in a thousand.
+fn draw_count(edit rng: Rng, homes: Int, per_thousand: Int) -> Int {
+  var count = 0
+  for _ in 0..homes {
+    if rng.below(1000) < per_thousand { count += 1 }
+  }
+
+  count
+}
+
+// Births for each thousand homes rise from 28 to 56 and fall again. That makes the waves.
+fn Population.birth_rate(self) -> Int {
+  point_in_wave = (@year + @seed.floor_mod(wave_years)).floor_mod(wave_years)
+  28 + 4 * min(point_in_wave, wave_years - point_in_wave)
+}
+
+// Young families buy the new homes, so those have twice the births for a while.
+fn Population.draw_births(self, edit rng: Rng, block: Block) -> Int {
+  young = @estates.filter(estate => {
+    estate.block == block and @year < estate.opens + years_an_estate_is_young
+  })
+
+  young_homes = young.sum(estate => estate.homes_filled_by(@year))
+  draw_count(edit rng, @homes_in(block) + young_homes, @birth_rate())
+}
+
+// Six in ten newly filled homes bring a child, and now and then so does any other home.
+fn Population.draw_arrivals(self, edit rng: Rng, block: Block) -> Int {
+  estates = @estates.filter(estate => estate.block == block)
+  filled = estates.sum(estate => estate.homes_filled_by(@year) - estate.homes_filled_by(@year - 1))
+  draw_count(edit rng, filled, 600) + draw_count(edit rng, @homes_in(block) - filled, 4)
+}
+
+// Builders favor the fields near the first estate, so each town grows in a direction of its own.
+fn Population.draw_estate(self, edit rng: Rng) -> Estate {
+  offered = rng.sample(blocks.filter(block => not is_in_old_town(block)), 3)
+  favored = @estates.first()?.block else offered[0]
+  block = offered.min_by(each => each.meters_to(favored)) else panic("three fields were offered")
+  Estate { block, homes: 10 * rng.between(6, 20), opens: @year + years_of_notice }
+}
