@@ -25,3 +25,4 @@
 - Nobody moves house or leaves town. Births rise and fall over 14 years, and a new estate is announced each year, five years ahead.
 - An order can't be canceled once its year is played, and no school closes. Rooms may be ordered for a school that's still being built, if they won't open before it does.
 - No school turns a child away: pupils beyond its places are counted as crowding. A younger sibling gets no special treatment.
+- A new school opens with its own block as its area, and any blocks that this would cut off from their old school. That year's plan may give it more.

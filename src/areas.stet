@@ -33,6 +33,7 @@ spec fn is_sound(schools: [Block; block_count], steps: [Int; block_count]) -> Bo
 // Searches outward from every school at once, without crossing a boundary.
 fn steps_from_schools(schools: [Block; block_count]) -> [Int; block_count] {
   claim is_sound(schools, result)
+  claim every index in 0..block_count { if schools[index].index == index { result[index] == 0 } }
 
   var steps = [unreached; block_count], queue = List<Block>(), done = 0
   for block in blocks {
@@ -69,6 +70,8 @@ fn steps_from_schools(schools: [Block; block_count]) -> [Int; block_count] {
 }
 
 fn Areas.of(schools: [Block; block_count]) -> Areas {
+  claim if succeeds { result.schools == schools }
+
   steps = steps_from_schools(schools)
   cut_off = blocks.filter(block => steps[block.index] == unreached)
   if not cut_off.is_empty() { fail RedrawError.cut_off(cut_off) }
@@ -115,6 +118,8 @@ pub fn Areas.redrawn(self, changes: Map<Block, Block>) -> Areas {
 
 // A new school takes its own block, and any that this cuts off from their old school.
 pub fn Areas.with_school(self, site: Block) -> Areas {
+  claim every block: Block { if @has_school(block) { result.has_school(block) } }
+
   var schools = @schools
   schools[site.index] = site
   for index, steps in steps_from_schools(schools) {
@@ -148,4 +153,12 @@ spec fn Areas.walk_to_school(self, from: Block) -> [Block] {
 
 pub proof fn every_area_is_one_piece_with_its_school(areas: Areas, block: Block) {
   claim areas.is_walk_to_school(block, areas.walk_to_school(block))
+}
+
+pub proof fn every_block_attends_a_school(areas: Areas) {
+  claim every block: Block { areas.has_school(areas.school_for(block)) }
+
+  prove every block: Block { areas.has_school(areas.school_for(block)) } by {
+    every_area_is_one_piece_with_its_school(areas, block)
+  }
 }

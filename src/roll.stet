@@ -9,6 +9,7 @@ pub type Roll {
   pub readonly pupils: Map<Child, Block>,
   pub readonly moved: Int,  // How many were at another school the year before.
 }
+  claim every child, _ in @pupils { 5 <= @year - child.born <= 10 }
 
 pub spec fn is_school_age(child: Child, year: Int) -> Bool { 5 <= year - child.born <= 10 }
 
@@ -59,6 +60,8 @@ pub fn Roll.count_at(self, school: Block) -> Int {
 // A school's pupils in each grade, from kindergarten up.
 pub fn Roll.grades_at(self, school: Block) -> List<Int> {
   claim result.size == 6
+  // Each of the school's pupils is in exactly one grade.
+  claim result.sum() == @count_at(school)
   claim every grade, count in result {
     count == @pupils.entry_list().count(pupil => {
       pupil.value == school and @year - pupil.key.born == grade + 5

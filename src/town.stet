@@ -1,0 +1,69 @@
+// One member's town, and how a plan takes it through a year.
+import ./areas { Areas, every_block_attends_a_school }
+import ./buildings { Buildings, Order }
+import ./grid { Block, block }
+import ./population { Child }
+import ./roll { Roll }
+
+const first_schools = [block("B3"), block("F3"), block("B6"), block("F6")]
+
+// A member's decisions for one year. The empty plan is always allowed.
+pub data Plan {
+  redraw: Map<Block, Block> = Map(),  // The school that each of these blocks attends from now on.
+  transfers: Set<Block> = Set(),      // Blocks whose enrolled pupils move to their area's school.
+  orders: List<Order> = [],
+}
+
+pub type Town {
+  pub readonly areas: Areas,
+  pub readonly buildings: Buildings,
+  pub readonly roll: Roll,
+}
+  // Nobody is enrolled at a school that isn't on the map.
+  claim every _, school in @roll.pupils { @areas.has_school(school) }
+
+pub fn Town.new(children: Set<Child>) -> Town {
+  areas = Areas.nearest(first_schools)
+  proof every_block_attends_a_school(areas)
+  Town { areas, buildings: Buildings(first_schools), roll: Roll(children, areas) }
+}
+
+// The last year that was played, which is 0 at the start.
+pub fn Town.year(self) -> Int { @roll.year }
+
+// Fails if the plan isn't allowed, which doesn't depend on the children. Schools open first, so
+// that the same plan can give them their areas.
+pub fn Town.next_year(self, plan: Plan, children: Set<Child>) -> Town {
+  claim if succeeds { result.year() == @year() + 1 }
+
+  // Who is in school has nothing to do with the plan, or with any earlier one.
+  claim if succeeds {
+    every child: Child {
+      result.roll.pupils.has(child)
+        == (children.has(child) and roll.is_school_age(child, @year() + 1))
+    }
+  }
+
+  claim if succeeds {
+    every child, school in result.roll.pupils {
+      if @roll.pupils.has(child) and not plan.transfers.has(child.home) {
+        @roll.pupils.get(child) == school
+      }
+    }
+  }
+
+  year = @year() + 1
+  var areas = @areas, buildings = @buildings
+  for site in @buildings.schools(year) {
+    invariant every school: Block {
+      if @areas.has_school(school) { areas.has_school(school) }
+    }
+
+    if not areas.has_school(site) { areas = areas.with_school(site) }
+  }
+
+  areas = areas.redrawn(plan.redraw)
+  proof every_block_attends_a_school(areas)
+  for order in plan.orders { buildings.order(order, year) }
+  Town { areas, buildings, roll: @roll.next_year(children, areas, plan.transfers) }
+}
