@@ -2,6 +2,7 @@
 // themselves.
 import error
 import ./state { Game, State }
+import ./town { Town }
 
 // Shows that the caller is a member of a game.
 pub check Seat { pub game_id: Text, pub member_id: Text, pub game: Game }
@@ -13,6 +14,12 @@ pub fn seat(state: State, member_id: Str, game_id: Str) -> Seat {
   game = error.found(state.games.get(game_id))
   if not game.has_member(member_id) { fail error.not_found() }
   Seat { game_id, member_id, game }
+}
+
+// Members may look at each other's towns, which show only the years that have been played.
+pub fn Seat.town_of(self, state: State, name: Str) -> Town {
+  member = error.found(@game.members.first_where(each => each.name == name))
+  state.town_of(@game_id, member.id)
 }
 
 // Returns the game that an invitation is to, and its id. Whoever has the invitation may join.

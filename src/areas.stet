@@ -1,5 +1,6 @@
 // Attendance areas. A school is known by the block that it stands on.
 import arrays
+import server/store
 import ./grid { Block, block_count, blocks, touch }
 
 // The fields are private, so every map in the program has been through `Areas.of`.
@@ -9,6 +10,8 @@ pub type Areas {
 }
   // Every block holds its own school, or touches a block of its area that's nearer to the school.
   claim every index in 0..block_count { leads_to_school(@schools, @steps, index) }
+
+pub Areas is store.Row
 
 pub type RedrawError = cut_off(List<Block>) | no_school(Block) | holds_school(Block)
 
@@ -33,7 +36,9 @@ spec fn is_sound(schools: [Block; block_count], steps: [Int; block_count]) -> Bo
 // Searches outward from every school at once, without crossing a boundary.
 fn steps_from_schools(schools: [Block; block_count]) -> [Int; block_count] {
   claim is_sound(schools, result)
-  claim every index in 0..block_count { if schools[index].index == index { result[index] == 0 } }
+  claim every index in 0..block_count {
+    if schools[index].index == index { result[index] == 0 }
+  }
 
   var steps = [unreached; block_count], queue = List<Block>(), done = 0
   for block in blocks {
@@ -95,6 +100,9 @@ pub fn Areas.school_for(self, block: Block) -> Block { @schools[block.index] }
 
 pub fn Areas.has_school(self, site: Block) -> Bool { @school_for(site) == site }
 
+// Where the schools stand, in the map's order.
+pub fn Areas.sites(self) -> List<Block> { blocks.filter(block => @has_school(block)) }
+
 pub fn Areas.blocks_of(self, school: Block) -> List<Block> {
   blocks.filter(block => @school_for(block) == school)
 }
@@ -118,7 +126,9 @@ pub fn Areas.redrawn(self, changes: Map<Block, Block>) -> Areas {
 
 // A new school takes its own block, and any that this cuts off from their old school.
 pub fn Areas.with_school(self, site: Block) -> Areas {
-  claim every block: Block { if @has_school(block) { result.has_school(block) } }
+  claim every block: Block {
+    if @has_school(block) { result.has_school(block) }
+  }
 
   var schools = @schools
   schools[site.index] = site

@@ -1,4 +1,5 @@
 // What a town has built or ordered, and the places and costs that follow from it in any year.
+import server/store
 import ./grid { Block }
 
 pub const places_per_room = 25
@@ -31,6 +32,7 @@ pub fn Project.is_in_use(self, year: Int) -> Bool { @opens() <= year and not @is
 
 // No count of places is kept. It's always worked out from the projects and the year.
 pub type Buildings { pub readonly projects: List<Project> }
+pub Buildings is store.Row
 
 // Schools that were finished before the game began.
 pub fn Buildings.new(sites: [Block]) -> Buildings {

@@ -45,7 +45,7 @@ fn create(caller: SignedIn<Text>, request: Request, new: NewGame) -> Response {
       members: [calling_member(tx)],
     }
 
-    state.games.insert(id, game)
+    state.start_game(id, game, seed: Random.below(Int.max_value()))
     tx.mark_response_secret()
     Created(reply_for(id, game)).respond()
   })
@@ -55,15 +55,14 @@ data Invitation is Json { invitation: Text }
 
 fn join(caller: SignedIn<Text>, request: Request, given: Invitation) -> Response {
   database.write(request, caller, (state, tx) => {
-    var (id, game) = access.invited_game(state, given.invitation)
+    (id, game) = access.invited_game(state, given.invitation)
     if game.has_member(tx.user_id) {
       fail error.conflict("you're already in this game", code: "already_joined")
     }
 
-    game.members.push(calling_member(tx))
-    state.games.put(id, game)
+    joined = state.join(id, calling_member(tx))
     tx.mark_response_secret()
-    Created(reply_for(id, game)).respond()
+    Created(reply_for(id, joined)).respond()
   })
 }
 

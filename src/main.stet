@@ -12,10 +12,12 @@ import server/saved_state
 import ./accounts
 import ./games
 import ./state { database }
+import ./towns
 
 fn add_routes(edit router: http.Router<Text>) {
   accounts.add_routes(edit router)
   games.add_routes(edit router)
+  towns.add_routes(edit router)
   router.health("/healthz", () => true)
 }
 

@@ -60,12 +60,34 @@ test "people who join at the same moment each get one seat" with scenarios {
   })
 }
 
+test "everyone starts with the same town, whose schools hold the census's children" with scenarios {
+  with_server(() => {
+    (ann, bo) = (sign_up("ann"), sign_up("bo"))
+    game = start_game([ann, bo])
+    town = ann.get("{game}/towns/ann")
+    expect town.body == ann.get("{game}/towns/bo").body
+    expect town.text_at("schools.0.site") == "B3" and town.int_at("schools.0.places") == 400
+    expect ann.get("{game}/towns/cy").status() == 404
+    expect_everyone_counted(ann.get("{game}/census"), town)
+  })
+}
+
+fn expect_everyone_counted(census: Reply, town: Reply) {
+  schools = json.parse(town.body).at("schools").decode<List<json.Tree>>()
+  blocks = json.parse(census.body).at("blocks").decode<List<json.Tree>>()
+  for grade in 0..6 {
+    expect schools.sum(school => school.at("grades").item(grade).int())
+      == blocks.sum(block => block.at("children_by_age").item(grade + 5).int())
+  }
+}
+
 // A customer is a committee. The tests start more games for it, so its leaver has to leave them
 // all.
 fn set_up_customer(name: Str) -> Customer {
   (chair, member, leaver) = (sign_up(name), sign_up("{name}_member"), sign_up("{name}_leaver"))
   created = chair.post("/games", json.object().put("name", name).finish())
   for person in [member, leaver] { expect join(person, created).status() == 201 }
+  expect member.get("/games/{created.text_at("id")}/towns/{name}").status() == 200
   Customer { people: [chair, member], leavers: [(leaver, leaver.new_request("DELETE", "/me", ""))] }
 }
 

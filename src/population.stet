@@ -2,12 +2,13 @@
 // decision can change who is born or who arrives.
 import arrays
 import random { Rng }
+import server/store
 import ./grid { Block, block_count, blocks }
 
 pub const first_school_age = 5
 pub const grade_count = 6  // Kindergarten, which is grade 0, and grades 1 to 5.
+pub const oldest_age = first_school_age + grade_count - 1
 
-const oldest_age = first_school_age + grade_count - 1
 const years_of_notice = 5  // How long before an estate opens it's announced.
 const homes_filled_each_year = 60
 const years_an_estate_is_young = 10
@@ -43,6 +44,8 @@ pub type Population {
   pub readonly births: Int = 0,    // In this year.
   pub readonly arrivals: Int = 0,  // In this year.
 }
+
+pub Population is store.Row
 
 // The rest of the map is fields, where the estates go up.
 fn is_in_old_town(block: Block) -> Bool { block.column() <= 6 and 1 <= block.row() <= 6 }

@@ -1,4 +1,5 @@
 // Which school each pupil attends in one year.
+import server/store
 import ./areas { Areas }
 import ./grid { Block }
 import ./population { Child }
@@ -10,6 +11,8 @@ pub type Roll {
   pub readonly moved: Int,  // How many were at another school the year before.
 }
   claim every child, _ in @pupils { 5 <= @year - child.born <= 10 }
+
+pub Roll is store.Row
 
 pub spec fn is_school_age(child: Child, year: Int) -> Bool { 5 <= year - child.born <= 10 }
 
@@ -60,6 +63,7 @@ pub fn Roll.count_at(self, school: Block) -> Int {
 // A school's pupils in each grade, from kindergarten up.
 pub fn Roll.grades_at(self, school: Block) -> List<Int> {
   claim result.size == 6
+
   // Each of the school's pupils is in exactly one grade.
   claim result.sum() == @count_at(school)
   claim every grade, count in result {

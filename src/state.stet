@@ -1,6 +1,8 @@
 // The stored data, and the rules that every change to it has to pass.
 import server/saved_state { Tx }
 import server/store
+import ./population { Population }
+import ./town { Town }
 
 pub const max_games_each = 20
 pub const max_members = 30
@@ -24,17 +26,65 @@ pub GameIndexes is store.Indexes<Text, Game> {
   }
 }
 
-pub type State { pub games: store.Table<Text, Game, store.InMemory, GameIndexes> = store.Table() }
+// What a game's members share. `untended` is the town of someone who has never made a plan.
+pub data World { population: Population, untended: Town }
+
+pub type State {
+  pub games: store.Table<Text, Game, store.InMemory, GameIndexes> = store.Table(),
+  pub worlds: store.Table<Text, World> = store.Table(),        // By game.
+  pub towns: store.Table<(Text, Text), Town> = store.Table(),  // By game and member.
+}
+
 pub State is store.Tables
 
 pub const database = saved_state.Database<State>.new()
 
-// Takes a member out of a game. The last one to leave takes the game with them.
+pub fn State.world_of(self, game_id: Str) -> World {
+  @worlds.get(game_id) else panic("every game has a world")
+}
+
+pub fn State.town_of(self, game_id: Str, member_id: Str) -> Town {
+  @towns.get((game_id, member_id)) else panic("every member has a town")
+}
+
+pub fn State.start_game(edit self, game_id: Str, game: Game, seed: Int) {
+  population = Population(seed)
+  untended = Town(population.children)
+  for member in game.members { @towns.insert((game_id, member.id), untended) }
+  @worlds.insert(game_id, World { population, untended })
+  @games.insert(game_id, game)
+}
+
+// Someone who joins late takes over the untended town, so they've had the same children too.
+pub fn State.join(edit self, game_id: Str, member: Member) -> Game {
+  var game = @games.get(game_id) else panic("a member joins only a game that exists")
+  game.members.push(member)
+  @games.put(game_id, game)
+  @towns.insert((game_id, member.id), @world_of(game_id).untended)
+  game
+}
+
+// The last member to leave takes the game with them.
 pub fn State.leave(edit self, game_id: Str, member_id: Str) {
-  State { games: _ } = self  // A new table won't compile until it's listed here.
+  State { games: _, worlds: _, towns: _ } = self  // A new table won't compile until it's listed.
+  @towns.remove((game_id, member_id))
+
   var game = @games.get(game_id) else panic("a member leaves only a game that exists")
   game.members.retain(member => member.id != member_id)
-  if game.members.is_empty() { @games.remove(game_id) } else { @games.put(game_id, game) }
+  if game.members.is_empty() {
+    @games.remove(game_id)
+    @worlds.remove(game_id)
+  } else {
+    @games.put(game_id, game)
+  }
+}
+
+// Whether the town is in the same year as its game's population, with just those children in
+// school.
+fn State.is_in_step(self, game_id: Str, town: Town) -> Bool {
+  population = @world_of(game_id).population
+  pupils = population.children.filter(child => child.grade_in(population.year) is not none)
+  town.year() == population.year and Set.of(town.roll.pupils.keys()) == pupils
 }
 
 // The library calls this as a member whose account was deleted.
@@ -46,7 +96,18 @@ pub State is saved_state.Stored {
   keeps_members = true
 
   fn rules(before: State, after: State, edit tx: Tx) {
-    State { games } = after  // A new table won't compile until it's listed here.
+    State { games, worlds, towns } = after  // A new table won't compile until it's listed here.
+
+    // Towns and their world can drift apart by a change to either.
+    towns_follow = towns.all_changes(before.towns, ((game_id, _), _, changed) => {
+      changed is not some(town) or after.is_in_step(game_id, town)
+    })
+
+    none_left_behind = worlds.all_changes(before.worlds, (game_id, _, _) => {
+      towns.all().under(game_id).values().all(town => after.is_in_step(game_id, town))
+    })
+
+    tx.guard_rule("every town of a game has the same children", towns_follow and none_left_behind)
 
     tx.guard_rule(
       "a member is in at most 20 games",

@@ -8,7 +8,7 @@ fn game_of(invitation: Str, ids: [Str]) -> Game {
 // Ann and Bo are in the game "g".
 fn sample() -> State {
   var state = State {}
-  state.games.insert("g", game_of("g", ["ann", "bo"]))
+  state.start_game("g", game_of("g", ["ann", "bo"]), seed: 1)
   state
 }
 
@@ -22,7 +22,7 @@ fn broken_rule(user_id: Str, make_edit: fn(edit State)) -> Text? {
 }
 
 fn start_games(edit state: State, count: Int) {
-  for i in 0..count { state.games.insert("{i}", game_of("{i}", ["ann"])) }
+  for i in 0..count { state.start_game("{i}", game_of("{i}", ["ann"]), seed: i) }
 }
 
 test "a member is in at most 20 games" {
@@ -42,10 +42,23 @@ test "a game has at most 30 members" {
   expect broken_rule("ann", state => add_members(edit state, 29)) == "This game is full."
 }
 
+test "every town of a game has the same children" {
+  rule = "every town of a game has the same children"
+  elsewhere = Town(Population(2).children)
+  expect broken_rule("ann", state => state.towns.put(("g", "ann"), elsewhere)) == rule
+  expect broken_rule("ann", state => {
+    _ = state.worlds.update("g", world => world.population.advance())
+  }) == rule
+
+  expect broken_rule("cy", state => { _ = state.join("g", Member { id: "cy", name: "cy" }) })
+    is none
+}
+
 test "a deleted account leaves its games, and a game goes with its last member" {
   var state = sample(), tx = saved_state.fake_tx("ann", Moment.epoch())
   start_games(edit state, 2)
   state.remove_member(edit tx, "ann")
-  expect state.games.all().keys() == ["g"]
+  expect state.games.all().keys() == ["g"] and state.worlds.all().keys() == ["g"]
+  expect state.towns.all().keys() == [("g", "bo")]
   expect state.games.get("g")?.members == [Member { id: "bo", name: "bo" }]
 }

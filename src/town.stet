@@ -1,4 +1,5 @@
 // One member's town, and how a plan takes it through a year.
+import server/store
 import ./areas { Areas, every_block_attends_a_school }
 import ./buildings { Buildings, Order }
 import ./grid { Block, block }
@@ -21,6 +22,8 @@ pub type Town {
 }
   // Nobody is enrolled at a school that isn't on the map.
   claim every _, school in @roll.pupils { @areas.has_school(school) }
+
+pub Town is store.Row
 
 pub fn Town.new(children: Set<Child>) -> Town {
   areas = Areas.nearest(first_schools)

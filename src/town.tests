@@ -74,7 +74,7 @@ test "whatever is decided, the map has just the finished schools, and they hold 
     if decision is not :end_year { continue }
 
     town = town.next_year(replace(edit plan, Plan {}), some_children)
-    schools = blocks.filter(each => town.areas.has_school(each))
+    schools = town.areas.sites()
     expect schools == blocks.filter(each => town.buildings.places(each, town.year()) > 0)
     expect schools.sum(school => town.roll.grades_at(school).sum())
       == some_children.count(child => 5 <= town.year() - child.born <= 10)
