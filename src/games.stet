@@ -16,13 +16,23 @@ pub fn add_routes(edit router: http.Router<Text>) {
   router.write("DELETE /games/:id/me", leave)
 }
 
-data GameReply is Json { id: Text, name: Text, years: Int, invitation: Text, members: List<Text> }
+data GameReply {
+  id: Text,
+  name: Text,
+  years: Int,
+  open_year: Int?,
+  invitation: Text,
+  members: List<Text>,
+}
+
+GameReply is Json { writes_null = true }
 
 fn reply_for(id: Str, game: Game) -> GameReply {
   GameReply {
     id,
     name: game.name,
     years: game.years,
+    open_year: game.open_year(),
     invitation: game.invitation,
     members: game.members.map(each => each.name),
   }

@@ -11,6 +11,7 @@ import server/members
 import server/saved_state
 import ./accounts
 import ./games
+import ./plans
 import ./state { database }
 import ./towns
 
@@ -18,6 +19,7 @@ fn add_routes(edit router: http.Router<Text>) {
   accounts.add_routes(edit router)
   games.add_routes(edit router)
   towns.add_routes(edit router)
+  plans.add_routes(edit router)
   router.health("/healthz", () => true)
 }
 

@@ -4,6 +4,7 @@ import tasks
 import server/access_test { Customer }
 import server/request_search
 import server/scenarios { Reply, TestClient, anonymous, as_user, day, kill, start, wait }
+import server/two_worlds
 
 fn with_server(scenario: fn()) { scenarios.run(main, scenario) }
 
@@ -81,19 +82,89 @@ fn expect_everyone_counted(census: Reply, town: Reply) {
   }
 }
 
+const full_plan = `{"redraw":{"D3":"F3","D4":"F3"},"transfers":["D3","D4"],"orders":[{"kind":"school","site":"I4"},{"kind":"extension","site":"F3"}]}`
+
+const extension = `{"orders":[{"kind":"extension","site":"F3"}]}`
+
+test "a plan replaces the last one, survives a crash, and changes nothing yet" with scenarios {
+  with_server(() => {
+    ann = sign_up("ann")
+    game = start_game([ann])
+    (plan, town) = ("{game}/years/1/plan", ann.get("{game}/towns/ann").body)
+    expect ann.put(plan, extension).status() == 200
+    expect ann.put(plan, `{"redraw":{"D3":"F3"},"transfers":["D3"]}`).status() == 200
+
+    kill()
+    start([])
+    expect ann.get(plan).body == `{"redraw":{"D3":"F3"},"transfers":["D3"],"orders":[]}`
+    expect ann.get("{game}/towns/ann").body == town
+  })
+}
+
+test "a refused plan names the blocks at fault, and leaves the saved one alone" with scenarios {
+  with_server(() => {
+    ann = sign_up("ann")
+    game = start_game([ann])
+    plan = "{game}/years/1/plan"
+    saved = ann.put(plan, extension).body
+
+    for (body, code, blocks) in [
+      (`{"redraw":{"J1":"B3","J2":"B3"}}`, "cut_off", `["J1","J2"]`),
+      (`{"redraw":{"A1":"A2"}}`, "no_school", `["A2"]`),
+      (`{"redraw":{"B3":"F3"}}`, "holds_school", `["B3"]`),
+      (`{"orders":[{"kind":"portable","site":"A1"}]}`, "no_school", `["A1"]`),
+      (`{"orders":[{"kind":"school","site":"B3"}]}`, "site_is_full", `["B3"]`),
+    ] {
+      reply = ann.put(plan, body)
+      expect reply.status() == 422 and reply.text_at("error") == code
+      expect reply.json_at("blocks") == blocks
+    }
+
+    for body in [`{"redraw":{"K1":"B3"}}`, `{"transfers":["A9"]}`, `{"order":[]}`] {
+      expect ann.put(plan, body).status() == 400
+    }
+
+    expect sign_up("stranger").put(plan, extension).status() == 404
+    expect ann.put("{game}/years/2/plan", "\{}").status() == 409
+    expect ann.get(plan).body == saved
+  })
+}
+
+test "the rest of the committee can't tell that Ann has a plan" with scenarios {
+  set_time_limit(5m)
+  two_worlds.run(with_server, worlds => {
+    (ann, bo) = (sign_up("ann"), sign_up("bo"))
+    game = start_game([ann, bo])
+    _ = worlds.secretly(
+      owner: ann,
+      outsiders: [bo, anonymous()],
+      () => ann.put("{game}/years/1/plan", extension),
+    )
+    worlds.also_get(["{game}/years/1/plan", "{game}/towns/ann"])
+  })
+}
+
 // A customer is a committee. The tests start more games for it, so its leaver has to leave them
 // all.
 fn set_up_customer(name: Str) -> Customer {
   (chair, member, leaver) = (sign_up(name), sign_up("{name}_member"), sign_up("{name}_leaver"))
   created = chair.post("/games", json.object().put("name", name).finish())
   for person in [member, leaver] { expect join(person, created).status() == 201 }
-  expect member.get("/games/{created.text_at("id")}/towns/{name}").status() == 200
+  game = "/games/{created.text_at("id")}"
+  expect member.get("{game}/towns/{name}").status() == 200
+  expect member.put("{game}/years/1/plan", full_plan).status() == 200
+  expect member.get("{game}/years/1/plan").status() == 200
   Customer { people: [chair, member], leavers: [(leaver, leaver.new_request("DELETE", "/me", ""))] }
 }
 
 test "each route keeps committees apart" with scenarios {
   set_time_limit(5m)
-  access_test.run(with_server, set_up_customer, [:shared_input("POST /games/join", "invitation")])
+  access_test.run(with_server, set_up_customer, [
+    :shared_input("POST /games/join", "invitation"),
+    // Blocks look like ids, but are the same in every game. "" stands for a list's unnamed items.
+    :shared_input("PUT /games/:id/years/:year/plan", "site"),
+    :shared_input("PUT /games/:id/years/:year/plan", ""),
+  ])
 }
 
 test "no sequence of requests breaks a rule" (seed: request_search.Seed) with scenarios {

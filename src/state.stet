@@ -2,7 +2,7 @@
 import server/saved_state { Tx }
 import server/store
 import ./population { Population }
-import ./town { Town }
+import ./town { Plan, Town }
 
 pub const max_games_each = 20
 pub const max_members = 30
@@ -13,9 +13,20 @@ pub type YearCount = Int where 1 <= it <= 40
 pub data Member { id: Text, name: Text }
 
 // The members are in the order that they joined, and the first of them is the chair.
-pub data Game { name: GameName, years: YearCount, invitation: Text, members: List<Member> }
+pub data Game {
+  name: GameName,
+  years: YearCount,
+  invitation: Text,
+  members: List<Member>,
+  years_played: Int = 0,
+}
 
 pub fn Game.has_member(self, id: Str) -> Bool { @members.any(member => member.id == id) }
+
+// The year being planned, or none once the game is over.
+pub fn Game.open_year(self) -> Int? {
+  if @years_played < @years { @years_played + 1 } else { none }
+}
 
 pub data GameIndexes { invitation: store.Index<Text>, member: store.Index<Text> }
 
@@ -33,6 +44,7 @@ pub type State {
   pub games: store.Table<Text, Game, store.InMemory, GameIndexes> = store.Table(),
   pub worlds: store.Table<Text, World> = store.Table(),        // By game.
   pub towns: store.Table<(Text, Text), Town> = store.Table(),  // By game and member.
+  pub plans: store.Table<(Text, Text), Plan> = store.Table(),  // The same, for the open year.
 }
 
 pub State is store.Tables
@@ -45,6 +57,10 @@ pub fn State.world_of(self, game_id: Str) -> World {
 
 pub fn State.town_of(self, game_id: Str, member_id: Str) -> Town {
   @towns.get((game_id, member_id)) else panic("every member has a town")
+}
+
+pub fn State.plan_of(self, game_id: Str, member_id: Str) -> Plan {
+  @plans.get((game_id, member_id)) else Plan {}
 }
 
 pub fn State.start_game(edit self, game_id: Str, game: Game, seed: Int) {
@@ -66,7 +82,8 @@ pub fn State.join(edit self, game_id: Str, member: Member) -> Game {
 
 // The last member to leave takes the game with them.
 pub fn State.leave(edit self, game_id: Str, member_id: Str) {
-  State { games: _, worlds: _, towns: _ } = self  // A new table won't compile until it's listed.
+  State { games: _, worlds: _, towns: _, plans: _ } = self  // This has to list every table.
+  @plans.remove((game_id, member_id))
   @towns.remove((game_id, member_id))
 
   var game = @games.get(game_id) else panic("a member leaves only a game that exists")
@@ -96,7 +113,7 @@ pub State is saved_state.Stored {
   keeps_members = true
 
   fn rules(before: State, after: State, edit tx: Tx) {
-    State { games, worlds, towns } = after  // A new table won't compile until it's listed here.
+    State { games, worlds, towns, plans } = after  // This has to list every table.
 
     // Towns and their world can drift apart by a change to either.
     towns_follow = towns.all_changes(before.towns, ((game_id, _), _, changed) => {
@@ -108,6 +125,10 @@ pub State is saved_state.Stored {
     })
 
     tx.guard_rule("every town of a game has the same children", towns_follow and none_left_behind)
+
+    only_own_plan =
+      plans.all_changes(before.plans, ((_, member_id), _, _) => member_id == tx.user_id)
+    tx.guard_rule("only its member changes a plan", only_own_plan)
 
     tx.guard_rule(
       "a member is in at most 20 games",

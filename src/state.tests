@@ -54,11 +54,18 @@ test "every town of a game has the same children" {
     is none
 }
 
+test "only its member changes a plan" {
+  expect broken_rule("ann", state => state.plans.put(("g", "ann"), Plan {})) is none
+  expect broken_rule("bo", state => state.plans.put(("g", "ann"), Plan {}))
+    == "only its member changes a plan"
+}
+
 test "a deleted account leaves its games, and a game goes with its last member" {
   var state = sample(), tx = saved_state.fake_tx("ann", Moment.epoch())
   start_games(edit state, 2)
+  state.plans.put(("g", "ann"), Plan {})
   state.remove_member(edit tx, "ann")
   expect state.games.all().keys() == ["g"] and state.worlds.all().keys() == ["g"]
-  expect state.towns.all().keys() == [("g", "bo")]
+  expect state.towns.all().keys() == [("g", "bo")] and state.plans.size() == 0
   expect state.games.get("g")?.members == [Member { id: "bo", name: "bo" }]
 }

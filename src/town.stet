@@ -70,3 +70,6 @@ pub fn Town.next_year(self, plan: Plan, children: Set<Child>) -> Town {
   for order in plan.orders { buildings.order(order, year) }
   Town { areas, buildings, roll: @roll.next_year(children, areas, plan.transfers) }
 }
+
+// Fails just as `next_year` would with this plan.
+pub fn Town.check(self, plan: Plan) { _ = @next_year(plan, children: Set()) }

@@ -69,7 +69,7 @@ test "whatever is decided, the map has just the finished schools, and they hold 
   var town = Town(some_children), plan = Plan {}
   for decision in decisions + List.filled(5, Decision.end_year) {
     wanted = plan.with_decision(town, decision)
-    _ = town.next_year(wanted, Set()) catch _ { continue }
+    town.check(wanted) catch _ { continue }
     plan = wanted
     if decision is not :end_year { continue }
 

@@ -24,13 +24,18 @@ data CensusReply is Json {
   blocks: List<BlockReply>,
 }
 
-fn block_reply(population: Population, block: Block) -> BlockReply {
-  var children_by_age = List.filled(oldest_age + 1, 0)
+fn block_replies(population: Population) -> List<BlockReply> {
+  var replies = blocks.map(block => BlockReply {
+    block,
+    homes: population.homes_in(block),
+    children_by_age: List.filled(oldest_age + 1, 0),
+  })
+
   for child in population.children {
-    if child.home == block { children_by_age[child.age_in(population.year)] += 1 }
+    replies[child.home.index].children_by_age[child.age_in(population.year)] += 1
   }
 
-  BlockReply { block, homes: population.homes_in(block), children_by_age }
+  replies
 }
 
 fn show_census(caller: SignedIn<Text>, request: Request, id: Str) -> CensusReply {
@@ -41,7 +46,7 @@ fn show_census(caller: SignedIn<Text>, request: Request, id: Str) -> CensusReply
       births: population.births,
       arrivals: population.arrivals,
       estates: population.estates,
-      blocks: blocks.map(block => block_reply(population, block)),
+      blocks: block_replies(population),
     }
   })
 }

@@ -1,0 +1,97 @@
+// The routes for a member's own plan. A plan is saved whole, and may be replaced until its year
+// ends.
+import error
+import json { Json }
+import server/http { Request, Response, SignedIn }
+import server/verbs { Verbs }
+import ./access { Seat }
+import ./areas { RedrawError }
+import ./buildings { Order, OrderError }
+import ./grid { Block }
+import ./state { database }
+import ./town { Plan }
+
+pub fn add_routes(edit router: http.Router<Text>) {
+  router.read("GET /games/:id/years/:year/plan", show)
+  router.write("PUT /games/:id/years/:year/plan", save)
+}
+
+data PlanBody is Json {
+  redraw: Map<Block, Block> = Map(),
+  transfers: Set<Block> = Set(),
+  orders: List<Order> = [],
+}
+
+// The year is in the path so that a plan that comes late is refused, and not used for the next
+// year.
+fn check_is_open(seat: Seat, year: Int) {
+  if seat.game.open_year() != year {
+    fail error.conflict("that isn't the year being planned", code: "year_not_open")
+  }
+}
+
+fn show(caller: SignedIn<Text>, request: Request, id: Str, year: Int) -> PlanBody {
+  database.read(request, state => {
+    seat = access.seat(state, caller.id, id)
+    check_is_open(seat, year)
+    Plan { redraw, transfers, orders } = state.plan_of(seat.game_id, seat.member_id)
+    PlanBody { redraw, transfers, orders }
+  })
+}
+
+fn save(caller: SignedIn<Text>, request: Request, id: Str, year: Int, body: PlanBody) -> Response {
+  plan = Plan { redraw: body.redraw, transfers: body.transfers, orders: body.orders }
+  database.write(request, caller, (state, tx) => {
+    seat = access.seat(state, tx.user_id, id)
+    check_is_open(seat, year)
+    state.town_of(seat.game_id, seat.member_id).check(plan) catch e {
+      refusal = match e {
+        RedrawError(reason) => refuse_redraw(reason)
+        OrderError(reason) => refuse_order(reason)
+      }
+
+      return http.json(422, json.encode(refusal))
+    }
+
+    state.plans.put((seat.game_id, seat.member_id), plan)
+    http.json_of(200, body)
+  })
+}
+
+// This has the shape of the server's other errors, along with the blocks at fault.
+data Refusal is Json { error: Text, message: Text, blocks: List<Block> }
+
+fn refuse_redraw(reason: RedrawError) -> Refusal {
+  match reason {
+    :cut_off(blocks) => Refusal {
+      error: "cut_off",
+      message: "these blocks wouldn't be connected to their school",
+      blocks,
+    }
+    :no_school(site) => Refusal {
+      error: "no_school",
+      message: "no school is open at {site} this year",
+      blocks: [site],
+    }
+    :holds_school(site) => Refusal {
+      error: "holds_school",
+      message: "{site} has to stay in the area of the school that stands on it",
+      blocks: [site],
+    }
+  }
+}
+
+fn refuse_order(reason: OrderError) -> Refusal {
+  match reason {
+    :no_school_by_then(order) => Refusal {
+      error: "no_school",
+      message: "no school would be open at {order.site} when the {order.kind.name} is finished",
+      blocks: [order.site],
+    }
+    :site_is_full(order) => Refusal {
+      error: "site_is_full",
+      message: "{order.site} has no room for another {order.kind.name}",
+      blocks: [order.site],
+    }
+  }
+}
