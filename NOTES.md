@@ -26,3 +26,4 @@
 - An order can't be canceled once its year is played, and no school closes. Rooms may be ordered for a school that's still being built, if they won't open before it does.
 - No school turns a child away: pupils beyond its places are counted as crowding. A younger sibling gets no special treatment.
 - A new school opens with its own block as its area, and any blocks that this would cut off from their old school. That year's plan may give it more.
+- A member with no saved plan changes nothing that year. Someone who joins late, or rejoins, takes over a town in which nothing was ever done.

@@ -16,6 +16,12 @@ pub fn seat(state: State, member_id: Str, game_id: Str) -> Seat {
   Seat { game_id, member_id, game }
 }
 
+pub fn Seat.check_is_chair(self) {
+  if @game.members[0].id != @member_id {
+    fail error.forbidden("only the chair may do that", code: "not_chair")
+  }
+}
+
 // Members may look at each other's towns, which show only the years that have been played.
 pub fn Seat.town_of(self, state: State, name: Str) -> Town {
   member = error.found(@game.members.first_where(each => each.name == name))

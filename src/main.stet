@@ -14,12 +14,14 @@ import ./games
 import ./plans
 import ./state { database }
 import ./towns
+import ./years
 
 fn add_routes(edit router: http.Router<Text>) {
   accounts.add_routes(edit router)
   games.add_routes(edit router)
   towns.add_routes(edit router)
   plans.add_routes(edit router)
+  years.add_routes(edit router)
   router.health("/healthz", () => true)
 }
 

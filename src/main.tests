@@ -144,6 +144,90 @@ test "the rest of the committee can't tell that Ann has a plan" with scenarios {
   })
 }
 
+fn end_year(chair: TestClient, game: Str, year: Int) -> Reply {
+  chair.post("{game}/years/{year}/end", "")
+}
+
+test "each town follows its own plan, through the same births and arrivals" with scenarios {
+  with_server(() => {
+    (ann, bo) = (sign_up("ann"), sign_up("bo"))
+    game = start_game([ann, bo])
+    expect bo.put("{game}/years/1/plan", full_plan).status() == 200
+
+    for year, places in [400, 400, 500] {
+      expect end_year(ann, game, year + 1).status() == 204
+      (census, anns, bos) =
+        (ann.get("{game}/census"), ann.get("{game}/towns/ann"), ann.get("{game}/towns/bo"))
+      expect census.int_at("year") == year + 1
+      for town in [anns, bos] { expect_everyone_counted(census, town) }
+      expect bos.text_at("schools.1.site") == "F3" and bos.int_at("schools.1.places") == places
+      expect bos.int_at("projects.size") == 2 and anns.int_at("projects.size") == 0
+      expect bos.int_at("schools.1.pupils") > anns.int_at("schools.1.pupils")
+    }
+
+    expect bo.get(game).json_at("open_year") == "null"
+    expect end_year(ann, game, 4).status() == 409
+    expect bo.put("{game}/years/4/plan", extension).status() == 409
+  })
+}
+
+test "only the chair ends a year, and the chair passes on when they leave" with scenarios {
+  with_server(() => {
+    (ann, bo) = (sign_up("ann"), sign_up("bo"))
+    game = start_game([ann, bo])
+    expect end_year(bo, game, 1).status() == 403
+    expect ann.delete("{game}/me").status() == 204
+    expect end_year(bo, game, 1).status() == 204
+  })
+}
+
+test "someone who joins late gets the town of a member who did nothing" with scenarios {
+  with_server(() => {
+    (ann, bo) = (sign_up("ann"), sign_up("bo"))
+    game = start_game([ann])
+    for year in 1..=2 { expect end_year(ann, game, year).status() == 204 }
+    expect join(bo, ann.get(game)).int_at("open_year") == 3
+    expect bo.get("{game}/towns/bo").body == bo.get("{game}/towns/ann").body
+  })
+}
+
+test "a plan that races the year's end is played or refused, and the year ends once"
+    with scenarios {
+  with_server(() => {
+    (ann, bo) = (sign_up("ann"), sign_up("bo"))
+    game = start_game([ann, bo])
+    statuses = simulate(only: [], () => tasks.map_index(3, i => {
+      if i == 0 {
+        bo.put("{game}/years/1/plan", extension).status()
+      } else {
+        end_year(ann, game, 1).status()
+      }
+    }))
+
+    expect statuses[0] is 200 | 409 and statuses[1..].sorted() == [204, 409]
+    expect bo.get("{game}/towns/bo").int_at("projects.size")
+      == if statuses[0] == 200 { 1 } else { 0 }
+    expect bo.get("{game}/years/2/plan").int_at("orders.size") == 0
+  })
+}
+
+test "whatever fails, an acknowledged plan is played, and the year is played once for everyone"
+    with scenarios {
+  with_server(() => {
+    (ann, bo) = (sign_up("ann"), sign_up("bo"))
+    game = start_game([ann, bo])
+    (saved, ended) =
+      simulate(() => (bo.put("{game}/years/1/plan", extension), end_year(ann, game, 1)))
+
+    if ended.end is :status(204) { expect ann.get(game).int_at("open_year") == 2 }
+    _ = end_year(ann, game, 1)  // A chair who got no reply tries again.
+    for name in ["ann", "bo"] { expect ann.get("{game}/towns/{name}").int_at("year") == 1 }
+    if saved.end is :status(200) {
+      expect bo.get("{game}/towns/bo").int_at("projects.size") == 1
+    }
+  })
+}
+
 // A customer is a committee. The tests start more games for it, so its leaver has to leave them
 // all.
 fn set_up_customer(name: Str) -> Customer {
@@ -152,8 +236,9 @@ fn set_up_customer(name: Str) -> Customer {
   for person in [member, leaver] { expect join(person, created).status() == 201 }
   game = "/games/{created.text_at("id")}"
   expect member.get("{game}/towns/{name}").status() == 200
-  expect member.put("{game}/years/1/plan", full_plan).status() == 200
-  expect member.get("{game}/years/1/plan").status() == 200
+  expect end_year(chair, game, 1).status() == 204
+  expect member.put("{game}/years/2/plan", full_plan).status() == 200
+  expect member.get("{game}/years/2/plan").status() == 200
   Customer { people: [chair, member], leavers: [(leaver, leaver.new_request("DELETE", "/me", ""))] }
 }
 

@@ -1,10 +1,9 @@
 // The routes for a member's own plan. A plan is saved whole, and may be replaced until its year
 // ends.
-import error
 import json { Json }
 import server/http { Request, Response, SignedIn }
 import server/verbs { Verbs }
-import ./access { Seat }
+import ./access
 import ./areas { RedrawError }
 import ./buildings { Order, OrderError }
 import ./grid { Block }
@@ -22,28 +21,21 @@ data PlanBody is Json {
   orders: List<Order> = [],
 }
 
-// The year is in the path so that a plan that comes late is refused, and not used for the next
-// year.
-fn check_is_open(seat: Seat, year: Int) {
-  if seat.game.open_year() != year {
-    fail error.conflict("that isn't the year being planned", code: "year_not_open")
-  }
-}
-
 fn show(caller: SignedIn<Text>, request: Request, id: Str, year: Int) -> PlanBody {
   database.read(request, state => {
     seat = access.seat(state, caller.id, id)
-    check_is_open(seat, year)
+    seat.game.check_is_open(year)
     Plan { redraw, transfers, orders } = state.plan_of(seat.game_id, seat.member_id)
     PlanBody { redraw, transfers, orders }
   })
 }
 
+// The year is in the path so that a late plan is refused, and not used for the next year.
 fn save(caller: SignedIn<Text>, request: Request, id: Str, year: Int, body: PlanBody) -> Response {
   plan = Plan { redraw: body.redraw, transfers: body.transfers, orders: body.orders }
   database.write(request, caller, (state, tx) => {
     seat = access.seat(state, tx.user_id, id)
-    check_is_open(seat, year)
+    seat.game.check_is_open(year)
     state.town_of(seat.game_id, seat.member_id).check(plan) catch e {
       refusal = match e {
         RedrawError(reason) => refuse_redraw(reason)

@@ -1,4 +1,5 @@
 // The stored data, and the rules that every change to it has to pass.
+import error
 import server/saved_state { Tx }
 import server/store
 import ./population { Population }
@@ -26,6 +27,12 @@ pub fn Game.has_member(self, id: Str) -> Bool { @members.any(member => member.id
 // The year being planned, or none once the game is over.
 pub fn Game.open_year(self) -> Int? {
   if @years_played < @years { @years_played + 1 } else { none }
+}
+
+pub fn Game.check_is_open(self, year: Int) {
+  if @open_year() != year {
+    fail error.conflict("that isn't the year being planned", code: "year_not_open")
+  }
 }
 
 pub data GameIndexes { invitation: store.Index<Text>, member: store.Index<Text> }
@@ -126,9 +133,21 @@ pub State is saved_state.Stored {
 
     tx.guard_rule("every town of a game has the same children", towns_follow and none_left_behind)
 
-    only_own_plan =
-      plans.all_changes(before.plans, ((_, member_id), _, _) => member_id == tx.user_id)
-    tx.guard_rule("only its member changes a plan", only_own_plan)
+    one_at_a_time = games.all_changes(before.games, (game_id, was, now) => {
+      now is not some(game)
+        or (game.years_played - (was?.years_played else 0) is 0 | 1
+          and game.years_played <= game.years
+          and game.years_played == after.world_of(game_id).population.year)
+    })
+
+    tx.guard_rule("years are played one at a time, up to the last", one_at_a_time)
+
+    only_own_plan = plans.all_changes(before.plans, ((game_id, member_id), _, now) => {
+      was_played = games.get(game_id)?.years_played != before.games.get(game_id)?.years_played
+      member_id == tx.user_id or (now is none and was_played)
+    })
+
+    tx.guard_rule("only its member changes a plan, until it's played", only_own_plan)
 
     tx.guard_rule(
       "a member is in at most 20 games",

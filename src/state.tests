@@ -5,10 +5,11 @@ fn game_of(invitation: Str, ids: [Str]) -> Game {
   Game { name: "Test", years: 15, invitation, members: ids.map(id => Member { id, name: id }) }
 }
 
-// Ann and Bo are in the game "g".
+// Ann and Bo are in the game "g", and Bo has a plan.
 fn sample() -> State {
   var state = State {}
   state.start_game("g", game_of("g", ["ann", "bo"]), seed: 1)
+  state.plans.put(("g", "bo"), Plan {})
   state
 }
 
@@ -54,10 +55,35 @@ test "every town of a game has the same children" {
     is none
 }
 
+// Takes the sample through these years, with no plans.
+fn skip_years(edit state: State, count: Int) {
+  var world = state.world_of("g")
+  for _ in 0..count {
+    world.population.advance()
+    world.untended = world.untended.next_year(Plan {}, world.population.children) catch _ {
+      panic("it's allowed")
+    }
+  }
+
+  for id in ["ann", "bo"] { state.towns.put(("g", id), world.untended) }
+  state.worlds.put("g", world)
+  expect state.games.update("g", game => game.years_played += count)
+}
+
+test "years are played one at a time, up to the last" {
+  rule = "years are played one at a time, up to the last"
+  expect broken_rule("", state => skip_years(edit state, 1)) is none
+  expect broken_rule("", state => skip_years(edit state, 2)) == rule
+  expect broken_rule("", state => { _ = state.games.update("g", game => game.years_played = 1) })
+    == rule
+}
+
 test "only its member changes a plan" {
   expect broken_rule("ann", state => state.plans.put(("g", "ann"), Plan {})) is none
   expect broken_rule("bo", state => state.plans.put(("g", "ann"), Plan {}))
-    == "only its member changes a plan"
+    == "only its member changes a plan, until it's played"
+  expect broken_rule("ann", state => state.plans.remove(("g", "bo")))
+    == "only its member changes a plan, until it's played"
 }
 
 test "a deleted account leaves its games, and a game goes with its last member" {
@@ -66,6 +92,6 @@ test "a deleted account leaves its games, and a game goes with its last member" 
   state.plans.put(("g", "ann"), Plan {})
   state.remove_member(edit tx, "ann")
   expect state.games.all().keys() == ["g"] and state.worlds.all().keys() == ["g"]
-  expect state.towns.all().keys() == [("g", "bo")] and state.plans.size() == 0
+  expect state.towns.all().keys() == [("g", "bo")] and state.plans.all().keys() == [("g", "bo")]
   expect state.games.get("g")?.members == [Member { id: "bo", name: "bo" }]
 }

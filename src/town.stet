@@ -1,7 +1,7 @@
 // One member's town, and how a plan takes it through a year.
 import server/store
 import ./areas { Areas, every_block_attends_a_school }
-import ./buildings { Buildings, Order }
+import ./buildings { Buildings, Order, Project }
 import ./grid { Block, block }
 import ./population { Child }
 import ./roll { Roll }
@@ -53,6 +53,14 @@ pub fn Town.next_year(self, plan: Plan, children: Set<Child>) -> Town {
         @roll.pupils.get(child) == school
       }
     }
+  }
+
+  // Nothing is built but what was ordered, and no order is backdated.
+  claim if succeeds {
+    result.buildings.projects
+      == @buildings.projects + plan.orders.map(order => {
+        Project { kind: order.kind, site: order.site, ordered: result.year() }
+      })
   }
 
   year = @year() + 1

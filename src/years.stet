@@ -1,0 +1,45 @@
+// Playing a year, for every town of a game in one change.
+import server/http { Request, Response, SignedIn }
+import server/verbs { Verbs }
+import ./access
+import ./population { Population }
+import ./state { database, State }
+import ./town { Plan, Town }
+
+pub fn add_routes(edit router: http.Router<Text>) {
+  router.write("POST /games/:id/years/:year/end", end_early)
+}
+
+// The year is in the path so that a request that's sent twice can't end two years.
+fn end_early(caller: SignedIn<Text>, request: Request, id: Str, year: Int) -> Response {
+  database.write(request, caller, (state, tx) => {
+    seat = access.seat(state, tx.user_id, id)
+    seat.check_is_chair()
+    seat.game.check_is_open(year)
+    play_year(edit state, seat.game_id)
+    http.empty(204)
+  })
+}
+
+fn play_year(edit state: State, game_id: Str) {
+  var game = state.games.get(game_id) else panic("only a game that exists is played")
+  var world = state.world_of(game_id)
+  world.population.advance()
+  world.untended = after_year(world.untended, Plan {}, world.population)
+
+  for member in game.members {
+    (town, plan) = (state.town_of(game_id, member.id), state.plan_of(game_id, member.id))
+    state.towns.put((game_id, member.id), after_year(town, plan, world.population))
+    state.plans.remove((game_id, member.id))
+  }
+
+  game.years_played += 1
+  state.worlds.put(game_id, world)
+  state.games.put(game_id, game)
+}
+
+fn after_year(town: Town, plan: Plan, population: Population) -> Town {
+  town.next_year(plan, population.children) catch _ {
+    panic("a saved plan was checked against this same town")
+  }
+}
