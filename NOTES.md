@@ -27,3 +27,4 @@
 - No school turns a child away: pupils beyond its places are counted as crowding. A younger sibling gets no special treatment.
 - A new school opens with its own block as its area, and any blocks that this would cut off from their old school. That year's plan may give it more.
 - A member with no saved plan changes nothing that year. Someone who joins late, or rejoins, takes over a town in which nothing was ever done.
+- Years end at the time of the week (in UTC) that the game was started, and each leaves at least four days to plan unless the chair ends it early. Weeks that are missed in an outage aren't caught up.

@@ -6,6 +6,7 @@ import server/http { Created, Reply, Request, Response, SignedIn }
 import server/saved_state { Tx }
 import server/verbs { Verbs }
 import ./access
+import ./calendar
 import ./state { database, Game, GameName, Member, YearCount }
 
 pub fn add_routes(edit router: http.Router<Text>) {
@@ -21,6 +22,7 @@ data GameReply {
   name: Text,
   years: Int,
   open_year: Int?,
+  open_until: Moment?,
   invitation: Text,
   members: List<Text>,
 }
@@ -33,6 +35,7 @@ fn reply_for(id: Str, game: Game) -> GameReply {
     name: game.name,
     years: game.years,
     open_year: game.open_year(),
+    open_until: game.open_until(),
     invitation: game.invitation,
     members: game.members.map(each => each.name),
   }
@@ -53,6 +56,7 @@ fn create(caller: SignedIn<Text>, request: Request, new: NewGame) -> Response {
       years: new.years,
       invitation: codec.hex(Random.bytes(16)),
       members: [calling_member(tx)],
+      deadline: tx.now + calendar.week,
     }
 
     state.start_game(id, game, seed: Random.below(Int.max_value()))

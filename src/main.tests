@@ -171,6 +171,52 @@ test "each town follows its own plan, through the same births and arrivals" with
   })
 }
 
+test "a year is played each week, until the game is over" with scenarios {
+  with_server(() => {
+    ann = sign_up("ann")
+    game = start_game([ann])
+    expect ann.get(game).text_at("open_until").starts_with("2027-03-08T09:00")
+    wait(day * 7 - 1m)
+    expect ann.put("{game}/years/1/plan", extension).status() == 200
+
+    wait(2m)
+    expect ann.put("{game}/years/1/plan", "\{}").status() == 409
+    expect ann.get("{game}/towns/ann").int_at("projects.size") == 1
+    expect ann.get(game).text_at("open_until").starts_with("2027-03-15T09:00")
+
+    wait(day * 21)
+    expect ann.get("{game}/towns/ann").int_at("year") == 3
+    expect ann.get(game).json_at("open_until") == "null"
+  })
+}
+
+test "an outage of weeks costs the committee just one year" with scenarios {
+  with_server(() => {
+    ann = sign_up("ann")
+    game = start_game([ann])
+    kill()
+    wait(day * 22)
+    start([])
+    wait(1h)
+    expect ann.get(game).int_at("open_year") == 2
+    expect ann.get(game).text_at("open_until").starts_with("2027-03-29T09:00")
+  })
+}
+
+test "whatever fails at the deadline, the year is played once" with scenarios {
+  with_server(() => {
+    ann = sign_up("ann")
+    game = start_game([ann])
+    expect ann.put("{game}/years/1/plan", extension).status() == 200
+    wait(day * 7 - 2s)
+    simulate(() => wait(4s))
+
+    wait(1h)
+    town = ann.get("{game}/towns/ann")
+    expect town.int_at("year") == 1 and town.int_at("projects.size") == 1
+  })
+}
+
 test "only the chair ends a year, and the chair passes on when they leave" with scenarios {
   with_server(() => {
     (ann, bo) = (sign_up("ann"), sign_up("bo"))

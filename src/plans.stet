@@ -35,7 +35,7 @@ fn save(caller: SignedIn<Text>, request: Request, id: Str, year: Int, body: Plan
   plan = Plan { redraw: body.redraw, transfers: body.transfers, orders: body.orders }
   database.write(request, caller, (state, tx) => {
     seat = access.seat(state, tx.user_id, id)
-    seat.game.check_is_open(year)
+    seat.game.check_takes_plans(year, tx.now)
     state.town_of(seat.game_id, seat.member_id).check(plan) catch e {
       refusal = match e {
         RedrawError(reason) => refuse_redraw(reason)

@@ -20,6 +20,7 @@ pub data Game {
   invitation: Text,
   members: List<Member>,
   years_played: Int = 0,
+  deadline: Moment,  // When the open year ends, if there is one.
 }
 
 pub fn Game.has_member(self, id: Str) -> Bool { @members.any(member => member.id == id) }
@@ -29,17 +30,34 @@ pub fn Game.open_year(self) -> Int? {
   if @years_played < @years { @years_played + 1 } else { none }
 }
 
+pub fn Game.open_until(self) -> Moment? { @open_year().map(_ => @deadline) }
+
 pub fn Game.check_is_open(self, year: Int) {
   if @open_year() != year {
     fail error.conflict("that isn't the year being planned", code: "year_not_open")
   }
 }
 
-pub data GameIndexes { invitation: store.Index<Text>, member: store.Index<Text> }
+// The year may be played a little after its deadline, but the deadline still holds.
+pub fn Game.check_takes_plans(self, year: Int, now: Moment) {
+  claim succeeds == (year == @years_played + 1 and year <= @years and now < @deadline)
+
+  @check_is_open(year)
+  if now >= @deadline {
+    fail error.conflict("that year has ended", code: "year_not_open")
+  }
+}
+
+pub data GameIndexes {
+  invitation: store.Index<Text>,
+  member: store.Index<Text>,
+  deadline: store.Due,
+}
 
 pub GameIndexes is store.Indexes<Text, Game> {
   fn add_keys(edit self, _id: Text, game: Game) {
     @invitation.add_unique(game.invitation)
+    @deadline.add(game.open_until())
     for member in game.members { @member.add(member.id) }
   }
 }

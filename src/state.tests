@@ -2,7 +2,13 @@
 // would notice if a rule were weakened or removed.
 
 fn game_of(invitation: Str, ids: [Str]) -> Game {
-  Game { name: "Test", years: 15, invitation, members: ids.map(id => Member { id, name: id }) }
+  Game {
+    name: "Test",
+    years: 15,
+    invitation,
+    deadline: Moment.epoch() + 1h,
+    members: ids.map(id => Member { id, name: id }),
+  }
 }
 
 // Ann and Bo are in the game "g", and Bo has a plan.
@@ -84,6 +90,12 @@ test "only its member changes a plan" {
     == "only its member changes a plan, until it's played"
   expect broken_rule("ann", state => state.plans.remove(("g", "bo")))
     == "only its member changes a plan, until it's played"
+}
+
+test "a plan is late from the deadline on, even if the year hasn't been played yet" {
+  game = game_of("g", ["ann"])
+  game.check_takes_plans(1, now: game.deadline - 1ms)
+  expect game.check_takes_plans(1, now: game.deadline) fails error.Error { status: 409, .. }
 }
 
 test "a deleted account leaves its games, and a game goes with its last member" {
