@@ -12,6 +12,7 @@ import server/saved_state
 import ./accounts
 import ./games
 import ./plans
+import ./reports
 import ./state { database }
 import ./towns
 import ./years
@@ -22,6 +23,7 @@ fn add_routes(edit router: http.Router<Text>) {
   towns.add_routes(edit router)
   plans.add_routes(edit router)
   years.add_routes(edit router)
+  reports.add_routes(edit router)
   router.health("/healthz", () => true)
 }
 

@@ -171,6 +171,29 @@ test "each town follows its own plan, through the same births and arrivals" with
   })
 }
 
+test "a report compares the towns, and stays the same as later years are played" with scenarios {
+  with_server(() => {
+    (ann, bo) = (sign_up("ann"), sign_up("bo"))
+    game = start_game([ann, bo])
+    expect bo.put("{game}/years/1/plan", full_plan).status() == 200
+    expect ann.get("{game}/years/1/report").status() == 404
+    expect end_year(ann, game, 1).status() == 204
+    first = ann.get("{game}/years/1/report")
+    expect first.text_at("towns.1.member") == "bo"
+    expect first.json_at("towns.0.so_far") == first.json_at("untended.so_far")
+    expect first.int_at("towns.0.so_far.moved") == 0 and first.int_at("towns.1.so_far.moved") > 0
+    expect first.int_at("towns.0.ranks.cost") == 1 and first.int_at("towns.1.ranks.cost") == 2
+
+    expect end_year(ann, game, 2).status() == 204
+    second = bo.get("{game}/years/2/report")
+    expect second.int_at("towns.1.this_year.cost") == 1_200_000
+    expect second.int_at("towns.1.so_far.cost") == 9_000_000 + 2 * 1_200_000
+    expect second.int_at("towns.1.this_year.moved") == 0
+    expect bo.get("{game}/years/1/report").body == first.body
+    for year in [-1, 0, 3] { expect bo.get("{game}/years/{year}/report").status() == 404 }
+  })
+}
+
 test "a year is played each week, until the game is over" with scenarios {
   with_server(() => {
     ann = sign_up("ann")
@@ -283,6 +306,7 @@ fn set_up_customer(name: Str) -> Customer {
   game = "/games/{created.text_at("id")}"
   expect member.get("{game}/towns/{name}").status() == 200
   expect end_year(chair, game, 1).status() == 204
+  expect member.get("{game}/years/1/report").status() == 200
   expect member.put("{game}/years/2/plan", full_plan).status() == 200
   expect member.get("{game}/years/2/plan").status() == 200
   Customer { people: [chair, member], leavers: [(leaver, leaver.new_request("DELETE", "/me", ""))] }

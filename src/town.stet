@@ -3,8 +3,9 @@ import server/store
 import ./areas { Areas, every_block_attends_a_school }
 import ./buildings { Buildings, Order, Project }
 import ./grid { Block, block }
+import ./measures { Outcome }
 import ./population { Child }
-import ./roll { Roll }
+import ./roll { is_school_age, Roll }
 
 const first_schools = [block("B3"), block("F3"), block("B6"), block("F6")]
 
@@ -19,7 +20,9 @@ pub type Town {
   pub readonly areas: Areas,
   pub readonly buildings: Buildings,
   pub readonly roll: Roll,
+  pub readonly history: List<Outcome> = [],  // From year 1 on.
 }
+  claim @history.size == @roll.year
   // Nobody is enrolled at a school that isn't on the map.
   claim every _, school in @roll.pupils { @areas.has_school(school) }
 
@@ -42,8 +45,7 @@ pub fn Town.next_year(self, plan: Plan, children: Set<Child>) -> Town {
   // Who is in school has nothing to do with the plan, or with any earlier one.
   claim if succeeds {
     every child: Child {
-      result.roll.pupils.has(child)
-        == (children.has(child) and roll.is_school_age(child, @year() + 1))
+      result.roll.pupils.has(child) == (children.has(child) and is_school_age(child, @year() + 1))
     }
   }
 
@@ -53,6 +55,12 @@ pub fn Town.next_year(self, plan: Plan, children: Set<Child>) -> Town {
         @roll.pupils.get(child) == school
       }
     }
+  }
+
+  // Earlier years stay as they were, and this one records how many changed schools.
+  claim if succeeds {
+    result.history[..@history.size] == @history
+      and result.history[@history.size].moved == result.roll.moved
   }
 
   // Nothing is built but what was ordered, and no order is backdated.
@@ -76,7 +84,8 @@ pub fn Town.next_year(self, plan: Plan, children: Set<Child>) -> Town {
   areas = areas.redrawn(plan.redraw)
   proof every_block_attends_a_school(areas)
   for order in plan.orders { buildings.order(order, year) }
-  Town { areas, buildings, roll: @roll.next_year(children, areas, plan.transfers) }
+  roll = @roll.next_year(children, areas, plan.transfers)
+  Town { areas, buildings, roll, history: @history + [Outcome.of(buildings, roll)] }
 }
 
 // Fails just as `next_year` would with this plan.
