@@ -10,6 +10,7 @@ import server/http
 import server/members
 import server/saved_state
 import ./accounts
+import ./forecast
 import ./games
 import ./plans
 import ./reports
@@ -22,6 +23,7 @@ fn add_routes(edit router: http.Router<Text>) {
   games.add_routes(edit router)
   towns.add_routes(edit router)
   plans.add_routes(edit router)
+  forecast.add_routes(edit router)
   years.add_routes(edit router)
   reports.add_routes(edit router)
   router.health("/healthz", () => true)

@@ -171,6 +171,26 @@ test "each town follows its own plan, through the same births and arrivals" with
   })
 }
 
+test "a forecast uses the caller's own plan, and misses only those who arrive" with scenarios {
+  with_server(() => {
+    (ann, bo) = (sign_up("ann"), sign_up("bo"))
+    game = start_game([ann, bo])
+    expect bo.put("{game}/years/1/plan", full_plan).status() == 200
+    forecast = bo.get("{game}/forecast")
+    expect forecast.int_at("years.2.schools.1.places") == 500
+    expect ann.get("{game}/forecast").int_at("years.2.schools.1.places") == 400
+
+    expect end_year(ann, game, 1).status() == 204
+    town = bo.get("{game}/towns/bo")
+    missed = List.filled_by(
+      4,
+      i => town.int_at("schools.{i}.pupils") - forecast.int_at("years.0.schools.{i}.pupils"),
+    )
+    expect missed.all(count => count >= 0)
+    expect 0 < missed.sum() <= bo.get("{game}/census").int_at("arrivals")
+  })
+}
+
 test "a report compares the towns, and stays the same as later years are played" with scenarios {
   with_server(() => {
     (ann, bo) = (sign_up("ann"), sign_up("bo"))

@@ -66,9 +66,7 @@ fn skip_years(edit state: State, count: Int) {
   var world = state.world_of("g")
   for _ in 0..count {
     world.population.advance()
-    world.untended = world.untended.next_year(Plan {}, world.population.children) catch _ {
-      panic("it's allowed")
-    }
+    world.untended = world.untended.after_checked(Plan {}, world.population.children)
   }
 
   for id in ["ann", "bo"] { state.towns.put(("g", id), world.untended) }

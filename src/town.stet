@@ -72,7 +72,7 @@ pub fn Town.next_year(self, plan: Plan, children: Set<Child>) -> Town {
   }
 
   year = @year() + 1
-  var areas = @areas, buildings = @buildings
+  var areas = @areas, buildings = copy @buildings
   for site in @buildings.schools(year) {
     invariant every school: Block {
       if @areas.has_school(school) { areas.has_school(school) }
@@ -85,8 +85,13 @@ pub fn Town.next_year(self, plan: Plan, children: Set<Child>) -> Town {
   proof every_block_attends_a_school(areas)
   for order in plan.orders { buildings.order(order, year) }
   roll = @roll.next_year(children, areas, plan.transfers)
-  Town { areas, buildings, roll, history: @history + [Outcome.of(buildings, roll)] }
+  Town { areas, buildings, roll, history: copy @history + [Outcome.of(buildings, roll)] }
 }
 
 // Fails just as `next_year` would with this plan.
 pub fn Town.check(self, plan: Plan) { _ = @next_year(plan, children: Set()) }
+
+// The next year, for a plan that's empty or has passed this town's `check`.
+pub fn Town.after_checked(self, plan: Plan, children: Set<Child>) -> Town {
+  @next_year(plan, children) catch _ { panic("the plan was checked against this same town") }
+}

@@ -6,9 +6,8 @@ import server/saved_state { Tx }
 import server/verbs { Verbs }
 import ./access
 import ./calendar
-import ./population { Population }
 import ./state { database, State }
-import ./town { Plan, Town }
+import ./town { Plan }
 
 pub fn add_routes(edit router: http.Router<Text>) {
   router.write("POST /games/:id/years/:year/end", end_early)
@@ -32,11 +31,11 @@ fn play_year(edit state: State, edit tx: Tx, game_id: Str) {
   var game = state.games.get(game_id) else panic("only a game that exists is played")
   var world = state.world_of(game_id)
   world.population.advance()
-  world.untended = after_year(world.untended, Plan {}, world.population)
+  world.untended = world.untended.after_checked(Plan {}, world.population.children)
 
   for member in game.members {
     (town, plan) = (state.town_of(game_id, member.id), state.plan_of(game_id, member.id))
-    state.towns.put((game_id, member.id), after_year(town, plan, world.population))
+    state.towns.put((game_id, member.id), town.after_checked(plan, world.population.children))
     state.plans.remove((game_id, member.id))
   }
 
@@ -44,10 +43,4 @@ fn play_year(edit state: State, edit tx: Tx, game_id: Str) {
   game.deadline = calendar.next_deadline(game.deadline, tx.now)
   state.worlds.put(game_id, world)
   state.games.put(game_id, game)
-}
-
-fn after_year(town: Town, plan: Plan, population: Population) -> Town {
-  town.next_year(plan, population.children) catch _ {
-    panic("a saved plan was checked against this same town")
-  }
 }
