@@ -12,6 +12,7 @@ import server/saved_state
 import ./accounts
 import ./forecast
 import ./games
+import ./map_page
 import ./plans
 import ./reports
 import ./state { database }
@@ -22,6 +23,7 @@ fn add_routes(edit router: http.Router<Text>) {
   accounts.add_routes(edit router)
   games.add_routes(edit router)
   towns.add_routes(edit router)
+  map_page.add_routes(edit router)
   plans.add_routes(edit router)
   forecast.add_routes(edit router)
   years.add_routes(edit router)

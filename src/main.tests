@@ -131,16 +131,37 @@ test "a refused plan names the blocks at fault, and leaves the saved one alone" 
 }
 
 test "the rest of the committee can't tell that Ann has a plan" with scenarios {
-  set_time_limit(5m)
+  set_time_limit(10m)  // It tries every number in a census in every part of every path.
   two_worlds.run(with_server, worlds => {
     (ann, bo) = (sign_up("ann"), sign_up("bo"))
     game = start_game([ann, bo])
     _ = worlds.secretly(
       owner: ann,
-      outsiders: [bo, anonymous()],
+      outsiders: [bo],
       () => ann.put("{game}/years/1/plan", extension),
     )
     worlds.also_get(["{game}/years/1/plan", "{game}/towns/ann"])
+  })
+}
+
+// A guest isn't in the test above, since so many refusals are more than one simulation can hold.
+test "a guest gets the same refusal from every read, whether or not Ann has a plan" with scenarios {
+  with_server(() => {
+    ann = sign_up("ann")
+    game = start_game([ann])
+    expect end_year(ann, game, 1).status() == 204
+    pages = [
+      "", "/census", "/forecast", "/towns/ann", "/towns/ann/map", "/years/1/report",
+      "/years/2/plan",
+    ]
+    paths = pages.map(page => "{game}{page}") + ["/games"]
+    before = paths.map(path => anonymous().get(path).body)
+
+    expect ann.put("{game}/years/2/plan", extension).status() == 200
+    for i, path in paths {
+      reply = anonymous().get(path)
+      expect ann.get(path).status() == 200 and reply.status() == 401 and reply.body == before[i]
+    }
   })
 }
 
@@ -188,6 +209,21 @@ test "a forecast uses the caller's own plan, and misses only those who arrive" w
     )
     expect missed.all(count => count >= 0)
     expect 0 < missed.sum() <= bo.get("{game}/census").int_at("arrivals")
+  })
+}
+
+test "the map shows each block, the schools, and what is being built" with scenarios {
+  with_server(() => {
+    ann = sign_up("ann")
+    game = "/games/{ann.post("/games", `{"name":"<b>Mill</b>"}`).text_at("id")}"
+    expect ann.get("{game}/towns/ann/map").body.count("<line") == 18
+    expect ann.put("{game}/years/1/plan", full_plan).status() == 200
+    expect end_year(ann, game, 1).status() == 204
+
+    map = ann.get("{game}/towns/ann/map").body
+    expect map.count(`class="block"`) == 80 and map.count(`class="roll"`) == 4
+    expect map.contains("{ann.get("{game}/towns/ann").int_at("schools.0.pupils")}/400")
+    expect map.contains("extension, yr 3") and not map.contains("<b>")
   })
 }
 
@@ -324,7 +360,10 @@ fn set_up_customer(name: Str) -> Customer {
   created = chair.post("/games", json.object().put("name", name).finish())
   for person in [member, leaver] { expect join(person, created).status() == 201 }
   game = "/games/{created.text_at("id")}"
-  expect member.get("{game}/towns/{name}").status() == 200
+  for path in ["towns/{name}", "towns/{name}/map"] {
+    expect member.get("{game}/{path}").status() == 200
+  }
+
   expect end_year(chair, game, 1).status() == 204
   expect member.get("{game}/years/1/report").status() == 200
   expect member.put("{game}/years/2/plan", full_plan).status() == 200
