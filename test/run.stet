@@ -1,13 +1,25 @@
-// Tries the built server, with real sockets and files.
+// Plays the largest game through the built server: 30 members for 40 years, each of whom builds all
+// that every block can hold. Then it kills the server, and checks that the game is still there.
 import exec
 import json { Json }
 import settings
 import unix
 import web
 
+const member_count = 30
+const years = 40
+
 data Login is Json { name: Text, password: Text }
 data Joined is Json { token: Text }
-data Game is Json { id: Text, years: Int }
+data Game is Json { id: Text, invitation: Text }
+data Order { kind: Text, site: Text }
+data Plan is Json { transfers: List<Text>, orders: List<Order> }
+data School { places: Int, pupils: Int }
+data Town is Json { year: Int, schools: List<School> }
+data Block { children_by_age: List<Int> }
+data Census is Json { blocks: List<Block> }
+
+const blocks = List.filled_by(80, i => "{Char(u8('A' + i % 10))}{i / 10 + 1}")
 
 // Starts the server, and waits until it says that it's ready.
 fn start() -> exec.Child {
@@ -18,14 +30,76 @@ fn start() -> exec.Child {
   server
 }
 
-fn main() {
+fn sign_up(name: Str) -> web.Client {
   url = settings.url("URL") else panic("URL isn't set")
-  var api = web.Client { site: web.site(url) }, server = start()
-  login = Login { name: "ann", password: "a long password" }
-  token = api.post_json<Joined>("/join", json.encode(login)).token
+  var api = web.Client { site: web.site(url) }
+  token =
+    api.post_json<Joined>("/join", json.encode(Login { name, password: "a long password" })).token
   api.auth = web.bearer_from_secret(copy token, url)
-  game = api.post_json<Game>("/games", `{"name":"Millbrook"}`)
-  if game.years != 15 { panic("the game has the wrong length") }
+  api
+}
+
+fn largest_plan(year: Int) -> Plan {
+  var orders = List<Order>()
+  for site in blocks {
+    has_school = site is "B3" | "F3" | "B6" | "F6"
+    if year == 1 and not has_school { orders.push(Order { kind: "school", site }) }
+    if year == 4 { orders.grow_by(2, Order { kind: "extension", site }) }
+    if year % 5 == 4 { orders.grow_by(4, Order { kind: "portable", site }) }
+  }
+
+  Plan { transfers: blocks, orders }
+}
+
+fn play(members: [web.Client], id: Str) {
+  for year in 1..=years {
+    plan = web.Request { method: "PUT", body: :json(json.encode(largest_plan(year))) }
+    for member in members { _ = member.request("/games/{id}/years/{year}/plan", plan) }
+    _ = members[0].get("/games/{id}/forecast")
+
+    began = Clock.monotonic()
+    _ = members[0].request("/games/{id}/years/{year}/end", web.Request { method: "POST" })
+    if year >= years - 1 {
+      Console.print("year {year} took {Clock.monotonic() - began}")
+    }
+  }
+}
+
+fn check_last_year(member: web.Client, id: Str) {
+  town = member.get_json<Town>("/games/{id}/towns/member29")
+  if town.year != years or town.schools.size != 80 { panic("the town isn't finished") }
+  if town.schools.any(school => school.places != 700) { panic("a school has the wrong places") }
+
+  census = member.get_json<Census>("/games/{id}/census")
+  school_age = census.blocks.sum(block => block.children_by_age[5..].sum())
+  if town.schools.sum(school => school.pupils) != school_age { panic("the pupils don't add up") }
+
+  _ = member.get("/games/{id}/towns/member29/map")
+}
+
+fn main() {
+  var server = start()
+  members = List.filled_by(member_count, i => sign_up("member{i}"))
+  game = members[0].post_json<Game>(
+    "/games",
+    json.object().put("name", "Millbrook").put("years", years).finish(),
+  )
+  for member in members[1..] {
+    _ = member.post_json<Game>(
+      "/games/join",
+      json.object().put("invitation", game.invitation).finish(),
+    )
+  }
+
+  play(members, game.id)
+  report = members[0].get("/games/{game.id}/years/{years}/report").body
+
+  _ = exec.stop(server, :kill, 0s)
+  server = start()
+  check_last_year(members[0], game.id)
+  if members[0].get("/games/{game.id}/years/{years}/report").body != report {
+    panic("the report changed")
+  }
 
   // On Windows, :term is a kill.
   stopped = exec.stop(server, :term, 10s)
