@@ -1,7 +1,6 @@
 // Attendance areas. A school is known by the block that it stands on.
-import arrays
 import server/store
-import ./grid { Block, block_count, blocks, touch }
+import ./grid { Block, block_count, blocks, by_block, touch }
 
 // The fields are private, so every map in the program has been through `Areas.of`.
 pub type Areas {
@@ -87,7 +86,7 @@ fn Areas.of(schools: [Block; block_count]) -> Areas {
 pub fn Areas.nearest(sites: [Block]) -> Areas {
   require not sites.is_empty()
 
-  schools = arrays.map(blocks, block => {
+  schools = by_block(block => {
     sites.min_by(site => site.meters_to(block)) else panic("there's a site")
   })
 
@@ -121,7 +120,7 @@ pub fn Areas.redrawn(self, changes: Map<Block, Block>) -> Areas {
     if @has_school(block) and school != block { fail RedrawError.holds_school(block) }
   }
 
-  Areas.of(arrays.map(blocks, block => changes.get(block) else @school_for(block)))
+  Areas.of(by_block(block => changes.get(block) else @school_for(block)))
 }
 
 // A new school takes its own block, and any that this cuts off from their old school.

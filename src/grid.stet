@@ -1,5 +1,4 @@
 // The town's street plan: 10 columns by 8 rows of blocks, from A1 in the north-west to J8.
-import arrays
 
 pub const columns = 10
 pub const rows = 8
@@ -11,7 +10,16 @@ const block_meters = 200
 pub type BlockIndex = Int where 0 <= it < block_count
 pub data Block { index: BlockIndex }
 
-pub const blocks: [Block; block_count] = arrays.filled_by(index => Block { index })
+// Makes a table with a value for each block.
+pub fn by_block<T: Plain>(value_for: pure fn(Block) -> T) -> [T; block_count] {
+  claim every block: Block { identical(result[block.index], value_for(block)) }
+
+  var values = [value_for(Block { index: 0 }); block_count]
+  for index in 1..block_count { values[index] = value_for(Block { index }) }
+  values
+}
+
+pub const blocks = by_block(block => block)
 
 pub fn block_at(column: Int, row: Int) -> Block? {
   if 0 <= column < columns and 0 <= row < rows {

@@ -1,6 +1,5 @@
 // The homes and children of an invented town. Nothing here knows of schools or players, so no
 // decision can change who is born or who arrives.
-import arrays
 import random { Rng }
 import server/store
 import ./grid { Block, block_count, blocks }
@@ -53,10 +52,11 @@ fn is_in_old_town(block: Block) -> Bool { block.column() <= 6 and 1 <= block.row
 // The town in year 0, just before the game begins.
 pub fn Population.new(seed: Int) -> Population {
   year = -(oldest_age + 1)
-  var rng = random.stream(seed, year)
-  old_homes = arrays.map(blocks, block => {
-    if is_in_old_town(block) { rng.between(60, 140) } else { rng.between(2, 12) }
-  })
+  var rng = random.stream(seed, year), old_homes = [0; block_count]
+  for block in blocks {
+    (fewest, most) = if is_in_old_town(block) { (60, 140) } else { (2, 12) }
+    old_homes[block.index] = rng.between(fewest, most)
+  }
 
   // Living through the earlier years gives the town children of every age.
   var population = Population { seed, year, old_homes }

@@ -83,7 +83,17 @@ pub fn Town.next_year(self, plan: Plan, children: Set<Child>) -> Town {
 
   areas = areas.redrawn(plan.redraw)
   proof every_block_attends_a_school(areas)
-  for order in plan.orders { buildings.order(order, year) }
+  for done, order in plan.orders {
+    invariant buildings.projects
+      == @buildings.projects + plan.orders[..done].map(each => Project {
+        kind: each.kind,
+        site: each.site,
+        ordered: year,
+      })
+
+    buildings.order(order, year)
+  }
+
   roll = @roll.next_year(children, areas, plan.transfers)
   Town { areas, buildings, roll, history: copy @history + [Outcome.of(buildings, roll)] }
 }
