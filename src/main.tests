@@ -227,6 +227,20 @@ test "the map shows each block, the schools, and what is being built" with scena
   })
 }
 
+test "a town can be found whatever its member is called" with scenarios {
+  with_server(() => {
+    name = each("Zoë Ng", "a/b@example.com", "a/b", "..", "50%?")
+    login = anonymous()
+      .post("/join", json.object().put("name", name).put("password", "a long password").finish())
+    expect login.status() == if name.contains("/") or name == ".." { 400 } else { 200 }
+    if login.status() == 400 { return }
+
+    member = as_user("member").with_login(login)
+    town = "{start_game([member])}/towns/{name.percent_encode()}"
+    expect member.get(town).status() == 200 and member.get("{town}/map").status() == 200
+  })
+}
+
 test "a report compares the towns, and stays the same as later years are played" with scenarios {
   with_server(() => {
     (ann, bo) = (sign_up("ann"), sign_up("bo"))

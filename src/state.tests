@@ -78,6 +78,14 @@ test "years are played one at a time, up to the last" {
   rule = "years are played one at a time, up to the last"
   expect broken_rule("", state => skip_years(edit state, 1)) is none
   expect broken_rule("", state => skip_years(edit state, 2)) == rule
+
+  var finished = sample(), tx = saved_state.fake_tx("", Moment.epoch())
+  skip_years(edit finished, 15)
+  var beyond = copy finished
+  skip_years(edit beyond, 1)
+  saved_state.run_rules(finished, beyond, edit tx)
+  expect tx.broken_rule.map(broken => "{broken.text()}") == rule
+
   expect broken_rule("", state => { _ = state.games.update("g", game => game.years_played = 1) })
     == rule
 }
