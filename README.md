@@ -1,3 +1,89 @@
 # Schools for a Growing Town
 
-A planning game for a school district's building committee, as an HTTP service. SPEC.md has the brief.
+A planning game for a school district's building committee, as an HTTP service that stores its data.
+Each member runs their own copy of one invented town. Each week they redraw attendance areas and order
+classrooms, the service plays a year, and a report compares the towns.
+
+## Running it
+
+    stet build
+    tmp/main
+
+It listens on 127.0.0.1:8080 and saves in data/. HOST, PORT and DATA change those, and HOSTS lists the
+names that it answers to. Then, in another shell:
+
+    field() { python3 -c "import json, sys; print(json.load(sys.stdin)['$1'])"; }
+    TOKEN=$(curl -s 127.0.0.1:8080/join --json '{"name": "ann", "password": "a long password"}' | field token)
+    api() { curl -s -H "Authorization: Bearer $TOKEN" "127.0.0.1:8080$@"; }
+    GAME=/games/$(api /games --json '{"name": "Millbrook", "years": 15}' | field id)
+
+    api $GAME/years/1/plan -X PUT --json '{"redraw": {"D3": "F3"}, "transfers": ["D3"],
+      "orders": [{"kind": "extension", "site": "F3"}, {"kind": "school", "site": "I4"}]}'
+    api $GAME/forecast
+    api $GAME/years/1/end -X POST
+    api $GAME/years/1/report
+    api $GAME/towns/ann/map > /tmp/map.html
+
+## The game
+
+The town is a grid of blocks 200 m apart, from A1 to J8. A school is known by its block, and the first
+four are B3, F3, B6 and F6. Children of 5 to 10 attend them, in kindergarten and grades 1 to 5.
+
+A plan has three parts, all optional. It takes effect in the year that it's for.
+- `redraw` gives blocks to schools. New pupils follow the new map, and those enrolled finish where they
+  are. Each area has to stay in one piece, joined by the sides of its blocks, with its school in it.
+- `transfers` lists blocks whose enrolled pupils have to move to their area's school this year.
+- `orders` lists what to build. The price is paid at once, and the upkeep in each year of use.
+
+| Kind | Places | Opens after | Price | Upkeep | On one block |
+|-|-|-|-|-|-|
+| `portable` | 25 | 1 year, and stays for 5 | $250,000 | $30,000 | 4 at a time |
+| `extension` | 100 | 2 years | $2,000,000 | $60,000 | 2 |
+| `school` | 400 | 4 years | $7,000,000 | $300,000 | 1 |
+
+A report has four measures, for the year and for the game so far, and ranks the members on the latter.
+Lower is better. `crowding` is pupils beyond their own school's places, `walk` is the average pupil's
+walk in meters, `cost` is in dollars, and `moved` is children made to change schools. `untended` shows
+a town in which nothing was ever done.
+
+| Route | What it does |
+|-|-|
+| `POST /join`, `POST /login` | Take a `name` and a `password`, and return a bearer `token` |
+| `POST /logout`, `DELETE /me` | End the session, or delete the account (with its `password`) and its towns |
+| `POST /games` | Starts a game, with a `name` and 1 to 40 `years` (15 by default) |
+| `POST /games/join` | Joins a game by its `invitation` |
+| `GET /games`, `GET /games/:id` | Your games, with their members, invitation, `open_year` and `open_until` |
+| `DELETE /games/:id/me` | Leaves a game, and deletes your town |
+| `GET /games/:id/census` | Each block's homes and children by age from 0, and the estates, built or announced |
+| `GET /games/:id/towns/:member` | A member's schools, grades, areas and projects. Add `/map` for a page |
+| `PUT`, `GET /games/:id/years/:year/plan` | Your plan for the open year. A 422 names the `blocks` at fault, and a 409 means that the year isn't open |
+| `GET /games/:id/forecast` | Five years of your saved plan, counting only the children already in town. `new_homes` warns of more |
+| `POST /games/:id/years/:year/end` | Lets the chair, who is the first member, end the year before its week is up |
+| `GET /games/:id/years/:year/report` | Compares the towns after a year that has been played |
+
+## What's proved, checked and tested
+
+**Proved,** of the functions that play a year, whenever they return:
+- From every block, a walk leads to its school without leaving its area. An accepted redraw changes just
+  the blocks that it names.
+- Each child of 5 to 10 in the population is on the roll once, at a school that's on the map, and nobody
+  else is, whatever the plan. A school's six grades add up to its pupils.
+- No child leaves the population before finishing school.
+- An enrolled child stays at their school unless the plan transfers their block, and the year's record
+  counts everyone who changed schools.
+- A school's places are exactly those of its finished projects, by the table above. A year adds just the
+  projects that its plan ordered, dated that year.
+
+**Checked on every change to the data,** which isn't saved if it fails:
+- Every town of a game is in the same year, with the same children in school.
+- Years are played one at a time, and stop at the last.
+- Only its member changes a plan, until it's played.
+
+**Only tested:**
+- That replies show those numbers faithfully, and the sums behind crowding, walks, costs, ranks and forecasts.
+- That every connected map and every allowed order is accepted, and that the limits on a block hold.
+- The births and arrivals themselves, and that a school joins the map in the year that it opens.
+- That plans are secret, and committees are kept apart.
+- That a year is played each week, once, with each plan that was saved in time, through crashes, disk
+  faults and requests that race.
+- The largest game, of 30 members and 40 years, on the built server.
