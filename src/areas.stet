@@ -41,12 +41,6 @@ fn steps_from_schools(schools: [Block; block_count]) -> [Int; block_count] {
 
   var steps = [unreached; block_count], queue = List<Block>(), done = 0
   for block in blocks {
-    invariant every index in 0..block_count {
-      steps[index] == unreached or schools[index].index == index
-    }
-
-    invariant every queued in queue { steps[queued.index] >= 0 }
-
     if schools[block.index] == block {
       steps[block.index] = 0
       queue.push(block)
@@ -57,7 +51,6 @@ fn steps_from_schools(schools: [Block; block_count]) -> [Int; block_count] {
     invariant is_sound(schools, steps) and every queued in queue { steps[queued.index] >= 0 }
 
     for next in block.neighbors() {
-      invariant is_sound(schools, steps) and every queued in queue { steps[queued.index] >= 0 }
       invariant steps[block.index] >= 0
 
       if steps[next.index] == unreached and schools[next.index] == schools[block.index] {

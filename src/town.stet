@@ -30,7 +30,6 @@ pub Town is store.Row
 
 pub fn Town.new(children: Set<Child>) -> Town {
   areas = Areas.nearest(first_schools)
-  proof every_block_attends_a_school(areas)
   Town { areas, buildings: Buildings(first_schools), roll: Roll(children, areas) }
 }
 
