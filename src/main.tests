@@ -5,23 +5,7 @@ import server/access_test { Customer }
 import server/request_search
 import server/scenarios { Reply, TestClient, anonymous, as_user, day, kill, start, wait }
 import server/two_worlds
-
-fn with_server(scenario: fn()) { scenarios.run(main, scenario) }
-
-fn sign_up(name: Str) -> TestClient {
-  as_user(name).with_login(anonymous().post("/join", "name={name}&password={name}+password", :form))
-}
-
-fn join(client: TestClient, game: Reply) -> Reply {
-  client.post("/games/join", json.object().put("invitation", game.text_at("invitation")).finish())
-}
-
-// Starts a game of three years whose chair is the first of these people, and returns its path.
-fn start_game(people: [TestClient]) -> Text {
-  game = people[0].post("/games", `{"name":"Millbrook","years":3}`)
-  for person in people[1..] { expect join(person, game).status() == 201 }
-  "/games/{game.text_at("id")}"
-}
+import ./committee { end_year, join, sign_up, start_game, with_server }
 
 test "a game needs a name, and lasts 15 years unless it asks for 1 to 40" with scenarios {
   with_server(() => {
@@ -163,10 +147,6 @@ test "a guest gets the same refusal from every read, whether or not Ann has a pl
       expect ann.get(path).status() == 200 and reply.status() == 401 and reply.body == before[i]
     }
   })
-}
-
-fn end_year(chair: TestClient, game: Str, year: Int) -> Reply {
-  chair.post("{game}/years/{year}/end", "")
 }
 
 test "each town follows its own plan, through the same births and arrivals" with scenarios {

@@ -1,0 +1,86 @@
+// Plays games on the server and on the model at once, and compares whole replies after each year.
+import json
+import server/scenarios { TestClient }
+import ./committee { end_year, sign_up, start_game, with_server }
+import ./model { Census, Plan, Town }
+
+data Player { name: Text, client: TestClient, town: Town, plan: Plan = Plan {} }
+
+// The first player is the chair.
+data Game { path: Text, census: Census, players: List<Player> }
+
+fn Game.new(names: [Str], years: Int) -> Game {
+  clients = names.map(name => sign_up(name))
+  path = start_game(clients, years)
+  census = json.decode_strict<Census>(clients[0].get("{path}/census").body)
+  town = Town(census)
+  players = List.filled_by(names.size, i => Player { name: names[i], client: clients[i], town })
+  game = Game { path, census, players }
+  game.compare()
+  game
+}
+
+fn Game.read(self, page: Str) -> Text {
+  reply = @players[0].client.get("{@path}/{page}")
+  expect reply.status() == 200
+  reply.body
+}
+
+// Returns whether the plan was taken.
+fn Game.save(edit self, player: Int, plan: Plan) -> Bool {
+  is_allowed = @players[player].town.next_year(plan, @census) is not none
+  reply = @players[player].client.put("{@path}/years/{@census.year + 1}/plan", json.encode(plan))
+  expect reply.status() == if is_allowed { 200 } else { 422 }
+  if is_allowed { @players[player].plan = plan }
+  is_allowed
+}
+
+fn Game.play_year(edit self) {
+  expect end_year(@players[0].client, @path, @census.year + 1).status() == 204
+  @census = json.decode_strict<Census>(@read("census"))
+  for edit player in @players {
+    player.town = player.town.next_year(replace(edit player.plan, Plan {}), @census)
+      else panic("only an allowed plan is kept")
+  }
+
+  @compare()
+}
+
+fn Game.compare(self) {
+  for player in @players {
+    expect @read("towns/{player.name}") == json.encode(player.town.reply())
+  }
+}
+
+// Ann never transfers anyone, so her pupils finish where they are, years after each redraw. Bo
+// transfers some at once and some later, and gives his new school far more pupils than places.
+const script = [
+  (1, 0, `{"redraw":{"D3":"F3","D4":"F3"},"orders":[{"kind":"portable","site":"F3"}]}`),
+  (
+    1,
+    1,
+    `{"redraw":{"D5":"F6","D6":"F6"},"transfers":["D5"],"orders":[{"kind":"school","site":"C4"}]}`,
+  ),
+  (2, 0, `{"redraw":{"E5":"B6"},"orders":[{"kind":"extension","site":"B3"}]}`),
+  (3, 0, `{"redraw":{"D3":"B3"}}`),
+  (3, 1, `{"transfers":["D6"],"orders":[{"kind":"extension","site":"C4"}]}`),
+  (
+    5,
+    1,
+    `{"redraw":{"A4":"C4","B4":"C4","D4":"C4","E4":"C4","F4":"C4","G4":"C4","A5":"C4","B5":"C4","C5":"C4","D5":"C4","E5":"C4","F5":"C4","G5":"C4","C3":"C4","D3":"C4","E3":"C4","C2":"C4","D2":"C4","E2":"C4","C1":"B3","E1":"F3"},"transfers":["A4","B4","C4","D4","E4","F4","G4","A5","B5","C5","D5","E5","F5","G5","C3","D3","E3","C2","D2","E2"]}`,
+  ),
+  (7, 0, `{"orders":[{"kind":"school","site":"I4"}]}`),
+]
+
+test "eight years of redraws, transfers and building go as the model says" with scenarios {
+  with_server(() => {
+    var game = Game(["ann", "bo"], years: 8)
+    for year in 1..=8 {
+      for (planned_year, player, body) in script {
+        if planned_year == year { expect game.save(player, json.decode_strict<Plan>(body)) }
+      }
+
+      game.play_year()
+    }
+  })
+}

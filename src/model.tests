@@ -1,0 +1,168 @@
+// A slow, plain version of the game, written from README.md and NOTES.md. It shares no code with
+// the server, and learns who lives in town only from the census, as a player does.
+import json { Json }
+
+pub const blocks = List.filled_by(80, i => "{Char(u8('A' + i % 10))}{i / 10 + 1}")
+
+pub fn column(block: Str) -> Int { Int(block[0]) - 'A' }
+pub fn row(block: Str) -> Int { Int(block[1]) - '1' }
+
+pub fn blocks_apart(a: Str, b: Str) -> Int {
+  (column(a) - column(b)).abs() + (row(a) - row(b)).abs()
+}
+
+pub data Estate { block: Text, homes: Int, opens: Int }
+pub data CensusBlock { block: Text, homes: Int, children_by_age: List<Int> }
+
+pub data Census is Json {
+  year: Int,
+  births: Int,
+  arrivals: Int,
+  estates: List<Estate>,
+  blocks: List<CensusBlock>,
+}
+
+pub data Order { kind: Text, site: Text }
+
+pub data Plan is Json {
+  redraw: Map<Text, Text> = Map(),
+  transfers: List<Text> = [],
+  orders: List<Order> = [],
+}
+
+pub data Project { kind: Text, site: Text, ordered: Int, opens: Int, last_year: Int? }
+
+data Terms { places: Int, years_to_build: Int, most: Int }
+
+table terms(kind: Str) -> Terms {
+  "portable"  => Terms { places: 25, years_to_build: 1, most: 4 }
+  "extension" => Terms { places: 100, years_to_build: 2, most: 2 }
+  else        => Terms { places: 400, years_to_build: 4, most: 1 }
+}
+
+fn Project.of(order: Order, year: Int) -> Project {
+  Project {
+    kind: order.kind,
+    site: order.site,
+    ordered: year,
+    opens: year + terms(order.kind).years_to_build,
+    last_year: if order.kind == "portable" { year + 5 } else { none },
+  }
+}
+
+fn Project.is_in_use(self, year: Int) -> Bool { @opens <= year <= (@last_year else year) }
+
+// Children of one block and one age, who are at the same school.
+pub data Group { home: Text, born: Int, school: Text, size: Int }
+
+pub data Town {
+  year: Int,
+  school_for: Map<Text, Text>,
+  projects: List<Project>,
+  groups: List<Group> = [],
+}
+
+pub fn Town.new(census: Census) -> Town {
+  var town = Town {
+    year: 0,
+    school_for: Map.of(blocks, block => {
+      (block, "{if column(block) <= 3 { "B" } else { "F" }}{if row(block) <= 3 { 3 } else { 6 }}")
+    }),
+    projects: ["B3", "F3", "B6", "F6"].map(site => Project.of(Order { kind: "school", site }, -4)),
+  }
+
+  town.enroll_newcomers(census)
+  town
+}
+
+pub fn Town.schools(self) -> List<Text> { blocks.filter(block => @school_for[block] == block) }
+
+pub fn Town.places(self, site: Str) -> Int {
+  in_use = @projects.filter(project => project.site == site and project.is_in_use(@year))
+  in_use.sum(project => terms(project.kind).places)
+}
+
+pub fn Town.pupils(self, site: Str) -> Int {
+  @groups.sum(group => if group.school == site { group.size } else { 0 })
+}
+
+// The blocks from which no walk leads to their school within its area.
+fn Town.cut_off(self) -> List<Text> {
+  var reached = @schools(), done = 0
+  while reached.get(done) is some(from) {
+    joined =
+      blocks.filter(to => blocks_apart(from, to) == 1 and @school_for[to] == @school_for[from])
+    for block in joined { reached.push_unique(block) }
+    done += 1
+  }
+
+  blocks.filter(block => not reached.has(block))
+}
+
+// Returns none if the plan isn't allowed. The census may be an old one, as in a forecast.
+pub fn Town.next_year(self, plan: Plan, census: Census) -> Town? {
+  var town = Town { ..self, year: @year + 1 }
+  for project in @projects {
+    if project.kind != "school" or project.opens != town.year { continue }
+    town.school_for[project.site] = project.site
+    for block in town.cut_off() { town.school_for[block] = project.site }
+  }
+
+  schools = town.schools()
+  for block, school in plan.redraw { town.school_for[block] = school }
+  if town.schools() != schools or not town.cut_off().is_empty() { return none }
+
+  for order in plan.orders {
+    new = Project.of(order, town.year)
+    there = town.projects.filter(each => each.site == new.site and each.is_in_use(new.opens))
+    if new.kind != "school" and not there.any(each => each.kind == "school") { return none }
+    if there.count(each => each.kind == new.kind) == terms(new.kind).most { return none }
+    town.projects.push(new)
+  }
+
+  town.groups.retain(group => @year + 1 - group.born <= 10)
+  for edit group in town.groups {
+    if plan.transfers.has(group.home) { group.school = town.school_for[group.home] }
+  }
+
+  town.enroll_newcomers(census)
+  town
+}
+
+fn Town.enroll_newcomers(edit self, census: Census) {
+  var enrolled = Map<(Text, Int), Int>()
+  for group in @groups {
+    enrolled.get_or_insert((group.home, group.born), 0) += group.size
+  }
+
+  for CensusBlock { block: home, children_by_age, .. } in census.blocks {
+    for age, count in children_by_age {
+      born = census.year - age
+      size = count - (enrolled.get((home, born)) else 0)
+      if 5 <= @year - born <= 10 and size != 0 {
+        expect size > 0  // Nobody leaves town.
+        @groups.push(Group { home, born, school: @school_for[home], size })
+      }
+    }
+  }
+}
+
+data School { site: Text, places: Int, pupils: Int, grades: List<Int>, area: List<Text> }
+pub data TownReply is Json { year: Int, schools: List<School>, projects: List<Project> }
+
+pub fn Town.reply(self) -> TownReply {
+  schools = @schools().map(site => {
+    own = @groups.filter(group => group.school == site)
+    School {
+      site,
+      places: @places(site),
+      pupils: @pupils(site),
+      grades: List.filled_by(6, grade => {
+        own.sum(group => if @year - group.born == grade + 5 { group.size } else { 0 })
+      }),
+      area: blocks.filter(block => @school_for[block] == site),
+    }
+  })
+
+  TownReply { year: @year, schools, projects: @projects[4..] }
+}
