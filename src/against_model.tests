@@ -7,7 +7,7 @@ import ./model { Census, Plan, Town }
 data Player { name: Text, client: TestClient, town: Town, plan: Plan = Plan {} }
 
 // The first player is the chair.
-data Game { path: Text, census: Census, players: List<Player> }
+data Game { path: Text, years: Int, census: Census, players: List<Player>, untended: Town }
 
 fn Game.new(names: [Str], years: Int) -> Game {
   clients = names.map(name => sign_up(name))
@@ -15,7 +15,7 @@ fn Game.new(names: [Str], years: Int) -> Game {
   census = json.decode_strict<Census>(clients[0].get("{path}/census").body)
   town = Town(census)
   players = List.filled_by(names.size, i => Player { name: names[i], client: clients[i], town })
-  game = Game { path, census, players }
+  game = Game { path, years, census, players, untended: town }
   game.compare()
   game
 }
@@ -36,6 +36,11 @@ fn Game.save(edit self, player: Int, plan: Plan) -> Bool {
 }
 
 fn Game.play_year(edit self) {
+  for player in @players {
+    expect player.client.get("{@path}/forecast").body
+      == json.encode(player.town.forecast(player.plan, @census, last_year: @years))
+  }
+
   expect end_year(@players[0].client, @path, @census.year + 1).status() == 204
   @census = json.decode_strict<Census>(@read("census"))
   for edit player in @players {
@@ -43,6 +48,7 @@ fn Game.play_year(edit self) {
       else panic("only an allowed plan is kept")
   }
 
+  @untended = @untended.next_year(Plan {}, @census) else panic("the empty plan is allowed")
   @compare()
 }
 
@@ -50,10 +56,16 @@ fn Game.compare(self) {
   for player in @players {
     expect @read("towns/{player.name}") == json.encode(player.town.reply())
   }
+
+  towns = @players.map(player => (player.name, player.town))
+  for year in 1..=@census.year {
+    expect @read("years/{year}/report") == json.encode(model.report(year, towns, @untended))
+  }
 }
 
 // Ann never transfers anyone, so her pupils finish where they are, years after each redraw. Bo
-// transfers some at once and some later, and gives his new school far more pupils than places.
+// transfers some at once and some later, and gives his new school far more pupils than places. In
+// year 7 Ann spends the most, but Bo has spent the most so far.
 const script = [
   (1, 0, `{"redraw":{"D3":"F3","D4":"F3"},"orders":[{"kind":"portable","site":"F3"}]}`),
   (
@@ -82,5 +94,11 @@ test "eight years of redraws, transfers and building go as the model says" with 
 
       game.play_year()
     }
+
+    // The script is only worth playing if it reaches these cases.
+    [ann, bo] = game.players.map(player => player.town) else panic("there are two players")
+    expect ann.years.all(year => year.moved == 0) and bo.crowding("C4") > 0
+    expect ann.years[6].cost > bo.years[6].cost
+    expect ann.years[..7].sum(year => year.cost) < bo.years[..7].sum(year => year.cost)
   })
 }

@@ -32,12 +32,12 @@ pub data Plan is Json {
 
 pub data Project { kind: Text, site: Text, ordered: Int, opens: Int, last_year: Int? }
 
-data Terms { places: Int, years_to_build: Int, most: Int }
+data Terms { places: Int, years_to_build: Int, price: Int, upkeep: Int, most: Int }
 
 table terms(kind: Str) -> Terms {
-  "portable"  => Terms { places: 25, years_to_build: 1, most: 4 }
-  "extension" => Terms { places: 100, years_to_build: 2, most: 2 }
-  else        => Terms { places: 400, years_to_build: 4, most: 1 }
+  "portable"  => Terms { places: 25, years_to_build: 1, price: 250_000, upkeep: 30_000, most: 4 }
+  "extension" => Terms { places: 100, years_to_build: 2, price: 2_000_000, upkeep: 60_000, most: 2 }
+  else        => Terms { places: 400, years_to_build: 4, price: 7_000_000, upkeep: 300_000, most: 1 }
 }
 
 fn Project.of(order: Order, year: Int) -> Project {
@@ -52,14 +52,22 @@ fn Project.of(order: Order, year: Int) -> Project {
 
 fn Project.is_in_use(self, year: Int) -> Bool { @opens <= year <= (@last_year else year) }
 
+fn Project.cost(self, year: Int) -> Int {
+  if year == @ordered { return terms(@kind).price }
+  if @is_in_use(year) { terms(@kind).upkeep } else { 0 }
+}
+
 // Children of one block and one age, who are at the same school.
 pub data Group { home: Text, born: Int, school: Text, size: Int }
+
+pub data Year { pupils: Int, crowding: Int, meters: Int, cost: Int, moved: Int }
 
 pub data Town {
   year: Int,
   school_for: Map<Text, Text>,
   projects: List<Project>,
   groups: List<Group> = [],
+  years: List<Year> = [],
 }
 
 pub fn Town.new(census: Census) -> Town {
@@ -85,6 +93,8 @@ pub fn Town.places(self, site: Str) -> Int {
 pub fn Town.pupils(self, site: Str) -> Int {
   @groups.sum(group => if group.school == site { group.size } else { 0 })
 }
+
+pub fn Town.crowding(self, site: Str) -> Int { max(@pupils(site) - @places(site), 0) }
 
 // The blocks from which no walk leads to their school within its area.
 fn Town.cut_off(self) -> List<Text> {
@@ -121,11 +131,23 @@ pub fn Town.next_year(self, plan: Plan, census: Census) -> Town? {
   }
 
   town.groups.retain(group => @year + 1 - group.born <= 10)
+  var moved = 0
   for edit group in town.groups {
-    if plan.transfers.has(group.home) { group.school = town.school_for[group.home] }
+    if plan.transfers.has(group.home) and group.school != town.school_for[group.home] {
+      group.school = town.school_for[group.home]
+      moved += group.size
+    }
   }
 
   town.enroll_newcomers(census)
+  town.years.push(Year {
+    pupils: town.groups.sum(group => group.size),
+    crowding: blocks.sum(site => town.crowding(site)),
+    meters: town.groups.sum(group => group.size * 200 * blocks_apart(group.home, group.school)),
+    cost: town.projects.sum(project => project.cost(town.year)),
+    moved,
+  })
+
   town
 }
 
@@ -165,4 +187,74 @@ pub fn Town.reply(self) -> TownReply {
   })
 
   TownReply { year: @year, schools, projects: @projects[4..] }
+}
+
+data Measures { crowding: Int, walk: Int, cost: Int, moved: Int }
+data Results { this_year: Measures, so_far: Measures }
+data Standing { member: Text, this_year: Measures, so_far: Measures, ranks: Measures }
+pub data Report is Json { year: Int, towns: List<Standing>, untended: Results }
+
+fn measure(years: [Year]) -> Measures {
+  (meters, pupils) = (years.sum(year => year.meters), years.sum(year => year.pupils))
+  (whole, twice_rest) = (meters / pupils, 2 * (meters % pupils))
+  rounds_up = twice_rest > pupils or (twice_rest == pupils and whole % 2 == 1)
+  Measures {
+    crowding: years.sum(year => year.crowding),
+    walk: if rounds_up { whole + 1 } else { whole },
+    cost: years.sum(year => year.cost),
+    moved: years.sum(year => year.moved),
+  }
+}
+
+fn Town.results(self, year: Int) -> Results {
+  Results { this_year: measure([@years[year - 1]]), so_far: measure(@years.first_items(year)) }
+}
+
+fn rank(own: Measures, all: [Measures], field: fn(Measures) -> Int) -> Int {
+  1 + (all.map(field).sorted().find(field(own)) else panic("it's among them"))
+}
+
+pub fn report(year: Int, members: [(Text, Town)], untended: Town) -> Report {
+  all = members.map(((_, town)) => town.results(year).so_far)
+  towns = members.map(((member, town)) => {
+    Results { this_year, so_far } = town.results(year)
+    ranks = Measures {
+      crowding: rank(so_far, all, each => each.crowding),
+      walk: rank(so_far, all, each => each.walk),
+      cost: rank(so_far, all, each => each.cost),
+      moved: rank(so_far, all, each => each.moved),
+    }
+
+    Standing { member, this_year, so_far, ranks }
+  })
+
+  Report { year, towns, untended: untended.results(year) }
+}
+
+pub fn Estate.filled(self, year: Int) -> Int { (60 * (year - @opens + 1)).clamp(0, @homes) }
+
+data SchoolOutlook { site: Text, places: Int, pupils: Int, crowding: Int, new_homes: Int }
+data YearOutlook { year: Int, schools: List<SchoolOutlook> }
+pub data Forecast is Json { years: List<YearOutlook> }
+
+// It has only the census to go by, so a forecast that agrees with it gives nothing else away.
+pub fn Town.forecast(self, plan: Plan, census: Census, last_year: Int) -> Forecast {
+  var town = self, years = List<YearOutlook>()
+  for year in @year + 1..=min(@year + 5, last_year) {
+    town = town.next_year(if year == @year + 1 { plan } else { Plan {} }, census)
+      else panic("only an allowed plan is kept")
+    schools = town.schools().map(site => SchoolOutlook {
+      site,
+      places: town.places(site),
+      pupils: town.pupils(site),
+      crowding: town.crowding(site),
+      new_homes: census.estates
+        .filter(estate => town.school_for[estate.block] == site)
+        .sum(estate => estate.filled(year) - estate.filled(@year)),
+    })
+
+    years.push(YearOutlook { year, schools })
+  }
+
+  Forecast { years }
 }
