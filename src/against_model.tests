@@ -2,7 +2,7 @@
 import json
 import server/scenarios { TestClient }
 import ./committee { end_year, sign_up, start_game, with_server }
-import ./model { Census, Plan, Town }
+import ./model { Census, Plan, Square, Town }
 
 data Player { name: Text, client: TestClient, town: Town, plan: Plan = Plan {} }
 
@@ -16,6 +16,7 @@ fn Game.new(names: [Str], years: Int) -> Game {
   town = Town(census)
   players = List.filled_by(names.size, i => Player { name: names[i], client: clients[i], town })
   game = Game { path, years, census, players, untended: town }
+  expect_first_homes(census)
   game.compare()
   game
 }
@@ -42,7 +43,9 @@ fn Game.play_year(edit self) {
   }
 
   expect end_year(@players[0].client, @path, @census.year + 1).status() == 204
-  @census = json.decode_strict<Census>(@read("census"))
+  census = json.decode_strict<Census>(@read("census"))
+  expect_a_year_later(@census, census)
+  @census = census
   for edit player in @players {
     player.town = player.town.next_year(replace(edit player.plan, Plan {}), @census)
       else panic("only an allowed plan is kept")
@@ -55,12 +58,81 @@ fn Game.play_year(edit self) {
 fn Game.compare(self) {
   for player in @players {
     expect @read("towns/{player.name}") == json.encode(player.town.reply())
+    compare_map(@read("towns/{player.name}/map"), player.town, @census)
   }
 
   towns = @players.map(player => (player.name, player.town))
   for year in 1..=@census.year {
     expect @read("years/{year}/report") == json.encode(model.report(year, towns, @untended))
   }
+}
+
+// The model can't invent a town, so the first homes are read from the server's disk.
+fn expect_first_homes(census: Census) {
+  world = json.parse(scenarios.stored_rows("worlds")[0].value)
+  expect census.year == 0 and census.blocks.map(each => each.block) == model.blocks
+  expect census.blocks.map(each => each.homes)
+    == world.at("population").at("old_homes").decode<List<Int>>()
+}
+
+// Everyone is a year older, and the only new children and homes are those that it reports.
+fn expect_a_year_later(before: Census, after: Census) {
+  expect after.year == before.year + 1
+  expect after.estates[..after.estates.size - 1] == before.estates
+  expect after.estates.last()?.opens == after.year + 5
+  expect after.births == after.blocks.sum(block => block.children_by_age[0])
+
+  var arrivals = 0
+  for i, now in after.blocks {
+    was = before.blocks[i]
+    estates = after.estates.filter(estate => estate.block == now.block)
+    expect now.block == was.block and now.children_by_age.size == 11
+    expect now.homes - was.homes
+      == estates.sum(estate => estate.filled(after.year) - estate.filled(before.year))
+    for age in 1..=10 {
+      expect now.children_by_age[age] >= was.children_by_age[age - 1]
+      arrivals += now.children_by_age[age] - was.children_by_age[age - 1]
+    }
+  }
+
+  expect after.arrivals == arrivals
+}
+
+// Returns what lies between the first `start` and the next `end`, or "" if there's no `start`.
+fn between(markup: Str, start: Str, end: Str) -> Text {
+  (markup.cut_text(start).1 else "").cut_text(end).0
+}
+
+fn label(square: Str, class: Str) -> Text { between(between(square, class, "/text>"), ">", "<") }
+
+fn compare_map(page: Str, town: Town, census: Census) {
+  expect between(page, "<h1>", "</h1>").ends_with("year {town.year}")
+  squares = page.replace("'", `"`).split_text("<g ")[1..]
+  expect squares.size == 80
+
+  var colors = Map<Text, Text>()
+  for i, square in squares {
+    block = model.blocks[i]
+    expect between(square, "translate(", ")")
+      == "{model.column(block) * 90} {model.row(block) * 90}"
+    expect town.square(block, census) == Square {
+      block: label(square, `class="name"`),
+      pupils: label(square, `class="pupils"`),
+      school: label(square, `class="roll"`),
+      is_red: square.contains(`class="school crowded"`),
+      coming: label(square, `class="coming"`),
+    }
+
+    color = between(square, `fill="`, `"`)
+    expect colors.get_or_insert(town.school_for[block], color) == color
+  }
+
+  expect Set.of(colors.values()).size == colors.size
+  lines = town.boundaries().map(((x1, y1, x2, y2)) => {
+    "<line x1='{x1 * 90}' y1='{y1 * 90}' x2='{x2 * 90}' y2='{y2 * 90}'/>"
+  })
+
+  expect page.count("<line") == lines.size and lines.all(line => page.contains(line))
 }
 
 // Ann never transfers anyone, so her pupils finish where they are, years after each redraw. Bo

@@ -258,3 +258,42 @@ pub fn Town.forecast(self, plan: Plan, census: Census, last_year: Int) -> Foreca
 
   Forecast { years }
 }
+
+// What the map says on one block. `school` is its label, which is empty if there's no school.
+pub data Square { block: Text, pupils: Text, school: Text, is_red: Bool, coming: Text }
+
+pub fn Town.square(self, block: Str, census: Census) -> Square {
+  here = @groups.filter(group => group.home == block)
+  pupils = here.sum(group => group.size)
+  elsewhere = here.filter(group => group.school != @school_for[block]).sum(group => group.size)
+  Square {
+    block,
+    pupils: if elsewhere == 0 { "{pupils}" } else { "{pupils} ({elsewhere})" },
+    school: if @school_for[block] == block { "{@pupils(block)}/{@places(block)}" } else { "" },
+    is_red: @pupils(block) > @places(block),
+    coming: @coming(block, census),
+  }
+}
+
+fn Town.coming(self, block: Str, census: Census) -> Text {
+  for year in @year + 1..=@year + 5 {
+    projects = @projects.filter(project => project.site == block and project.opens == year)
+    estates = census.estates.filter(estate => estate.block == block and estate.opens == year)
+    names = projects.map(project => project.kind) + estates.map(estate => "{estate.homes} homes")
+    if names.min() is some(name) { return "{name}, yr {year}" }
+  }
+
+  ""
+}
+
+// Each side between two areas, from its northern or western end, as (x1, y1, x2, y2) in blocks.
+pub fn Town.boundaries(self) -> List<(Int, Int, Int, Int)> {
+  var sides = List<(Int, Int, Int, Int)>()
+  for i, block in blocks {
+    (x, y) = (column(block), row(block))
+    if x > 0 and @school_for[block] != @school_for[blocks[i - 1]] { sides.push((x, y, x, y + 1)) }
+    if y > 0 and @school_for[block] != @school_for[blocks[i - 10]] { sides.push((x, y, x + 1, y)) }
+  }
+
+  sides
+}
