@@ -1,8 +1,9 @@
 // Plays games on the server and on the model at once, and compares whole replies after each year.
 import json
-import server/scenarios { TestClient }
-import ./committee { end_year, sign_up, start_game, with_server }
-import ./model { Census, Plan, Square, Town }
+import random { Rng }
+import server/scenarios { TestClient, kill, start }
+import ./committee { end_year, join, sign_up, start_game, with_server }
+import ./model { Census, Order, Plan, Square, Town }
 
 data Player { name: Text, client: TestClient, town: Town, plan: Plan = Plan {} }
 
@@ -172,5 +173,65 @@ test "eight years of redraws, transfers and building go as the model says" with 
     expect ann.years.all(year => year.moved == 0) and bo.crowding("C4") > 0
     expect ann.years[6].cost > bo.years[6].cost
     expect ann.years[..7].sum(year => year.cost) < bo.years[..7].sum(year => year.cost)
+  })
+}
+
+// A few of each kind of decision, near the town's own boundaries and schools. Some aren't allowed.
+fn random_plan(edit rng: Rng, town: Town) -> Plan {
+  var plan = Plan {}
+  for _ in 0..rng.below(12) {
+    (block, other) = (model.blocks[rng.below(80)], model.blocks[rng.below(80)])
+    beside = rng.sample(model.blocks.filter(each => model.blocks_apart(each, block) == 1), 1)[0]
+    if town.school_for[beside] != town.school_for[block] {
+      plan.redraw[block] = town.school_for[beside]
+      if rng.chance(0.3) { plan.transfers.push_unique(block) }
+    }
+
+    if rng.chance(0.3) { plan.transfers.push_unique(other) }
+  }
+
+  for _ in 0..rng.below(4) {
+    kind = ["portable", "portable", "extension", "school"][rng.below(4)]
+    site = if kind == "school" {
+      model.blocks[rng.below(80)]
+    } else {
+      rng.sample(town.projects, 1)[0].site
+    }
+
+    plan.orders.push(Order { kind, site })
+  }
+
+  plan
+}
+
+// Whoever comes back takes over the untended town, with no plan, and is the newest member.
+fn Game.leave_and_rejoin(edit self, player: Int) {
+  leaver = @players.remove(player)
+  expect leaver.client.delete("{@path}/me").status() == 204
+  expect join(leaver.client, @players[0].client.get(@path)).status() == 201
+  @players.push(Player { name: leaver.name, client: leaver.client, town: @untended })
+}
+
+test "a game of random plans, crashes and comings and goings goes as the model says" (seed: u32)
+    with scenarios {
+  set_time_limit(2m)
+  with_server(() => {
+    var game = Game(["ann", "bo"], years: 8), rng = random.new(seed), taken = 0
+    for _ in 0..8 {
+      for _ in 0..4 {
+        player = rng.below(2)
+        if game.save(player, random_plan(edit rng, game.players[player].town)) { taken += 1 }
+      }
+
+      if rng.chance(0.15) { game.leave_and_rejoin(rng.below(2)) }
+      if rng.chance(0.15) {
+        kill()
+        start([])
+      }
+
+      game.play_year()
+    }
+
+    expect taken > 0
   })
 }
