@@ -167,6 +167,25 @@ pub State is saved_state.Stored {
 
     tx.guard_rule("only its member changes a plan, until it's played", only_own_plan)
 
+    in_time = plans.all_changes(before.plans, ((game_id, _), _, now) => {
+      now is none
+        or (before.games.get(game_id) is some(game)
+          and game.years_played < game.years
+          and tx.now < game.deadline)
+    })
+
+    tx.guard_rule("a plan is saved only before its year's deadline", in_time)
+
+    none_cut_short = games.all_changes(before.games, (_, was, now) => {
+      was is not some(game)
+        or now is not some(later)
+        or later.years_played == game.years_played
+        or tx.now >= game.deadline
+        or game.members.first()?.id == tx.user_id
+    })
+
+    tx.guard_rule("only the chair ends a year before its deadline", none_cut_short)
+
     tx.guard_rule(
       "a member is in at most 20 games",
       games.count_by(it => it.member, tx.user_id) <= max_games_each,

@@ -1,12 +1,14 @@
 // These tests break each rule in `State.rules` on purpose. The routes never do, so nothing else
 // would notice if a rule were weakened or removed.
 
+const deadline = Moment.epoch() + 1h
+
 fn game_of(invitation: Str, ids: [Str]) -> Game {
   Game {
     name: "Test",
     years: 15,
     invitation,
-    deadline: Moment.epoch() + 1h,
+    deadline,
     members: ids.map(id => Member { id, name: id }),
   }
 }
@@ -20,9 +22,9 @@ fn sample() -> State {
 }
 
 // Returns the name or the message of the first rule that this edit of the sample breaks.
-fn broken_rule(user_id: Str, make_edit: fn(edit State)) -> Text? {
+fn broken_rule(user_id: Str, make_edit: fn(edit State), now: Moment = Moment.epoch()) -> Text? {
   before = sample()
-  var after = copy before, tx = saved_state.fake_tx(user_id, Moment.epoch())
+  var after = copy before, tx = saved_state.fake_tx(user_id, now)
   make_edit(edit after)
   saved_state.run_rules(before, after, edit tx)
   tx.broken_rule.map(broken => "{broken.text()}")
@@ -76,7 +78,7 @@ fn skip_years(edit state: State, count: Int) {
 
 test "years are played one at a time, up to the last" {
   rule = "years are played one at a time, up to the last"
-  expect broken_rule("", state => skip_years(edit state, 1)) is none
+  expect broken_rule("ann", state => skip_years(edit state, 1)) is none
   expect broken_rule("", state => skip_years(edit state, 2)) == rule
 
   var finished = sample(), tx = saved_state.fake_tx("", Moment.epoch())
@@ -96,6 +98,27 @@ test "only its member changes a plan" {
     == "only its member changes a plan, until it's played"
   expect broken_rule("ann", state => state.plans.remove(("g", "bo")))
     == "only its member changes a plan, until it's played"
+}
+
+test "a plan is saved only before its year's deadline" {
+  rule = "a plan is saved only before its year's deadline"
+  (now, broken) = each<(Moment, Str?)>((deadline - 1ms, none), (deadline, some(rule)))
+  expect broken_rule("ann", state => state.plans.put(("g", "ann"), Plan {}), now) == broken
+
+  // Leaving takes the plan away, however late it is.
+  expect broken_rule("bo", state => state.leave("g", "bo"), now) is none
+}
+
+test "only the chair ends a year before its deadline" {
+  rule = "only the chair ends a year before its deadline"
+  (user_id, now, broken) = each<(Str, Moment, Str?)>(
+    ("ann", deadline - 1ms, none),
+    ("bo", deadline - 1ms, some(rule)),
+    ("", deadline - 1ms, some(rule)),
+    ("", deadline, none),
+  )
+
+  expect broken_rule(user_id, state => skip_years(edit state, 1), now) == broken
 }
 
 test "a plan is late from the deadline on, even if the year hasn't been played yet" {

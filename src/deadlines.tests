@@ -1,0 +1,69 @@
+// What happens in the moments around a year's deadline.
+import tasks
+import time
+import server/scenarios { checkpoint, day, move_clock, TestClient, wait }
+import ./committee { end_year, sign_up, start_game, with_server }
+
+with scenarios
+
+const extension = `{"orders":[{"kind":"extension","site":"F3"}]}`
+
+fn time_left(member: TestClient, game: Str) -> Duration {
+  deadline = time.parse(member.get(game).text_at("open_until")) else panic("that's a time")
+  deadline - Moment.from_ms(checkpoint().at)
+}
+
+test "a late plan is refused while its year is still waiting to be played" {
+  with_server(() => {
+    ann = sign_up("ann")
+    game = start_game([ann])
+    expect ann.put("{game}/years/1/plan", extension).status() == 200
+
+    move_clock(day * 7)  // The job that plays the year takes a moment to notice.
+    late = ann.put("{game}/years/1/plan", "\{}")
+    expect late.status() == 409 and late.text_at("error") == "year_not_open"
+    expect ann.get(game).int_at("open_year") == 1
+
+    wait(1m)
+    expect ann.get("{game}/towns/ann").int_at("projects.size") == 1
+  })
+}
+
+test "a chair who ends an overdue year doesn't set off a second" {
+  with_server(() => {
+    ann = sign_up("ann")
+    game = start_game([ann])
+    move_clock(day * 7)
+    expect end_year(ann, game, 1).status() == 204
+
+    wait(1h)
+    expect ann.get(game).int_at("open_year") == 2
+    expect ann.get(game).text_at("open_until").starts_with("2027-03-15T09:00")
+  })
+}
+
+test "the chair, a plan and the deadline race, and the year is played once" {
+  offset = each(-1ms, 0ms, 1ms)
+  with_server(() => {
+    (ann, bo) = (sign_up("ann"), sign_up("bo"))
+    game = start_game([ann, bo])
+    move_clock(time_left(ann, game) - 5s)
+    wait(time_left(ann, game) - 1s)
+    pause = time_left(ann, game) + offset
+    since = checkpoint()
+    statuses = simulate(only: [], () => tasks.map_index(2, i => {
+      wait(pause)
+      if i == 0 { return end_year(ann, game, 1).status() }
+      bo.put("{game}/years/1/plan", extension).status()
+    }))
+
+    wait(1m)
+    expect statuses[0] is 204 | 409 and statuses[1] is 200 | 409
+    if offset >= 0ms { expect statuses[1] == 409 }
+    town = bo.get("{game}/towns/bo")
+    expect town.int_at("year") == 1
+    expect town.int_at("projects.size") == if statuses[1] == 200 { 1 } else { 0 }
+    expect bo.get(game).text_at("open_until").starts_with("2027-03-15T09:00")
+    expect not since.was_logged("only the chair ends a year")
+  })
+}
