@@ -2,7 +2,7 @@
 import server/store
 import ./grid { Block, block_count, blocks, by_block, touch }
 
-// The fields are private, so every map in the program has been through `Areas.of`.
+// The fields are private, so every map in the program was made in this module.
 pub type Areas {
   schools: [Block; block_count],  // The school that each block attends.
   steps: [Int; block_count],      // How far each block is from its school, within its area.
@@ -32,15 +32,37 @@ spec fn is_sound(schools: [Block; block_count], steps: [Int; block_count]) -> Bo
   }
 }
 
+// The search has gone on from this block to each of its neighbors in the same area.
+spec fn has_spread(schools: [Block; block_count], steps: [Int; block_count], from: Block) -> Bool {
+  every next: Block {
+    if touch(from, next) and schools[next.index] == schools[from.index] { steps[next.index] >= 0 }
+  }
+}
+
+// The search has reached every school, and has stopped only at boundaries.
+spec fn is_complete(schools: [Block; block_count], steps: [Int; block_count]) -> Bool {
+  every block: Block {
+    steps[block.index] >= unreached
+      and (if schools[block.index] == block { steps[block.index] == 0 })
+      and (if steps[block.index] >= 0 { has_spread(schools, steps, block) })
+  }
+}
+
 // Searches outward from every school at once, without crossing a boundary.
 fn steps_from_schools(schools: [Block; block_count]) -> [Int; block_count] {
   claim is_sound(schools, result)
-  claim every index in 0..block_count {
-    if schools[index].index == index { result[index] == 0 }
-  }
+  claim is_complete(schools, result)
+  claim never panics
+  claim terminates
 
   var steps = [unreached; block_count], queue = List<Block>(), done = 0
-  for block in blocks {
+  for at, block in blocks {
+    invariant queue.size + steps.count(each => each == unreached) == block_count
+    invariant every i in at..block_count { steps[i] == unreached }
+    invariant every i in 0..at {
+      if schools[i].index == i { steps[i] == 0 }
+    }
+
     if schools[block.index] == block {
       steps[block.index] = 0
       queue.push(block)
@@ -49,9 +71,38 @@ fn steps_from_schools(schools: [Block; block_count]) -> [Int; block_count] {
 
   while queue.get(done) is some(block) {
     invariant is_sound(schools, steps) and every queued in queue { steps[queued.index] >= 0 }
+    invariant 0 <= done <= queue.size
+    invariant queue.size + steps.count(each => each == unreached) == block_count
+    invariant every i in 0..block_count {
+      if schools[i].index == i { steps[i] == 0 }
+    }
 
-    for next in block.neighbors() {
-      invariant steps[block.index] >= 0
+    decreases block_count - done
+    invariant every each: Block { unreached <= steps[each.index] <= done }
+    invariant every each: Block {
+      if steps[each.index] >= 0 { queue.has(each) }
+    }
+
+    invariant every i in 0..done { has_spread(schools, steps, queue[i]) }
+
+    neighbors = block.neighbors()
+    for at, next in neighbors {
+      invariant 0 <= steps[block.index] <= done
+      invariant queue.size + steps.count(each => each == unreached) == block_count
+      invariant every i in 0..block_count {
+        if schools[i].index == i { steps[i] == 0 }
+      }
+
+      invariant done < queue.size and queue[done] == block
+      invariant every each: Block { unreached <= steps[each.index] <= done + 1 }
+      invariant every each: Block {
+        if steps[each.index] >= 0 { queue.has(each) }
+      }
+
+      invariant every i in 0..done { has_spread(schools, steps, queue[i]) }
+      invariant every seen in neighbors[..at] {
+        if schools[seen.index] == schools[block.index] { steps[seen.index] >= 0 }
+      }
 
       if steps[next.index] == unreached and schools[next.index] == schools[block.index] {
         steps[next.index] = steps[block.index] + 1
@@ -66,10 +117,24 @@ fn steps_from_schools(schools: [Block; block_count]) -> [Int; block_count] {
   steps
 }
 
+// From every block, `way` counts down to its school.
+spec fn is_connected_by(schools: [Block; block_count], way: [Int; block_count]) -> Bool {
+  every index in 0..block_count { leads_to_school(schools, way, index) }
+}
+
 fn Areas.of(schools: [Block; block_count]) -> Areas {
   claim if succeeds { result.schools == schools }
+  claim every way: [Int; block_count] {
+    if is_connected_by(schools, way) { succeeds }
+  }
 
   steps = steps_from_schools(schools)
+  prove every way: [Int; block_count], block: Block {
+    if is_connected_by(schools, way) { steps[block.index] >= 0 }
+  } by {
+    search_follows_every_way(schools, way, schools, steps, block)
+  }
+
   cut_off = blocks.filter(block => steps[block.index] == unreached)
   if not cut_off.is_empty() { fail RedrawError.cut_off(cut_off) }
   Areas { schools, steps }
@@ -108,27 +173,37 @@ pub fn Areas.redrawn(self, changes: Map<Block, Block>) -> Areas {
     }
   }
 
+  claim if changes.is_empty() { succeeds }
+
   for block, school in changes {
     if not @has_school(school) { fail RedrawError.no_school(school) }
     if @has_school(block) and school != block { fail RedrawError.holds_school(block) }
   }
 
-  Areas.of(by_block(block => changes.get(block) else @school_for(block)))
+  schools = by_block(block => changes.get(block) else @school_for(block))
+  prove if changes.is_empty() { is_connected_by(schools, @steps) }
+  Areas.of(schools)
 }
 
 // A new school takes its own block, and any that this cuts off from their old school.
 pub fn Areas.with_school(self, site: Block) -> Areas {
   claim every block: Block {
-    if @has_school(block) { result.has_school(block) }
+    result.has_school(block) == (@has_school(block) or block == site)
   }
 
-  var schools = @schools
-  schools[site.index] = site
-  for index, steps in steps_from_schools(schools) {
-    if steps == unreached { schools[index] = site }
+  claim never panics
+
+  var opened = @schools
+  opened[site.index] = site
+  steps = steps_from_schools(opened)
+  schools =
+    by_block(block => if steps[block.index] == unreached { site } else { opened[block.index] })
+  found = steps_from_schools(schools)
+  prove every block: Block { found[block.index] >= 0 } by {
+    a_new_school_strands_nobody(self, site, opened, steps, schools, found, block)
   }
 
-  Areas.of(schools) catch _ { panic("whatever a site cuts off is connected to that site") }
+  Areas { schools, steps: found }
 }
 
 // What it means for an area to be one piece with its school in it: a walk leads from the block to
@@ -163,4 +238,66 @@ pub proof fn every_block_attends_a_school(areas: Areas) {
   prove every block: Block { areas.has_school(areas.school_for(block)) } by {
     every_area_is_one_piece_with_its_school(areas, block)
   }
+}
+
+// A complete search reaches every block that has a way to its school. `way` shows those ways, in a
+// map that may differ from the searched one at the blocks that have none.
+proof fn search_follows_every_way(
+  drawn: [Block; block_count],
+  way: [Int; block_count],
+  searched: [Block; block_count],
+  found: [Int; block_count],
+  block: Block,
+) {
+  require is_sound(drawn, way), is_complete(searched, found)
+  require leads_to_school(drawn, way, block.index), searched[block.index] == drawn[block.index]
+  require every each: Block {
+    if way[each.index] != unreached { searched[each.index] == drawn[each.index] }
+  }
+
+  claim found[block.index] >= 0
+  decreases max(way[block.index], 0)
+
+  if drawn[block.index] == block { return }
+  nearer = block.neighbors().first_where(next => {
+    drawn[next.index] == drawn[block.index] and 0 <= way[next.index] < way[block.index]
+  }) else return
+
+  search_follows_every_way(drawn, way, searched, found, nearer)
+  prove touch(nearer, block)
+}
+
+// A block that the site cuts off used to walk to school through the site, so it's joined to it.
+proof fn a_new_school_strands_nobody(
+  before: Areas,
+  site: Block,
+  opened: [Block; block_count],
+  steps: [Int; block_count],
+  schools: [Block; block_count],
+  found: [Int; block_count],
+  block: Block,
+) {
+  require is_sound(opened, steps), is_complete(opened, steps), is_complete(schools, found)
+  require every each: Block {
+    opened[each.index] == (if each == site { site } else { before.school_for(each) })
+      and schools[each.index]
+        == if steps[each.index] == unreached { site } else { opened[each.index] }
+  }
+
+  claim found[block.index] >= 0
+  decreases max(before.steps[block.index], 0)
+
+  if steps[block.index] != unreached {
+    search_follows_every_way(opened, steps, schools, found, block)
+    return
+  }
+
+  nearer = block.neighbors().first_where(next => {
+    before.school_for(next) == before.school_for(block)
+      and 0 <= before.steps[next.index] < before.steps[block.index]
+  }) else return
+
+  a_new_school_strands_nobody(before, site, opened, steps, schools, found, nearer)
+  prove touch(nearer, block)
+  prove nearer == site or steps[nearer.index] == unreached
 }
