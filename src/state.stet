@@ -176,6 +176,14 @@ pub State is saved_state.Stored {
 
     tx.guard_rule("a plan is saved only before its year's deadline", in_time)
 
+    // A plan that its town refused would stop the year for the whole committee.
+    playable = plans.all_changes(before.plans, (key, _, now) => {
+      now is not some(plan) or (towns.get(key) is some(town) and town.accepts(plan))
+    })
+
+    none_stale = towns.all_changes(before.towns, (key, was, _) => was is none or not plans.has(key))
+    tx.guard_rule("a saved plan is one that its town accepts", playable and none_stale)
+
     none_cut_short = games.all_changes(before.games, (_, was, now) => {
       was is not some(game)
         or now is not some(later)

@@ -1,5 +1,6 @@
 // These tests break each rule in `State.rules` on purpose. The routes never do, so nothing else
 // would notice if a rule were weakened or removed.
+import ./grid { block }
 
 const deadline = Moment.epoch() + 1h
 
@@ -71,7 +72,11 @@ fn skip_years(edit state: State, count: Int) {
     world.untended = world.untended.after_checked(Plan {}, world.population.children)
   }
 
-  for id in ["ann", "bo"] { state.towns.put(("g", id), world.untended) }
+  for id in ["ann", "bo"] {
+    state.towns.put(("g", id), world.untended)
+    state.plans.remove(("g", id))
+  }
+
   state.worlds.put("g", world)
   expect state.games.update("g", game => game.years_played += count)
 }
@@ -119,6 +124,19 @@ test "only the chair ends a year before its deadline" {
   )
 
   expect broken_rule(user_id, state => skip_years(edit state, 1), now) == broken
+}
+
+test "a saved plan is one that its town accepts" {
+  rule = "a saved plan is one that its town accepts"
+  island = Plan { redraw: Map.of_pairs([(block("J1"), block("B3"))]) }
+  expect broken_rule("ann", state => state.plans.put(("g", "ann"), island)) == rule
+  expect broken_rule("cy", state => state.plans.put(("g", "cy"), Plan {})) == rule
+
+  // Nor may a plan stay once the town that it was checked against has changed.
+  expect broken_rule("ann", state => {
+    skip_years(edit state, 1)
+    state.plans.put(("g", "bo"), Plan {})
+  }) == rule
 }
 
 test "a plan is late from the deadline on, even if the year hasn't been played yet" {

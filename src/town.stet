@@ -16,6 +16,10 @@ pub data Plan {
   orders: List<Order> = [],
 }
 
+fn Plan.projects(self, year: Int) -> List<Project> {
+  @orders.map(order => Project { kind: order.kind, site: order.site, ordered: year })
+}
+
 pub type Town {
   pub readonly areas: Areas,
   pub readonly buildings: Buildings,
@@ -36,9 +40,57 @@ pub fn Town.new(children: Set<Child>) -> Town {
 // The last year that was played, which is 0 at the start.
 pub fn Town.year(self) -> Int { @roll.year }
 
-// Fails if the plan isn't allowed, which doesn't depend on the children. Schools open first, so
-// that the same plan can give them their areas.
+// Next year's map and buildings. It fails if the plan isn't allowed. Schools open first, so that
+// the same plan can give them their areas.
+fn Town.planned(self, plan: Plan) -> (Areas, Buildings) {
+  claim if plan.redraw.is_empty() and plan.orders.is_empty() { succeeds }
+  claim if succeeds {
+    every site: Block {
+      if @areas.has_school(site) { result.0.has_school(site) }
+    }
+  }
+
+  claim if succeeds {
+    result.1.projects == @buildings.projects + plan.projects(@year() + 1)
+  }
+
+  year = @year() + 1
+  var areas = @areas, buildings = copy @buildings
+  for site in @buildings.schools(year) {
+    invariant every school: Block {
+      if @areas.has_school(school) { areas.has_school(school) }
+    }
+
+    if not areas.has_school(site) { areas = areas.with_school(site) }
+  }
+
+  areas = areas.redrawn(plan.redraw)
+  for done, order in plan.orders {
+    invariant buildings.projects == @buildings.projects + plan.projects(year)[..done]
+
+    buildings.order(order, year)
+  }
+
+  (areas, buildings)
+}
+
+// Fails with the reason if the plan isn't allowed.
+pub fn Town.check(self, plan: Plan) {
+  claim succeeds == @accepts(plan)
+
+  _ = @planned(plan)
+}
+
+pub fn Town.accepts(self, plan: Plan) -> Bool {
+  claim if plan.redraw.is_empty() and plan.orders.is_empty() { result }
+
+  _ = @planned(plan) catch _ { return false }
+  true
+}
+
 pub fn Town.next_year(self, plan: Plan, children: Set<Child>) -> Town {
+  // A plan that was accepted can't be refused later, whoever is born or arrives.
+  claim succeeds == @accepts(plan)
   claim if succeeds { result.year() == @year() + 1 }
 
   // Who is in school has nothing to do with the plan, or with any earlier one.
@@ -70,37 +122,13 @@ pub fn Town.next_year(self, plan: Plan, children: Set<Child>) -> Town {
       })
   }
 
-  year = @year() + 1
-  var areas = @areas, buildings = copy @buildings
-  for site in @buildings.schools(year) {
-    invariant every school: Block {
-      if @areas.has_school(school) { areas.has_school(school) }
-    }
-
-    if not areas.has_school(site) { areas = areas.with_school(site) }
-  }
-
-  areas = areas.redrawn(plan.redraw)
+  (areas, buildings) = @planned(plan)
   proof every_block_attends_a_school(areas)
-  for done, order in plan.orders {
-    invariant buildings.projects
-      == @buildings.projects + plan.orders[..done].map(each => Project {
-        kind: each.kind,
-        site: each.site,
-        ordered: year,
-      })
-
-    buildings.order(order, year)
-  }
-
   roll = @roll.next_year(children, areas, plan.transfers)
   Town { areas, buildings, roll, history: copy @history + [Outcome.of(buildings, roll)] }
 }
 
-// Fails just as `next_year` would with this plan.
-pub fn Town.check(self, plan: Plan) { _ = @next_year(plan, children: Set()) }
-
-// The next year, for a plan that's empty or has passed this town's `check`.
+// The next year, for a plan that this town accepts.
 pub fn Town.after_checked(self, plan: Plan, children: Set<Child>) -> Town {
   @next_year(plan, children) catch _ { panic("the plan was checked against this same town") }
 }
