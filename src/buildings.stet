@@ -69,8 +69,16 @@ pub fn Buildings.cost(self, year: Int) -> Int {
   prices + upkeep
 }
 
+pub spec fn Buildings.has_school(self, site: Block, year: Int) -> Bool {
+  any project in @projects {
+    project.kind is :school and project.site == site and year - project.ordered >= 4
+  }
+}
+
 // The sites of the schools that are open in this year, in the order that they were built.
 pub fn Buildings.schools(self, year: Int) -> List<Block> {
+  claim every site: Block { result.has(site) == @has_school(site, year) }
+
   open = @projects.filter(project => project.kind is :school and project.is_in_use(year))
   open.map(project => project.site)
 }

@@ -16,10 +16,6 @@ pub data Plan {
   orders: List<Order> = [],
 }
 
-fn Plan.projects(self, year: Int) -> List<Project> {
-  @orders.map(order => Project { kind: order.kind, site: order.site, ordered: year })
-}
-
 pub type Town {
   pub readonly areas: Areas,
   pub readonly buildings: Buildings,
@@ -40,6 +36,57 @@ pub fn Town.new(children: Set<Child>) -> Town {
 // The last year that was played, which is 0 at the start.
 pub fn Town.year(self) -> Int { @roll.year }
 
+// What it means for this town to be `last` a year later, by this plan and with these children.
+pub spec fn Town.follows(self, last: Town, plan: Plan, children: Set<Child>) -> Bool {
+  year = last.roll.year + 1
+  @roll.year == year
+    // Who is in school has nothing to do with the plan, or with any earlier one.
+    and (every child: Child {
+      @roll.pupils.has(child) == (children.has(child) and is_school_age(child, year))
+    })
+    // Those enrolled stay, unless they're transferred. The others go to their area's school.
+    and (every child, school in @roll.pupils {
+      if last.roll.pupils.has(child) and not plan.transfers.has(child.home) {
+        last.roll.pupils.get(child) == school
+      } else {
+        school == @areas.school_for(child.home)
+      }
+    })
+    // Earlier years stay as they were, and this one records how many changed schools.
+    and @history[..last.history.size] == last.history
+    and @history[last.history.size].moved == @roll.pupils.entry_list().count(pupil => {
+      last.roll.pupils.has(pupil.key) and last.roll.pupils.get(pupil.key) != pupil.value
+    })
+    // Nothing is built but what was ordered, and no order is backdated.
+    and adds_just(last.buildings, @buildings, plan.orders, year)
+    and last.is_redrawn_as(@areas, plan)
+}
+
+spec fn adds_just(before: Buildings, after: Buildings, orders: [Order], year: Int) -> Bool {
+  count = before.projects.size
+  after.projects.size == count + orders.size
+    and after.projects[..count] == before.projects
+    and every i, order in orders {
+      project = after.projects[count + i]
+      project.kind == order.kind and project.site == order.site and project.ordered == year
+    }
+}
+
+// The schools that are finished join the map. A block goes where the plan says, or else stays in
+// its area unless a new school takes it.
+spec fn Town.is_redrawn_as(self, areas: Areas, plan: Plan) -> Bool {
+  every each: Block {
+    school = areas.school_for(each)
+    areas.has_school(each)
+        == (@areas.has_school(each) or @buildings.has_school(each, @roll.year + 1))
+      and if plan.redraw.has(each) {
+        plan.redraw.get(each) == school
+      } else {
+        school == @areas.school_for(each) or not @areas.has_school(school)
+      }
+  }
+}
+
 // Next year's map and buildings. It fails if the plan isn't allowed. Schools open first, so that
 // the same plan can give them their areas.
 fn Town.planned(self, plan: Plan) -> (Areas, Buildings) {
@@ -50,15 +97,19 @@ fn Town.planned(self, plan: Plan) -> (Areas, Buildings) {
     }
   }
 
-  claim if succeeds {
-    result.1.projects == @buildings.projects + plan.projects(@year() + 1)
-  }
+  claim if succeeds { adds_just(@buildings, result.1, plan.orders, @year() + 1) }
 
   year = @year() + 1
   var areas = @areas, buildings = copy @buildings
-  for site in @buildings.schools(year) {
-    invariant every school: Block {
-      if @areas.has_school(school) { areas.has_school(school) }
+  finished = @buildings.schools(year)
+  for done, site in finished {
+    invariant every each: Block {
+      areas.has_school(each) == (@areas.has_school(each) or finished[..done].has(each))
+    }
+
+    invariant every each: Block {
+      areas.school_for(each) == @areas.school_for(each)
+        or not @areas.has_school(areas.school_for(each))
     }
 
     if not areas.has_school(site) { areas = areas.with_school(site) }
@@ -66,7 +117,7 @@ fn Town.planned(self, plan: Plan) -> (Areas, Buildings) {
 
   areas = areas.redrawn(plan.redraw)
   for done, order in plan.orders {
-    invariant buildings.projects == @buildings.projects + plan.projects(year)[..done]
+    invariant adds_just(@buildings, buildings, plan.orders[..done], year)
 
     buildings.order(order, year)
   }
@@ -91,36 +142,7 @@ pub fn Town.accepts(self, plan: Plan) -> Bool {
 pub fn Town.next_year(self, plan: Plan, children: Set<Child>) -> Town {
   // A plan that was accepted can't be refused later, whoever is born or arrives.
   claim succeeds == @accepts(plan)
-  claim if succeeds { result.year() == @year() + 1 }
-
-  // Who is in school has nothing to do with the plan, or with any earlier one.
-  claim if succeeds {
-    every child: Child {
-      result.roll.pupils.has(child) == (children.has(child) and is_school_age(child, @year() + 1))
-    }
-  }
-
-  claim if succeeds {
-    every child, school in result.roll.pupils {
-      if @roll.pupils.has(child) and not plan.transfers.has(child.home) {
-        @roll.pupils.get(child) == school
-      }
-    }
-  }
-
-  // Earlier years stay as they were, and this one records how many changed schools.
-  claim if succeeds {
-    result.history[..@history.size] == @history
-      and result.history[@history.size].moved == result.roll.moved
-  }
-
-  // Nothing is built but what was ordered, and no order is backdated.
-  claim if succeeds {
-    result.buildings.projects
-      == @buildings.projects + plan.orders.map(order => {
-        Project { kind: order.kind, site: order.site, ordered: result.year() }
-      })
-  }
+  claim if succeeds { result.follows(self, plan, children) }
 
   (areas, buildings) = @planned(plan)
   proof every_block_attends_a_school(areas)
@@ -130,5 +152,7 @@ pub fn Town.next_year(self, plan: Plan, children: Set<Child>) -> Town {
 
 // The next year, for a plan that this town accepts.
 pub fn Town.after_checked(self, plan: Plan, children: Set<Child>) -> Town {
+  claim result.follows(self, plan, children)
+
   @next_year(plan, children) catch _ { panic("the plan was checked against this same town") }
 }
