@@ -2,7 +2,8 @@
 import error
 import server/saved_state { Tx }
 import server/store
-import ./population { Population }
+import ./calendar
+import ./population { Child, Population }
 import ./town { Plan, Town }
 
 pub const max_games_each = 20
@@ -105,6 +106,39 @@ pub fn State.join(edit self, game_id: Str, member: Member) -> Game {
   game
 }
 
+// Plays the open year in every town of the game, each by its own member's plan.
+pub fn State.play_year(edit self, game_id: Str, now: Moment) {
+  claim towns_follow_their_plans(old self, self)
+
+  var game = @games.get(game_id) else panic("only a game that exists is played")
+  var world = @world_of(game_id)
+  world.population.advance()
+  world.untended = world.untended.after_checked(Plan {}, world.population.children)
+
+  keys = @towns.keys_in(:under(game_id))
+  for done, key in keys {
+    invariant every i in 0..done {
+      has_followed(old self, self, keys[i], world.population.children)
+    }
+
+    invariant every other: (Text, Text) {
+      keys[..done].has(other)
+        or (identical(@towns.row(other), (old @towns).row(other))
+          and identical(@plans.row(other), (old @plans).row(other)))
+    }
+
+    town = @towns.get(key) else panic("the town was just listed")
+    plan = @plans.get(key) else Plan {}
+    @towns.put(key, town.after_checked(plan, world.population.children))
+    @plans.remove(key)
+  }
+
+  game.years_played += 1
+  game.deadline = calendar.next_deadline(game.deadline, now)
+  @worlds.put(game_id, world)
+  @games.put(game_id, game)
+}
+
 // The last member to leave takes the game with them.
 pub fn State.leave(edit self, game_id: Str, member_id: Str) {
   State { games: _, worlds: _, towns: _, plans: _ } = self  // This has to list every table.
@@ -134,6 +168,34 @@ pub fn State.remove_member(edit self, edit tx: Tx, _member_id: Str) {
   for id in @games.all_with_key(it => it.member, tx.user_id).keys() { @leave(id, tx.user_id) }
 }
 
+spec fn was_played(before: State, after: State, game_id: Str) -> Bool {
+  before.games.row(game_id) is some(was)
+    and after.games.row(game_id) is some(game)
+    and game.years_played != was.years_played
+}
+
+// The town has followed the plan that its member had saved, and that plan is used up.
+spec fn has_followed(before: State, after: State, key: (Text, Text), children: Set<Child>) -> Bool {
+  before.towns.row(key) is some(last)
+    and after.towns.row(key) is some(town)
+    and town.follows(last, before.plans.row(key) else Plan {}, children)
+    and after.plans.row(key) is none
+}
+
+// A town changes only when its game's year is played. Then they all do, with the same children.
+spec fn towns_follow_their_plans(before: State, after: State) -> Bool {
+  every key: (Text, Text) {
+    if before.towns.row(key) is some(last) {
+      if was_played(before, after, key.0) {
+        after.worlds.row(key.0) is some(world)
+          and has_followed(before, after, key, world.population.children)
+      } else {
+        after.towns.row(key) is not some(town) or identical(town, last)
+      }
+    }
+  }
+}
+
 pub State is saved_state.Stored {
   keeps_members = true
 
@@ -161,8 +223,8 @@ pub State is saved_state.Stored {
     tx.guard_rule("years are played one at a time, up to the last", one_at_a_time)
 
     only_own_plan = plans.all_changes(before.plans, ((game_id, member_id), _, now) => {
-      was_played = games.get(game_id)?.years_played != before.games.get(game_id)?.years_played
-      member_id == tx.user_id or (now is none and was_played)
+      is_played = games.get(game_id)?.years_played != before.games.get(game_id)?.years_played
+      member_id == tx.user_id or (now is none and is_played)
     })
 
     tx.guard_rule("only its member changes a plan, until it's played", only_own_plan)
@@ -205,5 +267,9 @@ pub State is saved_state.Stored {
       games.all_new_values(before.games, game => game.members.size, size => size <= max_members),
       message: "This game is full.",
     )
+
+    if not tx.skips_proof {
+      proved require towns_follow_their_plans(before, after)
+    }
   }
 }

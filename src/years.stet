@@ -5,9 +5,7 @@ import server/jobs
 import server/saved_state { Tx }
 import server/verbs { Verbs }
 import ./access
-import ./calendar
 import ./state { database, State }
-import ./town { Plan }
 
 pub fn add_routes(edit router: http.Router<Text>) {
   router.write("POST /games/:id/years/:year/end", end_early)
@@ -27,20 +25,4 @@ fn end_early(caller: SignedIn<Text>, request: Request, id: Str, year: Int) -> Re
   })
 }
 
-fn play_year(edit state: State, edit tx: Tx, game_id: Str) {
-  var game = state.games.get(game_id) else panic("only a game that exists is played")
-  var world = state.world_of(game_id)
-  world.population.advance()
-  world.untended = world.untended.after_checked(Plan {}, world.population.children)
-
-  for member in game.members {
-    (town, plan) = (state.town_of(game_id, member.id), state.plan_of(game_id, member.id))
-    state.towns.put((game_id, member.id), town.after_checked(plan, world.population.children))
-    state.plans.remove((game_id, member.id))
-  }
-
-  game.years_played += 1
-  game.deadline = calendar.next_deadline(game.deadline, tx.now)
-  state.worlds.put(game_id, world)
-  state.games.put(game_id, game)
-}
+fn play_year(edit state: State, edit tx: Tx, game_id: Str) { state.play_year(game_id, tx.now) }
