@@ -227,7 +227,9 @@ pub State is saved_state.Stored {
       member_id == tx.user_id or (now is none and is_played)
     })
 
-    tx.guard_rule("only its member changes a plan, until it's played", only_own_plan)
+    kept_only_own_plan =
+      tx.keeps_rule("only its member changes a plan, until it's played", only_own_plan)
+    proved require kept_only_own_plan
 
     in_time = plans.all_changes(before.plans, ((game_id, _), _, now) => {
       now is none
@@ -236,7 +238,8 @@ pub State is saved_state.Stored {
           and tx.now < game.deadline)
     })
 
-    tx.guard_rule("a plan is saved only before its year's deadline", in_time)
+    kept_in_time = tx.keeps_rule("a plan is saved only before its year's deadline", in_time)
+    proved require kept_in_time
 
     // A plan that its town refused would stop the year for the whole committee.
     playable = plans.all_changes(before.plans, (key, _, now) => {
@@ -244,7 +247,9 @@ pub State is saved_state.Stored {
     })
 
     none_stale = towns.all_changes(before.towns, (key, was, _) => was is none or not plans.has(key))
-    tx.guard_rule("a saved plan is one that its town accepts", playable and none_stale)
+    kept_playable =
+      tx.keeps_rule("a saved plan is one that its town accepts", playable and none_stale)
+    proved require kept_playable
 
     none_cut_short = games.all_changes(before.games, (_, was, now) => {
       was is not some(game)
