@@ -63,21 +63,39 @@ pub fn Buildings.places(self, site: Block, year: Int) -> Int {
   })
 }
 
+// This too is README.md's table.
+pub spec fn cost_in(project: Project, year: Int) -> Int {
+  (price, upkeep) = match project.kind {
+    :portable => (250_000, 30_000)
+    :extension => (2_000_000, 60_000)
+    :school => (7_000_000, 300_000)
+  }
+
+  if project.ordered == year { return price }
+  if finished_places(project, project.site, year) > 0 { upkeep } else { 0 }
+}
+
 pub fn Buildings.cost(self, year: Int) -> Int {
+  claim result == @projects.sum(project => cost_in(project, year))
+
   prices = @projects.filter(project => project.ordered == year).sum(project => project.kind.price)
   upkeep = @projects.filter(project => project.is_in_use(year)).sum(project => project.kind.upkeep)
   prices + upkeep
 }
 
+pub spec fn is_open_school(project: Project, year: Int) -> Bool {
+  project.kind is :school and year - project.ordered >= 4
+}
+
 pub spec fn Buildings.has_school(self, site: Block, year: Int) -> Bool {
-  any project in @projects {
-    project.kind is :school and project.site == site and year - project.ordered >= 4
-  }
+  any project in @projects { is_open_school(project, year) and project.site == site }
 }
 
 // The sites of the schools that are open in this year, in the order that they were built.
 pub fn Buildings.schools(self, year: Int) -> List<Block> {
   claim every site: Block { result.has(site) == @has_school(site, year) }
+  claim result
+    == @projects.filter(project => is_open_school(project, year)).map(project => project.site)
 
   open = @projects.filter(project => project.kind is :school and project.is_in_use(year))
   open.map(project => project.site)

@@ -32,10 +32,12 @@ pub fn block_at(column: Int, row: Int) -> Block? {
 pub fn Block.column(self) -> Int { @index % columns }
 pub fn Block.row(self) -> Int { @index / columns }
 
-// Blocks that only meet at a corner don't touch.
-pub spec fn touch(a: Block, b: Block) -> Bool {
-  (a.index % columns - b.index % columns).abs() + (a.index / columns - b.index / columns).abs() == 1
+pub spec fn blocks_apart(a: Block, b: Block) -> Int {
+  (a.index % columns - b.index % columns).abs() + (a.index / columns - b.index / columns).abs()
 }
+
+// Blocks that only meet at a corner don't touch.
+pub spec fn touch(a: Block, b: Block) -> Bool { blocks_apart(a, b) == 1 }
 
 pub fn Block.neighbors(self) -> List<Block> {
   claim every other: Block { result.has(other) == touch(self, other) }
@@ -50,6 +52,8 @@ pub fn Block.neighbors(self) -> List<Block> {
 
 // The walk along the streets from the middle of one block to the middle of another.
 pub fn Block.meters_to(self, other: Block) -> Int {
+  claim result == 200 * blocks_apart(self, other)
+
   ((@column() - other.column()).abs() + (@row() - other.row()).abs()) * block_meters
 }
 

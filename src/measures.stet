@@ -1,18 +1,44 @@
 // The four measures that towns are compared on. Lower is better in each.
-import ./grid { Block }
-import ./buildings { Buildings }
+import ./grid { Block, blocks_apart }
+import ./buildings { Buildings, cost_in, finished_places, is_open_school }
 import ./roll { Roll }
 
 // What is kept of a year once it has been played.
 pub data Outcome { pupils: Int, crowding: Int, meters_walked: Int, cost: Int, moved: Int }
 
+pub spec fn pupils_too_many(school: Block, buildings: Buildings, roll: Roll) -> Int {
+  pupils = roll.pupils.entry_list().count(pupil => pupil.value == school)
+  max(pupils - buildings.projects.sum(project => finished_places(project, school, roll.year)), 0)
+}
+
+// The measures as README.md gives them to players.
+pub spec fn Outcome.measures(self, buildings: Buildings, roll: Roll) -> Bool {
+  schools = buildings.projects
+    .filter(project => is_open_school(project, roll.year))
+    .map(project => project.site)
+  @pupils == roll.pupils.size
+    and @crowding == schools.sum(school => pupils_too_many(school, buildings, roll))
+    and @meters_walked
+      == roll.pupils.entry_list().sum(pupil => 200 * blocks_apart(pupil.key.home, pupil.value))
+    and @cost == buildings.projects.sum(project => cost_in(project, roll.year))
+}
+
 // Spare places at one school don't make up for crowding at another.
 pub fn crowding_at(school: Block, buildings: Buildings, roll: Roll) -> Int {
+  claim result == pupils_too_many(school, buildings, roll)
+
   max(roll.count_at(school) - buildings.places(school, roll.year), 0)
 }
 
 pub fn Outcome.of(buildings: Buildings, roll: Roll) -> Outcome {
-  claim result.moved == roll.moved
+  claim result.measures(buildings, roll) and result.moved == roll.moved
+
+  // No school's crowding is hidden, however new it is, or however empty the others are.
+  claim every site: Block {
+    if buildings.has_school(site, roll.year) {
+      result.crowding >= pupils_too_many(site, buildings, roll)
+    }
+  }
 
   Outcome {
     pupils: roll.pupils.size,
@@ -25,8 +51,19 @@ pub fn Outcome.of(buildings: Buildings, roll: Roll) -> Outcome {
 
 pub data Measures { crowding: Int, walk: Int, cost: Int, moved: Int }
 
-// The walk is the average over all of these years' pupils, in meters. The others are totals.
+// The walk is the average over all of these years' pupils, to the nearest meter. The others are
+// totals.
+pub spec fn Measures.add_up(self, years: [Outcome]) -> Bool {
+  pupils = years.sum(year => year.pupils)
+  @crowding == years.sum(year => year.crowding)
+    and 2 * (@walk * pupils - years.sum(year => year.meters_walked)).abs() <= pupils.abs()
+    and @cost == years.sum(year => year.cost)
+    and @moved == years.sum(year => year.moved)
+}
+
 pub fn Measures.over(years: [Outcome]) -> Measures {
+  claim result.add_up(years)
+
   pupils = years.sum(year => year.pupils)
   meters = years.sum(year => year.meters_walked)
   Measures {

@@ -17,10 +17,37 @@ data Standing { member: Text, this_year: Measures, so_far: Measures, ranks: Meas
 data Report is Json { year: Int, towns: List<Standing>, untended: Results }
 
 fn results(town: Town, year: Int) -> Results {
+  claim result.this_year.add_up([town.history[year - 1]])
+  claim result.so_far.add_up(town.history[..year])
+
   Results {
     this_year: Measures.over(town.history[year - 1..year]),
     so_far: Measures.over(town.history[..year]),
   }
+}
+
+// On this measure, a town's rank is 1 more than the number of towns that have done better so far.
+spec fn are_ranked(towns: [Standing], measure: fn(Measures) -> Int) -> Bool {
+  every town in towns {
+    measure(town.ranks) == 1 + towns.count(other => measure(other.so_far) < measure(town.so_far))
+  }
+}
+
+fn standings(all: [(Text, Results)]) -> List<Standing> {
+  claim result.size == all.size
+  claim every i, town in result {
+    town.member == all[i].0
+      and town.this_year == all[i].1.this_year
+      and town.so_far == all[i].1.so_far
+  }
+
+  claim are_ranked(result, each => each.crowding) and are_ranked(result, each => each.walk)
+  claim are_ranked(result, each => each.cost) and are_ranked(result, each => each.moved)
+
+  totals = all.map(((_, each)) => each.so_far)
+  all.map(((member, Results { this_year, so_far })) => {
+    Standing { member, this_year, so_far, ranks: so_far.ranks_among(totals) }
+  })
 }
 
 fn show(caller: SignedIn<Text>, request: Request, id: Str, year: Int) -> Report {
@@ -33,11 +60,7 @@ fn show(caller: SignedIn<Text>, request: Request, id: Str, year: Int) -> Report 
     all = seat.game.members.map(
       member => (member.name, results(state.town_of(seat.game_id, member.id), year))
     )
-    totals = all.map(((_, each)) => each.so_far)
-    towns = all.map(((member, Results { this_year, so_far })) => {
-      Standing { member, this_year, so_far, ranks: so_far.ranks_among(totals) }
-    })
-
+    towns = standings(all)
     Report { year, towns, untended: results(state.world_of(seat.game_id).untended, year) }
   })
 }

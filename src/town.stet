@@ -52,8 +52,9 @@ pub spec fn Town.follows(self, last: Town, plan: Plan, children: Set<Child>) -> 
         school == @areas.school_for(child.home)
       }
     })
-    // Earlier years stay as they were, and this one records how many changed schools.
+    // Earlier years stay as they were, and this one is measured.
     and @history[..last.history.size] == last.history
+    and @history[last.history.size].measures(@buildings, @roll)
     and @history[last.history.size].moved == @roll.pupils.entry_list().count(pupil => {
       last.roll.pupils.has(pupil.key) and last.roll.pupils.get(pupil.key) != pupil.value
     })
