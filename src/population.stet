@@ -2,7 +2,7 @@
 // decision can change who is born or who arrives.
 import random { Rng }
 import server/store
-import ./grid { Block, block_count, blocks }
+import ./grid { Block, block_count, blocks, by_block }
 
 pub const first_school_age = 5
 pub const grade_count = 6  // Kindergarten, which is grade 0, and grades 1 to 5.
@@ -29,7 +29,14 @@ pub fn Child.grade_in(self, year: Int) -> Int? {
 // New housing, whose first families move in during the year that it opens.
 pub data Estate { block: Block, homes: Int, opens: Int }
 
+spec fn filled_homes(estate: Estate, year: Int) -> Int {
+  years_open = year - estate.opens + 1
+  if years_open <= 0 { 0 } else { min(60 * years_open, estate.homes) }
+}
+
 pub fn Estate.homes_filled_by(self, year: Int) -> Int {
+  claim result == filled_homes(self, year)
+
   if year < @opens { 0 } else { min(@homes, (year - @opens + 1) * homes_filled_each_year) }
 }
 
@@ -65,8 +72,18 @@ pub fn Population.new(seed: Int) -> Population {
 }
 
 pub fn Population.homes_in(self, block: Block) -> Int {
+  claim result
+    == @old_homes[block.index]
+      + @estates.sum(estate => if estate.block == block { filled_homes(estate, @year) } else { 0 })
+
   estates = @estates.filter(estate => estate.block == block)
   @old_homes[block.index] + estates.sum(estate => estate.homes_filled_by(@year))
+}
+
+pub fn Population.homes(self) -> [Int; block_count] {
+  claim every block: Block { result[block.index] == @homes_in(block) }
+
+  by_block(block => @homes_in(block))
 }
 
 pub fn Population.advance(edit self) {

@@ -3,9 +3,9 @@ import json { Json }
 import server/http { Request, SignedIn }
 import server/verbs { Verbs }
 import ./access
-import ./buildings { Kind, Project }
-import ./grid { Block, blocks }
-import ./population { Estate, oldest_age, Population }
+import ./buildings { finished_places, Kind, Project }
+import ./grid { Block, block_count, blocks }
+import ./population { Child, Estate, oldest_age, Population }
 import ./state { database }
 import ./town { Town }
 
@@ -24,30 +24,49 @@ data CensusReply is Json {
   blocks: List<BlockReply>,
 }
 
-fn block_replies(population: Population) -> List<BlockReply> {
+fn block_replies(homes: [Int; block_count], children: [Child], year: Int) -> List<BlockReply> {
+  claim result.size == block_count and counts_children(result, children, year)
+  claim every index, reply in result { reply.block.index == index and reply.homes == homes[index] }
+
   var replies = blocks.map(block => BlockReply {
     block,
-    homes: population.homes_in(block),
+    homes: homes[block.index],
     children_by_age: List.filled(oldest_age + 1, 0),
   })
 
-  for child in population.children {
-    replies[child.home.index].children_by_age[child.age_in(population.year)] += 1
+  for done, child in children {
+    invariant replies.size == block_count and counts_children(replies, children[..done], year)
+    invariant every index, reply in replies {
+      reply.block.index == index and reply.homes == homes[index]
+    }
+
+    replies[child.home.index].children_by_age[child.age_in(year)] += 1
   }
 
   replies
 }
 
+spec fn counts_children(replies: [BlockReply], children: [Child], year: Int) -> Bool {
+  every index, reply in replies {
+    reply.children_by_age.size == 11 and every age, count in reply.children_by_age {
+      count == children.count(child => child.home.index == index and year - child.born == age)
+    }
+  }
+}
+
+fn census_reply(population: Population) -> CensusReply {
+  CensusReply {
+    year: population.year,
+    births: population.births,
+    arrivals: population.arrivals,
+    estates: population.estates,
+    blocks: block_replies(population.homes(), population.children.keys(), population.year),
+  }
+}
+
 fn show_census(caller: SignedIn<Text>, request: Request, id: Str) -> CensusReply {
   database.read(request, state => {
-    population = state.world_of(access.seat(state, caller.id, id).game_id).population
-    CensusReply {
-      year: population.year,
-      births: population.births,
-      arrivals: population.arrivals,
-      estates: population.estates,
-      blocks: block_replies(population),
-    }
+    census_reply(state.world_of(access.seat(state, caller.id, id).game_id).population)
   })
 }
 
@@ -56,6 +75,15 @@ data ProjectReply { kind: Kind, site: Block, ordered: Int, opens: Int, last_year
 data TownReply is Json { year: Int, schools: List<SchoolReply>, projects: List<ProjectReply> }
 
 fn school_reply(town: Town, site: Block) -> SchoolReply {
+  claim result.site == site
+  claim result.places
+    == town.buildings.projects.sum(each => finished_places(each, site, town.year()))
+  claim result.pupils == town.roll.pupils.entry_list().count(pupil => pupil.value == site)
+  claim result.grades == town.roll.grades_at(site) and result.grades.sum() == result.pupils
+  claim every block: Block {
+    result.area.has(block) == (town.areas.school_for(block) == site)
+  }
+
   SchoolReply {
     site,
     places: town.buildings.places(site, town.year()),
@@ -66,18 +94,39 @@ fn school_reply(town: Town, site: Block) -> SchoolReply {
 }
 
 fn project_reply(project: Project) -> ProjectReply {
+  claim result.kind == project.kind
+    and result.site == project.site
+    and result.ordered == project.ordered
+
+  // It has places in just the years that the reply promises them.
+  claim every year: Int {
+    (finished_places(project, project.site, year) > 0)
+      == (result.opens <= year and year <= (result.last_year else year))
+  }
+
   Project { kind, site, ordered } = project
   ProjectReply { kind, site, ordered, opens: project.opens(), last_year: project.last_year() }
 }
 
+fn town_reply(town: Town) -> TownReply {
+  claim result.year == town.roll.year
+
+  // Every school is listed, and so every pupil is.
+  claim every site: Block {
+    result.schools.any(school => school.site == site) == town.areas.has_school(site)
+  }
+
+  ordered_in_game = town.buildings.projects.filter(project => project.ordered >= 1)
+  TownReply {
+    year: town.year(),
+    schools: town.areas.sites().map(site => school_reply(town, site)),
+    projects: ordered_in_game.map(project_reply),
+  }
+}
+
 fn show_town(caller: SignedIn<Text>, request: Request, id: Str, member: Str) -> TownReply {
-  database.read(request, state => {
-    town = access.seat(state, caller.id, id).town_of(state, member)
-    ordered_in_game = town.buildings.projects.filter(project => project.ordered >= 1)
-    TownReply {
-      year: town.year(),
-      schools: town.areas.sites().map(site => school_reply(town, site)),
-      projects: ordered_in_game.map(project_reply),
-    }
-  })
+  database.read(
+    request,
+    state => town_reply(access.seat(state, caller.id, id).town_of(state, member)),
+  )
 }
