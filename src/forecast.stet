@@ -7,7 +7,7 @@ import ./access
 import ./grid { Block }
 import ./measures
 import ./population { Child, Estate, first_school_age }
-import ./state { database }
+import ./state { database, State }
 import ./town { Plan, Town }
 
 pub fn add_routes(edit router: http.Router<Text>) { router.read("GET /games/:id/forecast", show) }
@@ -16,22 +16,24 @@ pub fn add_routes(edit router: http.Router<Text>) { router.read("GET /games/:id/
 const years_ahead = first_school_age
 
 // `new_homes` will have filled in the school's area by then. Their children aren't in `pupils`.
-data SchoolOutlook { site: Block, places: Int, pupils: Int, crowding: Int, new_homes: Int }
-data YearOutlook { year: Int, schools: List<SchoolOutlook> }
-data Forecast is Json { years: List<YearOutlook> }
+pub data SchoolOutlook { site: Block, places: Int, pupils: Int, crowding: Int, new_homes: Int }
+pub data YearOutlook { year: Int, schools: List<SchoolOutlook> }
+pub data Forecast is Json { years: List<YearOutlook> }
+
+pub fn forecast_for(state: State, member_id: Str, id: Str) -> Forecast {
+  seat = access.seat(state, member_id, id)
+  population = state.world_of(seat.game_id).population
+  forecast(
+    state.town_of(seat.game_id, seat.member_id),
+    state.plan_of(seat.game_id, seat.member_id),
+    population.children,
+    population.estates,
+    last_year: seat.game.years,
+  )
+}
 
 fn show(caller: SignedIn<Text>, request: Request, id: Str) -> Forecast {
-  database.read(request, state => {
-    seat = access.seat(state, caller.id, id)
-    population = state.world_of(seat.game_id).population
-    forecast(
-      state.town_of(seat.game_id, seat.member_id),
-      state.plan_of(seat.game_id, seat.member_id),
-      population.children,
-      population.estates,
-      last_year: seat.game.years,
-    )
-  })
+  database.read(request, state => forecast_for(state, caller.id, id))
 }
 
 // Plays the plan, and then empty ones, with the children who live here now.

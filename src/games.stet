@@ -7,7 +7,7 @@ import server/saved_state { Tx }
 import server/verbs { Verbs }
 import ./access
 import ./calendar
-import ./state { database, Game, GameName, Member, YearCount }
+import ./state { database, Game, GameName, Member, State, YearCount }
 
 pub fn add_routes(edit router: http.Router<Text>) {
   router.write("POST /games", create)
@@ -17,7 +17,7 @@ pub fn add_routes(edit router: http.Router<Text>) {
   router.write("DELETE /games/:id/me", leave)
 }
 
-data GameReply {
+pub data GameReply {
   id: Text,
   name: Text,
   years: Int,
@@ -80,17 +80,23 @@ fn join(caller: SignedIn<Text>, request: Request, given: Invitation) -> Response
   })
 }
 
-data GamesReply is Json { games: List<GameReply> }
+pub data GamesReply is Json { games: List<GameReply> }
+
+pub fn list_for(state: State, member_id: Str) -> GamesReply {
+  own = state.games.all_with_key(it => it.member, member_id).to_list()
+  GamesReply { games: own.map(((id, game)) => reply_for(id, game)) }
+}
 
 fn list(caller: SignedIn<Text>, request: Request) -> GamesReply {
-  database.read(request, state => {
-    own = state.games.all_with_key(it => it.member, caller.id).to_list()
-    GamesReply { games: own.map(((id, game)) => reply_for(id, game)) }
-  })
+  database.read(request, state => list_for(state, caller.id))
+}
+
+pub fn game_for(state: State, member_id: Str, id: Str) -> GameReply {
+  reply_for(id, access.seat(state, member_id, id).game)
 }
 
 fn show(caller: SignedIn<Text>, request: Request, id: Str) -> GameReply {
-  database.read(request, state => reply_for(id, access.seat(state, caller.id, id).game))
+  database.read(request, state => game_for(state, caller.id, id))
 }
 
 fn leave(caller: SignedIn<Text>, request: Request, id: Str) -> Response {

@@ -14,8 +14,9 @@ import ./forecast
 import ./games
 import ./map_page
 import ./plans
+import ./privacy
 import ./reports
-import ./state { database }
+import ./state { database, State }
 import ./towns
 import ./years
 

@@ -114,6 +114,10 @@ test "a refused plan names the blocks at fault, and leaves the saved one alone" 
   })
 }
 
+// A plan with all three parts. A longer one makes more requests than one simulation can hold.
+const one_of_each =
+  `{"redraw":{"D3":"F3"},"transfers":["D3"],"orders":[{"kind":"extension","site":"F3"}]}`
+
 test "the rest of the committee can't tell that Ann has a plan" with scenarios {
   set_time_limit(10m)  // It tries every number in a census in every part of every path.
   two_worlds.run(with_server, worlds => {
@@ -122,7 +126,7 @@ test "the rest of the committee can't tell that Ann has a plan" with scenarios {
     _ = worlds.secretly(
       owner: ann,
       outsiders: [bo],
-      () => ann.put("{game}/years/1/plan", extension),
+      () => ann.put("{game}/years/1/plan", one_of_each),
     )
     worlds.also_get(["{game}/years/1/plan", "{game}/towns/ann"])
   })

@@ -7,7 +7,7 @@ import ./access
 import ./grid { Block, blocks }
 import ./measures
 import ./population { Estate }
-import ./state { database }
+import ./state { database, State }
 import ./town { Town }
 
 pub fn add_routes(edit router: http.Router<Text>) {
@@ -17,12 +17,14 @@ pub fn add_routes(edit router: http.Router<Text>) {
 const style: Html = embed "map_style.html"
 const side = 90  // Of a block, in pixels.
 
+pub fn map_for(state: State, member_id: Str, id: Str, name: Str) -> Html {
+  seat = access.seat(state, member_id, id)
+  estates = state.world_of(seat.game_id).population.estates
+  draw("{seat.game.name}: {name}", seat.town_of(state, name), estates)
+}
+
 fn show(caller: SignedIn<Text>, request: Request, id: Str, member: Str) -> Response {
-  page.html(200, database.read(request, state => {
-    seat = access.seat(state, caller.id, id)
-    estates = state.world_of(seat.game_id).population.estates
-    draw("{seat.game.name}: {member}", seat.town_of(state, member), estates)
-  }))
+  page.html(200, database.read(request, state => map_for(state, caller.id, id, member)))
 }
 
 fn draw(title: Str, town: Town, estates: [Estate]) -> Html {

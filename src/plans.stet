@@ -7,7 +7,7 @@ import ./access
 import ./areas { RedrawError }
 import ./buildings { Order, OrderError }
 import ./grid { Block }
-import ./state { database }
+import ./state { database, State }
 import ./town { Plan }
 
 pub fn add_routes(edit router: http.Router<Text>) {
@@ -15,19 +15,21 @@ pub fn add_routes(edit router: http.Router<Text>) {
   router.write("PUT /games/:id/years/:year/plan", save)
 }
 
-data PlanBody is Json {
+pub data PlanBody is Json {
   redraw: Map<Block, Block> = Map(),
   transfers: Set<Block> = Set(),
   orders: List<Order> = [],
 }
 
+pub fn plan_for(state: State, member_id: Str, id: Str, year: Int) -> PlanBody {
+  seat = access.seat(state, member_id, id)
+  seat.game.check_is_open(year)
+  Plan { redraw, transfers, orders } = state.plan_of(seat.game_id, seat.member_id)
+  PlanBody { redraw, transfers, orders }
+}
+
 fn show(caller: SignedIn<Text>, request: Request, id: Str, year: Int) -> PlanBody {
-  database.read(request, state => {
-    seat = access.seat(state, caller.id, id)
-    seat.game.check_is_open(year)
-    Plan { redraw, transfers, orders } = state.plan_of(seat.game_id, seat.member_id)
-    PlanBody { redraw, transfers, orders }
-  })
+  database.read(request, state => plan_for(state, caller.id, id, year))
 }
 
 // The year is in the path so that a late plan is refused, and not used for the next year.

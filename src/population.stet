@@ -53,6 +53,11 @@ pub type Population {
 
 pub Population is store.Row
 
+// These have the same past and present, and may have any two futures.
+pub spec fn Population.differs_only_in_seed(self, other: Population) -> Bool {
+  identical(self, Population { ..other, seed: @seed })
+}
+
 // The rest of the map is fields, where the estates go up.
 fn is_in_old_town(block: Block) -> Bool { block.column() <= 6 and 1 <= block.row() <= 6 }
 

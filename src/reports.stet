@@ -5,16 +5,16 @@ import server/http { Request, SignedIn }
 import server/verbs { Verbs }
 import ./access
 import ./measures { Measures }
-import ./state { database }
+import ./state { database, State }
 import ./town { Town }
 
 pub fn add_routes(edit router: http.Router<Text>) {
   router.read("GET /games/:id/years/:year/report", show)
 }
 
-data Results { this_year: Measures, so_far: Measures }
-data Standing { member: Text, this_year: Measures, so_far: Measures, ranks: Measures }
-data Report is Json { year: Int, towns: List<Standing>, untended: Results }
+pub data Results { this_year: Measures, so_far: Measures }
+pub data Standing { member: Text, this_year: Measures, so_far: Measures, ranks: Measures }
+pub data Report is Json { year: Int, towns: List<Standing>, untended: Results }
 
 fn results(town: Town, year: Int) -> Results {
   claim result.this_year.add_up([town.history[year - 1]])
@@ -50,17 +50,20 @@ fn standings(all: [(Text, Results)]) -> List<Standing> {
   })
 }
 
-fn show(caller: SignedIn<Text>, request: Request, id: Str, year: Int) -> Report {
-  database.read(request, state => {
-    seat = access.seat(state, caller.id, id)
-    if year < 1 or year > seat.game.years_played {
-      fail error.not_found("that year hasn't been played")
-    }
+pub fn report_for(state: State, member_id: Str, id: Str, year: Int) -> Report {
+  seat = access.seat(state, member_id, id)
+  if year < 1 or year > seat.game.years_played {
+    fail error.not_found("that year hasn't been played")
+  }
 
-    all = seat.game.members.map(
-      member => (member.name, results(state.town_of(seat.game_id, member.id), year))
-    )
-    towns = standings(all)
-    Report { year, towns, untended: results(state.world_of(seat.game_id).untended, year) }
-  })
+  all = seat.game.members.map(
+    member => (member.name, results(state.town_of(seat.game_id, member.id), year))
+  )
+
+  untended = results(state.world_of(seat.game_id).untended, year)
+  Report { year, towns: standings(all), untended }
+}
+
+fn show(caller: SignedIn<Text>, request: Request, id: Str, year: Int) -> Report {
+  database.read(request, state => report_for(state, caller.id, id, year))
 }

@@ -6,7 +6,7 @@ import ./access
 import ./buildings { finished_places, Kind, Project }
 import ./grid { Block, block_count, blocks }
 import ./population { Child, Estate, oldest_age, Population }
-import ./state { database }
+import ./state { database, State }
 import ./town { Town }
 
 pub fn add_routes(edit router: http.Router<Text>) {
@@ -14,9 +14,9 @@ pub fn add_routes(edit router: http.Router<Text>) {
   router.read("GET /games/:id/towns/:member", show_town)
 }
 
-data BlockReply { block: Block, homes: Int, children_by_age: List<Int> }
+pub data BlockReply { block: Block, homes: Int, children_by_age: List<Int> }
 
-data CensusReply is Json {
+pub data CensusReply is Json {
   year: Int,
   births: Int,
   arrivals: Int,
@@ -64,15 +64,17 @@ fn census_reply(population: Population) -> CensusReply {
   }
 }
 
-fn show_census(caller: SignedIn<Text>, request: Request, id: Str) -> CensusReply {
-  database.read(request, state => {
-    census_reply(state.world_of(access.seat(state, caller.id, id).game_id).population)
-  })
+pub fn census_for(state: State, member_id: Str, id: Str) -> CensusReply {
+  census_reply(state.world_of(access.seat(state, member_id, id).game_id).population)
 }
 
-data SchoolReply { site: Block, places: Int, pupils: Int, grades: List<Int>, area: List<Block> }
-data ProjectReply { kind: Kind, site: Block, ordered: Int, opens: Int, last_year: Int? }
-data TownReply is Json { year: Int, schools: List<SchoolReply>, projects: List<ProjectReply> }
+fn show_census(caller: SignedIn<Text>, request: Request, id: Str) -> CensusReply {
+  database.read(request, state => census_for(state, caller.id, id))
+}
+
+pub data SchoolReply { site: Block, places: Int, pupils: Int, grades: List<Int>, area: List<Block> }
+pub data ProjectReply { kind: Kind, site: Block, ordered: Int, opens: Int, last_year: Int? }
+pub data TownReply is Json { year: Int, schools: List<SchoolReply>, projects: List<ProjectReply> }
 
 fn school_reply(town: Town, site: Block) -> SchoolReply {
   claim result.site == site
@@ -124,9 +126,10 @@ fn town_reply(town: Town) -> TownReply {
   }
 }
 
+pub fn town_for(state: State, member_id: Str, id: Str, name: Str) -> TownReply {
+  town_reply(access.seat(state, member_id, id).town_of(state, name))
+}
+
 fn show_town(caller: SignedIn<Text>, request: Request, id: Str, member: Str) -> TownReply {
-  database.read(
-    request,
-    state => town_reply(access.seat(state, caller.id, id).town_of(state, member)),
-  )
+  database.read(request, state => town_for(state, caller.id, id, member))
 }

@@ -1,0 +1,93 @@
+// Proves that no GET gives away another member's plan, or who will be born or arrive. Nothing calls
+// this code. Each GET's handler only passes its inputs to one of the functions in `reply_to`.
+import error
+import markup
+import ./forecast { Forecast }
+import ./games { GameReply, GamesReply }
+import ./map_page
+import ./plans { PlanBody }
+import ./population { Population }
+import ./reports { Report }
+import ./state { State, World }
+import ./town { Plan }
+import ./towns { CensusReply, TownReply }
+
+// Every GET route that reads the stored data. privacy.tests fails if one is missing.
+pub type Get =
+  | games
+  | game(id: Text)
+  | census(id: Text)
+  | town(id: Text, member: Text)
+  | map(id: Text, member: Text)
+  | plan(id: Text, year: Int)
+  | forecast(id: Text)
+  | report(id: Text, year: Int)
+
+type Outcome =
+  | games(GamesReply)
+  | game(GameReply)
+  | census(CensusReply)
+  | town(TownReply)
+  | map(Html)
+  | plan(PlanBody)
+  | forecast(Forecast)
+  | report(Report)
+  | refused(error.Error)
+
+fn reply_to(state: State, viewer: Str, get: Get) -> Outcome {
+  match get {
+    :games => :games(games.list_for(state, viewer))
+    :game(id) => :game(games.game_for(state, viewer, id))
+    :census(id) => :census(towns.census_for(state, viewer, id))
+    :town(id, member) => :town(towns.town_for(state, viewer, id, member))
+    :map(id, member) => :map(map_page.map_for(state, viewer, id, member))
+    :plan(id, year) => :plan(plans.plan_for(state, viewer, id, year))
+    :forecast(id) => :forecast(forecast.forecast_for(state, viewer, id))
+    :report(id, year) => :report(reports.report_for(state, viewer, id, year))
+  }
+}
+
+// A refusal could give a secret away too.
+fn outcome_of(state: State, viewer: Str, get: Get) -> Outcome {
+  reply_to(state, viewer, get) catch refusal { :refused(refusal) }
+}
+
+// Saving, replacing or removing a plan makes no difference to what anyone but its member is shown.
+pub fn a_plan_changes_no_other_reply(
+  edit state: State,
+  viewer: Str,
+  get: Get,
+  game_id: Text,
+  owner: Text,
+  other: Plan?,
+) -> ProofOnly<Bool> fails nothing {
+  claim result
+
+  if viewer == owner { return proof_only(true) }
+  before = outcome_of(state, viewer, get)
+  match other {
+    some(plan) => state.plans.put((game_id, owner), plan)
+    none => state.plans.remove((game_id, owner))
+  }
+
+  after = outcome_of(state, viewer, get)
+  proof_only(identical(before, after))
+}
+
+// The seed decides all that's still to come, and makes no difference to what anyone is shown.
+pub fn the_future_changes_no_reply(
+  edit state: State,
+  viewer: Str,
+  get: Get,
+  game_id: Text,
+  other: Population,
+) -> ProofOnly<Bool> fails nothing {
+  claim result
+
+  world = state.worlds.get(game_id) else return proof_only(true)
+  spec is_only_reseeded = world.population.differs_only_in_seed(other)
+  before = outcome_of(state, viewer, get)
+  state.worlds.put(game_id, World { ..world, population: other })
+  after = outcome_of(state, viewer, get)
+  proof_only(if is_only_reseeded { identical(before, after) })
+}

@@ -1,0 +1,48 @@
+// These cover what the proofs leave out: a route that they don't know of, and a write's reply.
+import json
+import server/scenarios { served_routes, stored_rows }
+import ./committee { end_year, join, sign_up, with_server }
+
+with scenarios
+
+test "the proofs know of every GET route" {
+  with_server(() => {
+    gets = served_routes().filter(((method, _)) => method == "GET").map(((_, path)) => path)
+
+    // Before you add a route here, give it a case in `Get`.
+    expect gets.sorted() == [
+      "/games", "/games/:id", "/games/:id/census", "/games/:id/forecast",
+      "/games/:id/towns/:member", "/games/:id/towns/:member/map", "/games/:id/years/:year/plan",
+      "/games/:id/years/:year/report", "/healthz",
+    ]
+  })
+}
+
+fn stored_seeds() -> List<Int> {
+  stored_rows("worlds").map(row => json.parse(row.value).at("population").at("seed").int())
+}
+
+test "each game has a seed of its own, which no write's reply shows" {
+  with_server(() => {
+    (ann, bo) = (sign_up("ann"), sign_up("bo"))
+    created = ann.post("/games", `{"name":"Millbrook"}`)
+    game = "/games/{created.text_at("id")}"
+    replies = [
+      created,
+      join(bo, created),
+      bo.put("{game}/years/1/plan", `{"transfers":["D3"]}`),
+      bo.put("{game}/years/1/plan", `{"redraw":{"J1":"B3"}}`),
+      end_year(ann, game, 1),
+      bo.delete("{game}/me"),
+      ann.post("/games", `{"name":"Millbrook"}`),
+    ]
+
+    expect replies.map(reply => reply.status()) == [201, 201, 200, 422, 204, 204, 201]
+    seeds = stored_seeds()
+    expect seeds.size == 2 and seeds[0] != seeds[1]
+    for seed in seeds {
+      expect seed > 1 << 40  // A small one could be found by trying them all against the census.
+      expect not replies.any(reply => reply.contains("{seed}") or reply.contains(seed.hex(1)))
+    }
+  })
+}
