@@ -48,6 +48,25 @@ spec fn is_complete(schools: [Block; block_count], steps: [Int; block_count]) ->
   }
 }
 
+// Each block that has been reached is in the queue once, and the first `done` of them have spread.
+spec fn is_under_way(
+  schools: [Block; block_count],
+  steps: [Int; block_count],
+  queue: [Block],
+  done: Int,
+) -> Bool {
+  0 <= done <= queue.size
+    and queue.size + steps.count(each => each == unreached) == block_count
+    and (every i in 0..block_count {
+      if schools[i].index == i { steps[i] == 0 }
+    })
+    and (every each: Block { steps[each.index] >= unreached })
+    and (every each: Block {
+      if steps[each.index] >= 0 { queue.has(each) }
+    })
+    and (every i in 0..done { has_spread(schools, steps, queue[i]) })
+}
+
 // Searches outward from every school at once, without crossing a boundary.
 fn steps_from_schools(schools: [Block; block_count]) -> [Int; block_count] {
   claim is_sound(schools, result)
@@ -71,35 +90,15 @@ fn steps_from_schools(schools: [Block; block_count]) -> [Int; block_count] {
 
   while queue.get(done) is some(block) {
     invariant is_sound(schools, steps) and every queued in queue { steps[queued.index] >= 0 }
-    invariant 0 <= done <= queue.size
-    invariant queue.size + steps.count(each => each == unreached) == block_count
-    invariant every i in 0..block_count {
-      if schools[i].index == i { steps[i] == 0 }
-    }
-
+    invariant is_under_way(schools, steps, queue, done)
+    invariant every each: Block { steps[each.index] <= done }
     decreases block_count - done
-    invariant every each: Block { unreached <= steps[each.index] <= done }
-    invariant every each: Block {
-      if steps[each.index] >= 0 { queue.has(each) }
-    }
-
-    invariant every i in 0..done { has_spread(schools, steps, queue[i]) }
 
     neighbors = block.neighbors()
     for at, next in neighbors {
-      invariant 0 <= steps[block.index] <= done
-      invariant queue.size + steps.count(each => each == unreached) == block_count
-      invariant every i in 0..block_count {
-        if schools[i].index == i { steps[i] == 0 }
-      }
-
-      invariant done < queue.size and queue[done] == block
-      invariant every each: Block { unreached <= steps[each.index] <= done + 1 }
-      invariant every each: Block {
-        if steps[each.index] >= 0 { queue.has(each) }
-      }
-
-      invariant every i in 0..done { has_spread(schools, steps, queue[i]) }
+      invariant is_under_way(schools, steps, queue, done)
+      invariant done < queue.size and queue[done] == block and 0 <= steps[block.index] <= done
+      invariant every each: Block { steps[each.index] <= done + 1 }
       invariant every seen in neighbors[..at] {
         if schools[seen.index] == schools[block.index] { steps[seen.index] >= 0 }
       }
@@ -298,6 +297,4 @@ proof fn a_new_school_strands_nobody(
   }) else return
 
   a_new_school_strands_nobody(before, site, opened, steps, schools, found, nearer)
-  prove touch(nearer, block)
-  prove nearer == site or steps[nearer.index] == unreached
 }

@@ -36,9 +36,6 @@ fn block_replies(homes: [Int; block_count], children: [Child], year: Int) -> Lis
 
   for done, child in children {
     invariant replies.size == block_count and counts_children(replies, children[..done], year)
-    invariant every index, reply in replies {
-      reply.block.index == index and reply.homes == homes[index]
-    }
 
     replies[child.home.index].children_by_age[child.age_in(year)] += 1
   }
