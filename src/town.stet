@@ -155,5 +155,16 @@ pub fn Town.next_year(self, plan: Plan, children: Set<Child>) -> Town {
 pub fn Town.after_checked(self, plan: Plan, children: Set<Child>) -> Town {
   claim result.follows(self, plan, children)
 
+  // However the map is redrawn, a family that isn't transferred keeps its child's place to the end.
+  claim every child, school in @roll.pupils {
+    if children.has(child)
+        and result.year() - child.born <= 10
+        and not plan.transfers.has(child.home) {
+      result.roll.pupils.get(child) == school
+    }
+  }
+
+  claim if plan.transfers.is_empty() { result.history[@history.size].moved == 0 }
+
   @next_year(plan, children) catch _ { panic("the plan was checked against this same town") }
 }
