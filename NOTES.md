@@ -17,6 +17,8 @@
 5. An enrolled child finishes where they are, unless I order a transfer, and then my report counts it.
 6. Each year is played once, for everyone together, with the last plan that I saved in time.
 7. Nobody else sees or changes my plan, and nobody outside the committee sees our game.
+8. No reply tells anyone who will be born or arrive. Only the estates are announced.
+9. A saved plan is one that its town accepts, so no member's plan can stop the committee's year.
 
 ## Other rules
 - Whoever has a game's invitation may join it, even someone who has left. Nobody can be expelled.

@@ -63,27 +63,52 @@ a town in which nothing was ever done.
 
 ## What's proved, checked and tested
 
-**Proved,** of the functions that play a year, whenever they return:
-- From every block, a walk leads to its school without leaving its area. An accepted redraw changes just
-  the blocks that it names.
+A proof covers the calls that return, and takes the store's word for how its tables work.
+
+**Proved of every change that a route or a job can save** (src/state.stet):
+- A town changes only when its game's year is played. Then every town of the game goes on one year, with
+  the same children, by the plan that its own member had saved, and that plan is used up.
+- Only its member saves or changes a plan, only before the year's deadline, and only if their town accepts it.
+
+**Proved of each such year** (`Town.follows` in src/town.stet):
 - Each child of 5 to 10 in the population is on the roll once, at a school that's on the map, and nobody
-  else is, whatever the plan. A school's six grades add up to its pupils.
-- No child leaves the population before finishing school.
-- An enrolled child stays at their school unless the plan transfers their block, and the year's record
-  counts everyone who changed schools.
-- A school's places are exactly those of its finished projects, by the table above. A year adds just the
-  projects that its plan ordered, dated that year.
+  else is. No child leaves the population before finishing school.
+- An enrolled child stays at their school unless the plan transfers their block. New and transferred
+  pupils go to their area's school.
+- From every block, a walk leads to its school without leaving its area. A block goes where the plan says,
+  or else stays in its area unless a new school takes it. A school joins the map in the year that it opens.
+- The year adds just the projects that its plan ordered, dated that year. A school's places are exactly
+  those of its finished projects, by the table above.
+- The year's record has the crowding of every open school, each pupil's walk, the cost by the table, and
+  everyone who changed schools. Earlier records stay as they were.
+- A plan that was accepted isn't refused when it's played, whoever is born or arrives, and the empty plan
+  is always accepted. Adding a school to the map never panics. It isn't proved that no sum overflows.
+
+**Proved of the functions that build the replies:**
+- No GET, and no GET's refusal, depends on another member's plan, or on the seed that decides future
+  births and arrivals (src/privacy.stet). That trusts each handler to pass the real caller and to send what
+  it gets, and says nothing of timing. The seed's generator isn't a cryptographic one, and nothing shows
+  that the seed can't be worked out from past years.
+- A town's reply lists every school on the map, with its area, places, pupils and grades, which add up to
+  its pupils. A project that it lists has places in just the years that it gives.
+- A census's rows have each block's homes, and its children by age.
+- A report's figures add up the town's records, and its ranks follow the figures so far.
+
+Those stop at a function's arguments and result. That a route hands it the right town and writes the
+result as JSON is only tested.
 
 **Checked on every change to the data,** which isn't saved if it fails:
-- Every town of a game is in the same year, with the same children in school.
-- Years are played one at a time, and stop at the last.
-- Only its member changes a plan, until it's played.
+- Every town of a game is in the same year, with the same children in school, including a late joiner's.
+- Years are played one at a time, and stop at the last. Only the chair ends one before its deadline.
+- The limits of 30 members and 20 games.
 
 **Only tested:**
-- That replies show those numbers faithfully, and the sums behind crowding, walks, costs, ranks and forecasts.
-- That every connected map and every allowed order is accepted, and that the limits on a block hold.
-- The births and arrivals themselves, and that a school joins the map in the year that it opens.
-- That plans are secret, and committees are kept apart.
-- That a year is played each week, once, with each plan that was saved in time, through crashes, disk
-  faults and requests that race.
+- Whole replies, against a plain model of this page (src/model.tests), in scripted and random games. That's
+  what covers the map page, the forecast's figures, the first year's map, and the untended town.
+- That a plan is saved as it was sent, that every connected map and every allowed order is accepted, that
+  the limits on a block hold, and which blocks a new school takes.
+- The births and arrivals themselves, and that each census follows from the last.
+- That a write's reply shows neither another's plan nor the seed, and that committees are kept apart.
+- That a year is played each week, and only once, through crashes, disk faults and requests that race,
+  such as the chair's against the deadline.
 - The largest game, of 30 members and 40 years, on the built server.
