@@ -90,7 +90,7 @@ A proof covers the calls that return, and takes the store's word for how its tab
   it gets, and says nothing of timing. The seed's generator isn't a cryptographic one, and nothing shows
   that the seed can't be worked out from past years.
 - A town's reply lists every school on the map, with its area, places, pupils and grades, which add up to
-  its pupils. A project that it lists has places in just the years that it gives.
+  its pupils. It lists every project that was ordered, and each has places in just the years that it gives.
 - A census's rows have each block's homes, and its children by age.
 - A report's figures add up the town's records, and its ranks follow the figures so far.
 
@@ -104,7 +104,7 @@ result as JSON is only tested.
 
 **Only tested:**
 - Whole replies, against a plain model of this page (src/model.tests), in scripted and random games. That's
-  what covers the map page, the forecast's figures, the first year's map, and the untended town.
+  what covers the map page, the forecast's figures, the areas at the start, and the untended town.
 - That a plan is saved as it was sent, that every connected map and every allowed order is accepted, that
   the limits on a block hold, and which blocks a new school takes.
 - The births and arrivals themselves, and that each census follows from the last.

@@ -157,7 +157,11 @@ pub fn Areas.school_for(self, block: Block) -> Block { @schools[block.index] }
 pub fn Areas.has_school(self, site: Block) -> Bool { @school_for(site) == site }
 
 // Where the schools stand, in the map's order.
-pub fn Areas.sites(self) -> List<Block> { blocks.filter(block => @has_school(block)) }
+pub fn Areas.sites(self) -> List<Block> {
+  claim every block: Block { result.has(block) == @has_school(block) }
+
+  blocks.filter(block => @has_school(block))
+}
 
 pub fn Areas.blocks_of(self, school: Block) -> List<Block> {
   blocks.filter(block => @school_for(block) == school)

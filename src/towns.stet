@@ -52,6 +52,12 @@ spec fn counts_children(replies: [BlockReply], children: [Child], year: Int) -> 
 }
 
 fn census_reply(population: Population) -> CensusReply {
+  claim result.blocks.size == block_count
+  claim counts_children(result.blocks, population.children.keys(), population.year)
+  claim every index, reply in result.blocks {
+    reply.block.index == index and reply.homes == population.homes_in(reply.block)
+  }
+
   CensusReply {
     year: population.year,
     births: population.births,
@@ -73,15 +79,33 @@ pub data SchoolReply { site: Block, places: Int, pupils: Int, grades: List<Int>,
 pub data ProjectReply { kind: Kind, site: Block, ordered: Int, opens: Int, last_year: Int? }
 pub data TownReply is Json { year: Int, schools: List<SchoolReply>, projects: List<ProjectReply> }
 
+spec fn SchoolReply.describes(self, town: Town) -> Bool {
+  pupils = town.roll.pupils.entry_list()
+  @places == town.buildings.projects.sum(each => finished_places(each, @site, town.roll.year))
+    and @pupils == pupils.count(pupil => pupil.value == @site)
+    and @grades.size == 6
+    and @grades.sum() == @pupils
+    and (every grade, count in @grades {
+      count == pupils.count(
+        pupil => pupil.value == @site and town.roll.year - pupil.key.born == grade + 5
+      )
+    })
+    and every block: Block { @area.has(block) == (town.areas.school_for(block) == @site) }
+}
+
+// The project has places in just the years that this promises them.
+spec fn ProjectReply.describes(self, project: Project) -> Bool {
+  @kind == project.kind
+    and @site == project.site
+    and @ordered == project.ordered
+    and every year: Int {
+      (finished_places(project, project.site, year) > 0)
+        == (@opens <= year and year <= (@last_year else year))
+    }
+}
+
 fn school_reply(town: Town, site: Block) -> SchoolReply {
-  claim result.site == site
-  claim result.places
-    == town.buildings.projects.sum(each => finished_places(each, site, town.year()))
-  claim result.pupils == town.roll.pupils.entry_list().count(pupil => pupil.value == site)
-  claim result.grades == town.roll.grades_at(site) and result.grades.sum() == result.pupils
-  claim every block: Block {
-    result.area.has(block) == (town.areas.school_for(block) == site)
-  }
+  claim result.site == site and result.describes(town)
 
   SchoolReply {
     site,
@@ -93,15 +117,7 @@ fn school_reply(town: Town, site: Block) -> SchoolReply {
 }
 
 fn project_reply(project: Project) -> ProjectReply {
-  claim result.kind == project.kind
-    and result.site == project.site
-    and result.ordered == project.ordered
-
-  // It has places in just the years that the reply promises them.
-  claim every year: Int {
-    (finished_places(project, project.site, year) > 0)
-      == (result.opens <= year and year <= (result.last_year else year))
-  }
+  claim result.describes(project)
 
   Project { kind, site, ordered } = project
   ProjectReply { kind, site, ordered, opens: project.opens(), last_year: project.last_year() }
@@ -109,6 +125,10 @@ fn project_reply(project: Project) -> ProjectReply {
 
 fn town_reply(town: Town) -> TownReply {
   claim result.year == town.roll.year
+  claim every school in result.schools { school.describes(town) }
+  spec ordered = town.buildings.projects.filter(project => project.ordered >= 1)
+  claim result.projects.size == ordered.size
+  claim every i, reply in result.projects { reply.describes(ordered[i]) }
 
   // Every school is listed, and so every pupil is.
   claim every site: Block {
