@@ -9,6 +9,11 @@ pub fn sign_up(name: Str) -> TestClient {
   as_user(name).with_login(anonymous().post("/join", "name={name}&password={name}+password", :form))
 }
 
+pub fn log_in(name: Str) -> TestClient {
+  as_user(name)
+    .with_login(anonymous().post("/login", "name={name}&password={name}+password", :form))
+}
+
 pub fn join(client: TestClient, game: Reply) -> Reply {
   client.post("/games/join", json.object().put("invitation", game.text_at("invitation")).finish())
 }

@@ -2,7 +2,7 @@
 import tasks
 import time
 import server/scenarios { checkpoint, day, move_clock, TestClient, wait }
-import ./committee { end_year, sign_up, start_game, with_server }
+import ./committee { end_year, log_in, sign_up, start_game, with_server }
 
 with scenarios
 
@@ -65,5 +65,21 @@ test "the chair, a plan and the deadline race, and the year is played once" {
     expect town.int_at("projects.size") == if statuses[1] == 200 { 1 } else { 0 }
     expect bo.get(game).text_at("open_until").starts_with("2027-03-15T09:00")
     expect not since.was_logged("only the chair ends a year")
+  })
+}
+
+test "once a clock that ran ahead is put right, the next year to open is weekly again" {
+  with_server(() => {
+    game = start_game([sign_up("ann")], years: 5)
+    move_clock(day * 3650)
+    wait(1m)  // Year 1 is played, and year 2 gets a deadline by the wrong clock.
+    move_clock(day * -3650)
+
+    ann = log_in("ann")
+    expect end_year(ann, game, 2).status() == 204
+    expect ann.get(game).text_at("open_until").starts_with("2027-03-08T09:00")
+
+    wait(day * 7)
+    expect ann.get(game).int_at("open_year") == 4
   })
 }
