@@ -261,6 +261,19 @@ pub State is saved_state.Stored {
 
     tx.guard_rule("only the chair ends a year before its deadline", none_cut_short)
 
+    on_schedule = games.all_changes(before.games, (_, was, now) => {
+      now is not some(game)
+        or if was is some(last) and last.years_played == game.years_played {
+          game.deadline == last.deadline
+        } else {
+          96h <= game.deadline - tx.now < 264h
+        }
+    })
+
+    kept_on_schedule =
+      tx.keeps_rule("a year opens with 4 to 11 days to go, and keeps its deadline", on_schedule)
+    proved require kept_on_schedule
+
     tx.guard_rule(
       "a member is in at most 20 games",
       games.count_by(it => it.member, tx.user_id) <= max_games_each,

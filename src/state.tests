@@ -2,7 +2,7 @@
 // would notice if a rule were weakened or removed.
 import ./grid { block }
 
-const deadline = Moment.epoch() + 1h
+const deadline = Moment.epoch() + 168h
 
 fn game_of(invitation: Str, ids: [Str]) -> Game {
   Game {
@@ -64,8 +64,8 @@ test "every town of a game has the same children" {
     is none
 }
 
-// Takes the sample through these years, with no plans.
-fn skip_years(edit state: State, count: Int) {
+// Takes the sample through these years, with no plans, and leaves a week for the next.
+fn skip_years(edit state: State, count: Int, now: Moment = Moment.epoch()) {
   var world = state.world_of("g")
   for _ in 0..count {
     world.population.advance()
@@ -78,7 +78,10 @@ fn skip_years(edit state: State, count: Int) {
   }
 
   state.worlds.put("g", world)
-  expect state.games.update("g", game => game.years_played += count)
+  expect state.games.update("g", game => {
+    game.years_played += count
+    game.deadline = now + 168h
+  })
 }
 
 test "years are played one at a time, up to the last" {
@@ -123,7 +126,29 @@ test "only the chair ends a year before its deadline" {
     ("", deadline, none),
   )
 
-  expect broken_rule(user_id, state => skip_years(edit state, 1), now) == broken
+  expect broken_rule(user_id, state => skip_years(edit state, 1, now), now) == broken
+}
+
+fn set_deadline(edit state: State, moment: Moment) {
+  expect state.games.update("g", game => game.deadline = moment)
+}
+
+test "a year opens with 4 to 11 days to go, and keeps its deadline" {
+  rule = "a year opens with 4 to 11 days to go, and keeps its deadline"
+  (time_left, broken) = each<(Duration, Str?)>(
+    (96h - 1ms, some(rule)),
+    (96h, none),
+    (264h - 1ms, none),
+    (264h, some(rule)),
+  )
+  expect broken_rule("ann", state => {
+    skip_years(edit state, 1)
+    set_deadline(edit state, Moment.epoch() + time_left)
+  }) == broken
+
+  expect broken_rule("ann", state => start_games(edit state, 1), now: deadline - time_left)
+    == broken
+  expect broken_rule("ann", state => set_deadline(edit state, deadline + each(-1ms, 1ms))) == rule
 }
 
 test "a saved plan is one that its town accepts" {
