@@ -19,6 +19,7 @@
 7. Nobody else sees or changes my plan, and nobody outside the committee sees our game.
 8. No reply tells anyone who will be born or arrive. Only the estates are announced.
 9. A saved plan is one that its town accepts, so no member's plan can stop the committee's year.
+10. A year opens with 4 to 11 days to go, and keeps that deadline unless the chair ends it early.
 
 ## Other rules
 - Whoever has a game's invitation may join it, even someone who has left. Nobody can be expelled.
@@ -29,4 +30,5 @@
 - No school turns a child away: pupils beyond its places are counted as crowding. A younger sibling gets no special treatment.
 - A new school opens with its own block as its area, and any blocks that this would cut off from their old school. That year's plan may give it more.
 - A member with no saved plan changes nothing that year. Someone who joins late, or rejoins, takes over a town in which nothing was ever done.
-- Years end at the time of the week (in UTC) that the game was started, and each leaves at least four days to plan unless the chair ends it early. Weeks that are missed in an outage aren't caught up.
+- Years end at the time of the week (in UTC) that the game was started. Weeks that are missed in an outage aren't caught up.
+- A year that opens while the machine's clock is wrong keeps the deadline that it was given. If that's far off, the chair ends it, and the next year is weekly again.

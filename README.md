@@ -69,6 +69,7 @@ A proof covers the calls that return, and takes the store's word for how its tab
 - A town changes only when its game's year is played. Then every town of the game goes on one year, with
   the same children, by the plan that its own member had saved, and that plan is used up.
 - Only its member saves or changes a plan, only before the year's deadline, and only if their town accepts it.
+- A year opens with 4 to 11 days to go, by the machine's clock, and its deadline is never moved.
 
 **Proved of each such year** (`Town.follows` in src/town.stet):
 - Each child of 5 to 10 in the population is on the roll once, at a school that's on the map, and nobody
