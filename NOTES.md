@@ -20,9 +20,10 @@
 8. No reply tells anyone who will be born or arrive. Only the estates are announced.
 9. A saved plan is one that its town accepts, so no member's plan can stop the committee's year.
 10. A year opens with 4 to 11 days to go, and keeps that deadline unless the chair ends it early.
+11. Nobody else takes me out of a game, or deletes my town or a game that I'm in.
 
 ## Other rules
-- Whoever has a game's invitation may join it, even someone who has left. Nobody can be expelled.
+- Whoever has a game's invitation may join it, even someone who has left.
 - The chair is the member who has been in the game longest. A game is deleted when its last member leaves.
 - A game has at most 30 members, and a member is in at most 20 games, counting finished ones.
 - Nobody moves house or leaves town. Births rise and fall over 14 years, and a new estate is announced each year, five years ahead.

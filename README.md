@@ -68,6 +68,7 @@ A proof covers the calls that return, and takes the store's word for how its tab
 **Proved of every change that a route or a job can save** (src/state.stet):
 - A town changes only when its game's year is played. Then every town of the game goes on one year, with
   the same children, by the plan that its own member had saved, and that plan is used up.
+- A member joins and leaves only by their own request, and nobody else deletes their town or their game.
 - Only its member saves or changes a plan, only before the year's deadline, and only if their town accepts it.
 - A year opens with 4 to 11 days to go, by the machine's clock, and its deadline is never moved.
 
@@ -105,7 +106,8 @@ result as JSON is only tested.
 
 **Only tested:**
 - Whole replies, against a plain model of this page (src/model.tests), in scripted and random games. That's
-  what covers the map page, the forecast's figures, the areas at the start, and the untended town.
+  what covers the map page, the forecast's figures, the areas at the start, the untended town, and that a
+  late joiner gets a copy of it.
 - That a plan is saved as it was sent, that every connected map and every allowed order is accepted, that
   the limits on a block hold, and which blocks a new school takes.
 - The births and arrivals themselves, and that each census follows from the last.

@@ -163,6 +163,11 @@ fn State.is_in_step(self, game_id: Str, town: Town) -> Bool {
   town.year() == population.year and Set.of(town.roll.pupils.keys()) == pupils
 }
 
+// A game's other members, in the order that they joined.
+fn others_in(game: Game?, besides: Str) -> List<Member> {
+  if game is some(found) { found.members.filter(member => member.id != besides) } else { [] }
+}
+
 // The library calls this as a member whose account was deleted.
 pub fn State.remove_member(edit self, edit tx: Tx, _member_id: Str) {
   for id in @games.all_with_key(it => it.member, tx.user_id).keys() { @leave(id, tx.user_id) }
@@ -221,6 +226,22 @@ pub State is saved_state.Stored {
     })
 
     tx.guard_rule("years are played one at a time, up to the last", one_at_a_time)
+
+    // A game that's deleted counts as one that everybody has left.
+    others_stay = games.all_changes(before.games, (_, was, now) => {
+      others_in(was, besides: tx.user_id) == others_in(now, besides: tx.user_id)
+    })
+
+    kept_others_stay =
+      tx.keeps_rule("a member joins and leaves only by their own request", others_stay)
+    proved require kept_others_stay
+
+    only_own_town = towns.all_changes(before.towns, ((_, member_id), _, now) => {
+      now is not none or member_id == tx.user_id
+    })
+
+    kept_only_own_town = tx.keeps_rule("only its member deletes a town", only_own_town)
+    proved require kept_only_own_town
 
     only_own_plan = plans.all_changes(before.plans, ((game_id, member_id), _, now) => {
       is_played = games.get(game_id)?.years_played != before.games.get(game_id)?.years_played

@@ -41,15 +41,15 @@ test "a member is in at most 20 games" {
     == "You're in too many games. Leave one first."
 }
 
-fn add_members(edit state: State, count: Int) {
-  expect state.games.update("g", game => {
-    for i in 0..count { game.members.push(Member { id: "{i}", name: "{i}" }) }
-  })
-}
-
 test "a game has at most 30 members" {
-  expect broken_rule("ann", state => add_members(edit state, 28)) is none
-  expect broken_rule("ann", state => add_members(edit state, 29)) == "This game is full."
+  (count, broken) = each<(Int, Str?)>((29, none), (30, some("This game is full.")))
+  ids = List.filled_by(count, i => "{i}")
+  var before = State {}
+  before.start_game("g", game_of("g", ids.map(id => id[..])), seed: 1)
+  var after = copy before, tx = saved_state.fake_tx("cy", Moment.epoch())
+  _ = after.join("g", Member { id: "cy", name: "cy" })
+  saved_state.run_rules(before, after, edit tx)
+  expect tx.broken_rule.map(rule => "{rule.text()}") == broken
 }
 
 test "every town of a game has the same children" {
@@ -98,6 +98,24 @@ test "years are played one at a time, up to the last" {
 
   expect broken_rule("", state => { _ = state.games.update("g", game => game.years_played = 1) })
     == rule
+}
+
+test "a member joins and leaves only by their own request" {
+  rule = "a member joins and leaves only by their own request"
+  cy = Member { id: "cy", name: "cy" }
+  expect broken_rule("ann", state => state.leave("g", "ann")) is none
+  expect broken_rule("bo", state => state.leave("g", "ann")) == rule
+  expect broken_rule("ann", state => { _ = state.join("g", cy) }) == rule
+  expect broken_rule("ann", state => state.games.remove("g")) == rule
+
+  // Nor can anyone make another member the chair.
+  expect broken_rule("cy", state => { _ = state.games.update("g", game => game.members.reverse()) })
+    == rule
+}
+
+test "only its member deletes a town" {
+  expect broken_rule(each("bo", ""), state => state.towns.remove(("g", "ann")))
+    == "only its member deletes a town"
 }
 
 test "only its member changes a plan" {
