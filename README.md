@@ -68,13 +68,14 @@ A proof covers the calls that return, and takes the store's word for how its tab
 **Proved of every change that a route or a job can save** (src/state.stet):
 - A town changes only when its game's year is played. Then every town of the game goes on one year, with
   the same children, by the plan that its own member had saved, and that plan is used up.
+- No child leaves the population before finishing school.
 - A member joins and leaves only by their own request, and nobody else deletes their town or their game.
 - Only its member saves or changes a plan, only before the year's deadline, and only if their town accepts it.
 - A year opens with 4 to 11 days to go, by the machine's clock, and its deadline is never moved.
 
 **Proved of each such year** (`Town.follows` in src/town.stet):
 - Each child of 5 to 10 in the population is on the roll once, at a school that's on the map, and nobody
-  else is. No child leaves the population before finishing school.
+  else is.
 - An enrolled child stays at their school unless the plan transfers their block. New and transferred
   pupils go to their area's school.
 - From every block, a walk leads to its school without leaving its area. A block goes where the plan says,

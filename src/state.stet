@@ -201,6 +201,17 @@ spec fn towns_follow_their_plans(before: State, after: State) -> Bool {
   }
 }
 
+// No child vanishes from a game before they've finished school.
+spec fn children_stay(before: State, after: State) -> Bool {
+  every game_id: Text {
+    if before.worlds.row(game_id) is some(was) and after.worlds.row(game_id) is some(world) {
+      every child in was.population.children {
+        if world.population.year - child.born <= 10 { world.population.children.has(child) }
+      }
+    }
+  }
+}
+
 pub State is saved_state.Stored {
   keeps_members = true
 
@@ -309,6 +320,7 @@ pub State is saved_state.Stored {
 
     if not tx.skips_proof {
       proved require towns_follow_their_plans(before, after)
+      proved require children_stay(before, after)
     }
   }
 }
