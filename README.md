@@ -90,8 +90,8 @@ A proof covers the calls that return, and takes the store's word for how its tab
 **Proved of the functions that build the replies:**
 - No GET, and no GET's refusal, depends on another member's plan, or on the seed that decides future
   births and arrivals (src/privacy.stet). That trusts each handler to pass the real caller and to send what
-  it gets, and says nothing of timing. The seed's generator isn't a cryptographic one, and nothing shows
-  that the seed can't be worked out from past years.
+  it gets, and says nothing of timing. The seed's generator isn't a cryptographic one. A census is enough
+  to check a guess at the seed, and nothing shows that there's no shortcut to trying all 2^63.
 - A town's reply lists every school on the map, with its area, places, pupils and grades, which add up to
   its pupils. It lists every project that was ordered, and each has places in just the years that it gives.
 - A census's rows have each block's homes, and its children by age.
