@@ -29,3 +29,20 @@ pub fn start_game(people: [TestClient], years: Int = 3) -> Text {
 pub fn end_year(chair: TestClient, game: Str, year: Int) -> Reply {
   chair.post("{game}/years/{year}/end", "")
 }
+
+pub fn leave(member: TestClient, game: Str) { expect member.delete("{game}/me").status() == 204 }
+
+pub fn order(member: TestClient, game: Str, year: Int, kind: Str, site: Str) {
+  orders = json.object().put("kind", kind).put("site", site).finish()
+  expect member.put("{game}/years/{year}/plan", "\{\"orders\":[{orders}]}").status() == 200
+}
+
+// Ann and Bo have played two years. In the first, she ordered a portable and he an extension.
+pub fn two_years_in(years: Int = 4) -> (TestClient, TestClient, Text) {
+  (ann, bo) = (sign_up("ann"), sign_up("bo"))
+  game = start_game([ann, bo], years)
+  order(ann, game, 1, "portable", "B3")
+  order(bo, game, 1, "extension", "F3")
+  for year in 1..=2 { expect end_year(ann, game, year).status() == 204 }
+  (ann, bo, game)
+}
