@@ -2,13 +2,20 @@
 import json
 import random { Rng }
 import server/scenarios { TestClient, kill, start }
-import ./committee { end_year, join, sign_up, start_game, with_server }
-import ./model { Census, Order, Plan, Square, Town }
+import ./committee { end_year, join, leave, sign_up, start_game, with_server }
+import ./model { Census, Order, Plan, Report, Square, Town }
 
 data Player { name: Text, client: TestClient, town: Town, plan: Plan = Plan {} }
 
-// The first player is the chair.
-data Game { path: Text, years: Int, census: Census, players: List<Player>, untended: Town }
+data Game {
+  path: Text,
+  years: Int,
+  census: Census,
+  players: List<Player>,  // The first is the chair.
+  leavers: List<Player> = [],
+  untended: Town,
+  reports: List<Report> = [],  // Each is written once, as its year is played.
+}
 
 fn Game.new(names: [Str], years: Int) -> Game {
   clients = names.map(name => sign_up(name))
@@ -52,8 +59,15 @@ fn Game.play_year(edit self) {
       else panic("only an allowed plan is kept")
   }
 
-  @untended = @untended.next_year(Plan {}, @census) else panic("the empty plan is allowed")
+  for edit leaver in @leavers { leaver.town = left_alone(leaver.town, @census) }
+  @untended = left_alone(@untended, @census)
+  towns = @players.map(player => (player.name, player.town))
+  @reports.push(model.report(@census.year, towns, @untended))
   @compare()
+}
+
+fn left_alone(town: Town, census: Census) -> Town {
+  town.next_year(Plan {}, census) else panic("the empty plan is allowed")
 }
 
 fn Game.compare(self) {
@@ -62,9 +76,12 @@ fn Game.compare(self) {
     compare_map(@read("towns/{player.name}/map"), player.town, @census)
   }
 
-  towns = @players.map(player => (player.name, player.town))
-  for year in 1..=@census.year {
-    expect @read("years/{year}/report") == json.encode(model.report(year, towns, @untended))
+  for leaver in @leavers {
+    expect @players[0].client.get("{@path}/towns/{leaver.name}").status() == 404
+  }
+
+  for report in @reports {
+    expect @read("years/{report.year}/report") == json.encode(report)
   }
 }
 
@@ -204,12 +221,24 @@ fn random_plan(edit rng: Rng, town: Town) -> Plan {
   plan
 }
 
-// Whoever comes back takes over the untended town, with no plan, and is the newest member.
-fn Game.leave_and_rejoin(edit self, player: Int) {
-  leaver = @players.remove(player)
-  expect leaver.client.delete("{@path}/me").status() == 204
-  expect join(leaver.client, @players[0].client.get(@path)).status() == 201
-  @players.push(Player { name: leaver.name, client: leaver.client, town: @untended })
+fn Game.admit(edit self, player: Player) {
+  expect join(player.client, @players[0].client.get(@path)).status() == 201
+  @players.push(player)
+}
+
+// A leaver loses their plan and keeps their town. Only a newcomer takes over the untended one.
+fn Game.come_or_go(edit self, edit rng: Rng) {
+  known = (@players + @leavers).map(player => player.name)
+  name = ["ann", "bo", "cy", "di"][rng.below(4)]
+  if not known.has(name) {
+    @admit(Player { name, client: sign_up(name), town: @untended })
+  } else if @leavers.find_where(leaver => leaver.name == name) is some(at) {
+    @admit(@leavers.remove(at))
+  } else if @players.size > 1 and @players.find_where(player => player.name == name) is some(at) {
+    leaver = @players.remove(at)
+    leave(leaver.client, @path)
+    @leavers.push(Player { ..leaver, plan: Plan {} })
+  }
 }
 
 test "a game of random plans, crashes and comings and goings goes as the model says" (seed: u32)
@@ -219,11 +248,11 @@ test "a game of random plans, crashes and comings and goings goes as the model s
     var game = Game(["ann", "bo"], years: 8), rng = random.new(seed), taken = 0
     for _ in 0..8 {
       for _ in 0..4 {
-        player = rng.below(2)
+        player = rng.below(game.players.size)
         if game.save(player, random_plan(edit rng, game.players[player].town)) { taken += 1 }
       }
 
-      if rng.chance(0.15) { game.leave_and_rejoin(rng.below(2)) }
+      for _ in 0..rng.below(4) { game.come_or_go(edit rng) }
       if rng.chance(0.15) {
         kill()
         start([])
@@ -232,6 +261,8 @@ test "a game of random plans, crashes and comings and goings goes as the model s
       game.play_year()
     }
 
+    for _ in 0..3 { game.come_or_go(edit rng) }
+    game.compare()
     expect taken > 0
   })
 }

@@ -5,7 +5,7 @@ import server/http { Request, SignedIn }
 import server/verbs { Verbs }
 import ./access
 import ./measures { Measures }
-import ./state { database, State }
+import ./state { database, keeps_the_past, State }
 import ./town { Town }
 
 pub fn add_routes(edit router: http.Router<Text>) {
@@ -66,4 +66,30 @@ pub fn report_for(state: State, member_id: Str, id: Str, year: Int) -> Report {
 
 fn show(caller: SignedIn<Text>, request: Request, id: Str, year: Int) -> Report {
   database.read(request, state => report_for(state, caller.id, id, year))
+}
+
+spec fn Report.reads_as(self, earlier: Report) -> Bool {
+  @year == earlier.year
+    and @untended == earlier.untended
+    and @towns.size == earlier.towns.size
+    and every i, row in @towns { row == earlier.towns[i] }
+}
+
+// Once one member has read a report, every member reads the same after any change, since
+// `State.rules` proves that each keeps the past. Nothing calls this.
+pub fn a_report_is_final(
+  before: State,
+  after: State,
+  first_reader: Str,
+  reader: Str,
+  id: Text,
+  year: Int,
+) -> ProofOnly<Bool> fails nothing {
+  claim result
+
+  spec is_allowed = keeps_the_past(before, after, id)
+  earlier = report_for(before, first_reader, id, year) catch _ { return proof_only(true) }
+  _ = access.seat(after, reader, id) catch _ { return proof_only(true) }
+  report = report_for(after, reader, id, year) catch _ { return proof_only(not is_allowed) }
+  proof_only(if is_allowed { report.reads_as(earlier) })
 }

@@ -212,6 +212,26 @@ spec fn children_stay(before: State, after: State) -> Bool {
   }
 }
 
+spec fn has_record_of(town: Town, earlier: Town) -> Bool {
+  earlier.history.size <= town.history.size
+    and town.history[..earlier.history.size] == earlier.history
+}
+
+// For as long as a game lasts, nothing that has been played in it is lost or rewritten.
+pub spec fn keeps_the_past(before: State, after: State, game_id: Text) -> Bool {
+  if before.games.row(game_id) is some(was) and after.games.row(game_id) is some(game) {
+    was.years_played <= game.years_played
+      and (if before.worlds.row(game_id) is some(last) {
+        after.worlds.row(game_id) is some(world) and has_record_of(world.untended, last.untended)
+      })
+      and every member_id: Text {
+        if before.towns.row((game_id, member_id)) is some(last) {
+          after.towns.row((game_id, member_id)) is some(town) and has_record_of(town, last)
+        }
+      }
+  }
+}
+
 pub State is saved_state.Stored {
   keeps_members = true
 
@@ -321,6 +341,7 @@ pub State is saved_state.Stored {
     if not tx.skips_proof {
       proved require towns_follow_their_plans(before, after)
       proved require children_stay(before, after)
+      proved require every game_id: Text { keeps_the_past(before, after, game_id) }
     }
   }
 }
