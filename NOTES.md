@@ -8,9 +8,6 @@
   which is 5 to 10 (kindergarten to grade 5). Younger children are counted by block and age.
 - **Who wins?** The spec names four measures and no way to weigh them, so a report ranks the towns
   on each and names no overall winner. There's no budget either: cost is one of the measures.
-- **Should a report be final?** It isn't: it ranks whoever is a member now. So a member who leaves
-  and rejoins, even after the last year, trades their record for the untended town's, and the ranks
-  of past years change. We could keep a leaver's town, and close a game to joiners once it's over.
 - **Should a committee be able to shut someone out?** It can't. An invitation never changes, so
   anyone who has had it can come back and see the game. We could let the chair replace it.
 - **Should a year wait for those who had no chance to plan?** It doesn't. The chair may end it as
@@ -30,16 +27,19 @@
 8. No reply tells anyone who will be born or arrive. Only the estates are announced.
 9. A saved plan is one that its town accepts, so no member's plan can stop the committee's year.
 10. A year opens with 4 to 11 days to go, and keeps that deadline unless the chair ends it early.
-11. Nobody else takes me out of a game, or deletes my town or a game that I'm in.
+11. Nobody else takes me out of a game, or deletes a game that I'm in. My town lasts as long as its game.
+12. Once a year is played, its report never changes.
+13. Nobody sheds or swaps their town by leaving and coming back.
 
 ## Other rules
 - Whoever has a game's invitation may join it, even someone who has left.
-- The chair is the member who has been in the game longest. A game is deleted when its last member leaves.
+- The chair is the member who has been in the game longest since they last joined. A game is deleted when its last member leaves, along with the towns of all who left before.
 - A game has at most 30 members, and a member is in at most 20 games, counting finished ones.
 - Nobody moves house or leaves town. Births rise and fall over 14 years, and a new estate is announced each year, five years ahead.
 - An order can't be canceled once its year is played, and no school closes. Rooms may be ordered for a school that's still being built, if they won't open before it does. An order is accepted and paid for even if the game will end before it opens.
 - No school turns a child away: pupils beyond its places are counted as crowding. A younger sibling gets no special treatment.
 - A new school opens with its own block as its area, and any blocks that this would cut off from their old school. That year's plan may give it more. Schools that open in one year do so in the order of their plan's `orders`.
-- A member with no saved plan changes nothing that year. Someone who joins late, or rejoins, takes over a town in which nothing was ever done.
+- A member with no saved plan changes nothing that year.
+- In a game that was stored before reports were final, the years played by then list those who were its members at the upgrade.
 - Years end at the time of the week (in UTC) that the game was started. Weeks that are missed in an outage aren't caught up.
 - A year that opens while the machine's clock is wrong keeps the deadline that it was given. If that's far off, the chair ends it, and the next year is weekly again.

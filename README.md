@@ -44,16 +44,21 @@ A plan has three parts, all optional. It takes effect in the year that it's for.
 A report has four measures, for the year and for the game so far, and ranks the members on the latter.
 Lower is better. `crowding` is pupils beyond their own school's places, `walk` is the average pupil's
 walk in meters, `cost` is in dollars, and `moved` is children made to change schools. `untended` shows
-a town in which nothing was ever done.
+a town in which nothing was ever done. A report is final: it lists those who were members when its year
+was played, in their order then, and ranks just them. Any member may read it, even one who joined later.
+
+Someone who joins late takes over the untended town. A leaver loses their saved plan and their access, but
+their town goes on each year with no plan, out of sight and out of new reports. If they rejoin, they get it
+back with its whole record, and are last in line for the chair.
 
 | Route | What it does |
 |-|-|
 | `POST /join`, `POST /login` | Take a `name` and a `password`, and return a bearer `token` |
-| `POST /logout`, `DELETE /me` | End the session, or delete the account (with its `password`) and its towns |
+| `POST /logout`, `DELETE /me` | End the session, or delete the account (with its `password`), which leaves its games |
 | `POST /games` | Starts a game, with a `name` and 1 to 40 `years` (15 by default) |
 | `POST /games/join` | Joins a game by its `invitation` |
 | `GET /games`, `GET /games/:id` | Your games, with their members, invitation, `open_year` and `open_until` |
-| `DELETE /games/:id/me` | Leaves a game, and deletes your town |
+| `DELETE /games/:id/me` | Leaves a game |
 | `GET /games/:id/census` | Each block's homes and children by age from 0, and the estates, built or announced |
 | `GET /games/:id/towns/:member` | A member's schools, grades, areas and projects. Add `/map` for a page |
 | `PUT`, `GET /games/:id/years/:year/plan` | Your plan for the open year. A 422 names the `blocks` at fault, and a 409 means that the year isn't open |
@@ -69,7 +74,10 @@ A proof covers the calls that return, and takes the store's word for how its tab
 - A town changes only when its game's year is played. Then every town of the game goes on one year, with
   the same children, by the plan that its own member had saved, and that plan is used up.
 - No child leaves the population before finishing school.
-- A member joins and leaves only by their own request, and nobody else deletes their town or their game.
+- A member joins and leaves only by their own request, and nobody else deletes a game that they're in.
+- A town is deleted only with its game, so nobody sheds or swaps theirs by leaving and coming back.
+- A year's report lists just those who were members when it was played, in order, each with their own
+  town's figures. After any change, it reads the same to every member (src/reports.stet).
 - Only its member saves or changes a plan, only before the year's deadline, and only if their town accepts it.
 - A year opens with 4 to 11 days to go, by the machine's clock, and its deadline is never moved.
 

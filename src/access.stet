@@ -9,7 +9,7 @@ pub check Seat { pub game_id: Text, pub member_id: Text, pub game: Game }
 
 // Another committee's game gets 404, as if it didn't exist.
 pub fn seat(state: State, member_id: Str, game_id: Str) -> Seat {
-  claim if succeeds { result.game.members.any(member => member.id == member_id) }
+  claim if succeeds { result.game.members.any(member => member == member_id) }
 
   game = error.found(state.games.get(game_id))
   if not game.has_member(member_id) { fail error.not_found() }
@@ -17,15 +17,16 @@ pub fn seat(state: State, member_id: Str, game_id: Str) -> Seat {
 }
 
 pub fn Seat.check_is_chair(self) {
-  if @game.members[0].id != @member_id {
+  if @game.members[0] != @member_id {
     fail error.forbidden("only the chair may do that", code: "not_chair")
   }
 }
 
 // Members may look at each other's towns, which show only the years that have been played.
+// Nobody sees a leaver's.
 pub fn Seat.town_of(self, state: State, name: Str) -> Town {
-  member = error.found(@game.members.first_where(each => each.name == name))
-  state.town_of(@game_id, member.id)
+  member = error.found(@game.members.first_where(each => @game.name_of(each) == name))
+  state.town_of(@game_id, member)
 }
 
 // Returns the game that an invitation is to, and its id. Whoever has the invitation may join.

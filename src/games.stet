@@ -37,7 +37,7 @@ fn reply_for(id: Str, game: Game) -> GameReply {
     open_year: game.open_year(),
     open_until: game.open_until(),
     invitation: game.invitation,
-    members: game.members.map(each => each.name),
+    members: game.members.map(each => game.name_of(each)),
   }
 }
 
@@ -50,12 +50,13 @@ data NewGame is Json { name: GameName, years: YearCount = 15 }
 
 fn create(caller: SignedIn<Text>, request: Request, new: NewGame) -> Response {
   database.write(request, caller, (state, tx) => {
-    id = tx.new_id()
+    (id, chair) = (tx.new_id(), calling_member(tx))
     game = Game {
       name: new.name,
       years: new.years,
       invitation: codec.hex(Random.bytes(16)),
-      members: [calling_member(tx)],
+      names: Map.of_pairs([(chair.id, chair.name)]),
+      members: [chair.id],
       deadline: tx.now + calendar.week,
     }
 

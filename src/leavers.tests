@@ -1,7 +1,7 @@
 // What becomes of towns and reports as members come and go.
-import json
-import server/scenarios { TestClient, kill, start }
-import ./committee { join, leave, sign_up, two_years_in, with_server }
+import tasks
+import server/scenarios { TestClient, kill, start, stored_rows }
+import ./committee { end_year, join, leave, order, sign_up, start_game, two_years_in, with_server }
 
 with scenarios
 
@@ -46,5 +46,81 @@ test "a member who leaves and comes back has the town that they left" {
     expect join(bo, ann.get(game)).status() == 201
     expect costs(ann, game, 2) == ["ann 2,680,000 #1", "bo 4,400,000 #2"]
     expect bo.get("{game}/towns/bo").body == town
+  })
+}
+
+test "a leaver's town goes on without their plan, and is in no report until they're back" {
+  with_server(() => {
+    (ann, bo, game) = two_years_in()
+    order(bo, game, 3, "portable", "F3")
+    leave(bo, game)
+    expect join(sign_up("cy"), ann.get(game)).status() == 201
+    expect end_year(ann, game, 3).status() == 204
+    third: List<Text> = ["ann 3,910,000 #2", "cy 3,600,000 #1"]
+    expect costs(ann, game, 3) == third
+    for page in ["towns/bo", "towns/bo/map"] { expect ann.get("{game}/{page}").status() == 404 }
+
+    expect join(bo, ann.get(game)).status() == 201
+    town = bo.get("{game}/towns/bo")
+    expect town.text_at("schools.1.site") == "F3" and town.int_at("schools.1.places") == 500
+    expect end_year(ann, game, 4).status() == 204
+    expect costs(ann, game, 4) == ["ann 5,140,000 #2", "cy 4,800,000 #1", "bo 6,920,000 #3"]
+    expect costs(bo, game, 3) == third
+  })
+}
+
+test "whoever comes back is last in line for the chair, and last in new reports" {
+  with_server(() => {
+    (ann, bo, game) = two_years_in()
+    leave(ann, game)
+    expect join(ann, bo.get(game)).json_at("members") == `["bo","ann"]`
+    expect end_year(ann, game, 3).status() == 403
+    expect end_year(bo, game, 3).status() == 204
+    expect costs(ann, game, 2) == ["ann 2,680,000 #1", "bo 4,400,000 #2"]
+    expect costs(ann, game, 3) == ["bo 5,660,000 #2", "ann 3,910,000 #1"]
+  })
+}
+
+test "leaving frees one of a member's 20 games, and coming back takes one" {
+  with_server(() => {
+    (ann, bo) = (sign_up("ann"), sign_up("bo"))
+    game = start_game([ann, bo])
+    for _ in 0..19 { _ = start_game([bo]) }
+    leave(bo, game)
+    last = start_game([bo])
+    expect join(bo, ann.get(game)).status() == 409
+    leave(bo, last)
+    expect join(bo, ann.get(game)).status() == 201
+  })
+}
+
+test "the last member to leave takes the game with them, and every leaver's town" {
+  with_server(() => {
+    (ann, bo, game) = two_years_in()
+    invited = ann.get(game)
+    for member in [bo, ann] { leave(member, game) }
+    expect join(bo, invited).status() == 404
+    for name in ["games", "worlds", "towns", "plans"] { expect stored_rows(name).is_empty() }
+  })
+}
+
+test "a report that was read as people came and went is the one that stays" {
+  with_server(() => {
+    (ann, bo, game) = two_years_in()
+    (cy, invited) = (sign_up("cy"), ann.get(game))
+    seen = simulate(only: [], () => tasks.map_index(3, i => {
+      match i {
+        0 => leave(bo, game)
+        1 => expect join(cy, invited).status() == 201
+        else => expect end_year(ann, game, 3).status() == 204
+      }
+
+      ann.get("{game}/years/3/report")
+    }))
+
+    expect join(bo, invited).status() == 201
+    report = bo.get("{game}/years/3/report").body
+    expect seen[2].body == report and seen.all(each => each.status() == 404 or each.body == report)
+    expect bo.get("{game}/towns/bo").int_at("schools.1.places") == 500
   })
 }

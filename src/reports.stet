@@ -50,14 +50,31 @@ fn standings(all: [(Text, Results)]) -> List<Standing> {
   })
 }
 
+// The report has a row for each member on that year's roster, in order, from their own town.
+spec fn Report.lists_roster(self, state: State, id: Text) -> Bool {
+  state.games.row(id) is some(game)
+    and 1 <= @year <= game.rosters.size
+    and @towns.size == game.rosters[@year - 1].size
+    and every i, row in @towns {
+      member = game.rosters[@year - 1][i]
+      game.names.get(member) == row.member
+        and state.towns.row((id, member)) is some(town)
+        and @year <= town.history.size
+        and row.this_year == Measures.over(town.history[@year - 1..@year])
+        and row.so_far == Measures.over(town.history[..@year])
+    }
+}
+
 pub fn report_for(state: State, member_id: Str, id: Str, year: Int) -> Report {
+  claim if succeeds { result.year == year and result.lists_roster(state, id) }
+
   seat = access.seat(state, member_id, id)
-  if year < 1 or year > seat.game.years_played {
+  if year < 1 or year > seat.game.years_played() {
     fail error.not_found("that year hasn't been played")
   }
 
-  all = seat.game.members.map(
-    member => (member.name, results(state.town_of(seat.game_id, member.id), year))
+  all = seat.game.rosters[year - 1].map(
+    member => (seat.game.name_of(member), results(state.town_of(seat.game_id, member), year))
   )
 
   untended = results(state.world_of(seat.game_id).untended, year)
@@ -91,5 +108,23 @@ pub fn a_report_is_final(
   earlier = report_for(before, first_reader, id, year) catch _ { return proof_only(true) }
   _ = access.seat(after, reader, id) catch _ { return proof_only(true) }
   report = report_for(after, reader, id, year) catch _ { return proof_only(not is_allowed) }
+  prove if is_allowed { report.untended == earlier.untended }
+  prove if is_allowed { report.towns.size == earlier.towns.size }
+  prove if is_allowed {
+    every i, row in report.towns { row.member == earlier.towns[i].member }
+  }
+
+  prove if is_allowed {
+    every i, row in report.towns { row.so_far == earlier.towns[i].so_far }
+  }
+
+  prove if is_allowed {
+    every i, row in report.towns { row.this_year == earlier.towns[i].this_year }
+  }
+
+  prove if is_allowed {
+    every i, row in report.towns { row.ranks == earlier.towns[i].ranks }
+  }
+
   proof_only(if is_allowed { report.reads_as(earlier) })
 }

@@ -14,21 +14,57 @@ pub type YearCount = Int where 1 <= it <= 40
 
 pub data Member { id: Text, name: Text }
 
-// The members are in the order that they joined, and the first of them is the chair.
 pub data Game {
+  name: GameName,
+  years: YearCount,
+  invitation: Text,
+  names: Map<Text, Text>,  // Of everyone who has ever joined, by id.
+  // Those who are in it now, by when they last joined. The first is the chair.
+  members: List<Text>,
+  rosters: List<List<Text>> = [],  // The members as each year was played, from year 1 on.
+  deadline: Moment,                // When the open year ends, if there is one.
+}
+
+// A game as it was saved before it had rosters, when every report listed its present members.
+data GameV1 {
   name: GameName,
   years: YearCount,
   invitation: Text,
   members: List<Member>,
   years_played: Int = 0,
-  deadline: Moment,  // When the open year ends, if there is one.
+  deadline: Moment,
+} where 0 <= years_played <= years
+
+pub GameV1 is store.Row
+
+pub Game is store.Row {
+  version = 2
+
+  fn upgrade(take old: GameV1) -> Game {
+    members = old.members.map(member => member.id)
+    Game {
+      name: old.name,
+      years: old.years,
+      invitation: old.invitation,
+      names: Map.of(old.members, member => (member.id, member.name)),
+      members,
+      rosters: List.filled(old.years_played, members),
+      deadline: old.deadline,
+    }
+  }
 }
 
-pub fn Game.has_member(self, id: Str) -> Bool { @members.any(member => member.id == id) }
+pub fn Game.has_member(self, id: Str) -> Bool { @members.any(member => member == id) }
+
+pub fn Game.name_of(self, id: Str) -> Text {
+  @names.get(id) else panic("whoever joined has a name")
+}
+
+pub fn Game.years_played(self) -> Int { @rosters.size }
 
 // The year being planned, or none once the game is over.
 pub fn Game.open_year(self) -> Int? {
-  if @years_played < @years { @years_played + 1 } else { none }
+  if @years_played() < @years { @years_played() + 1 } else { none }
 }
 
 pub fn Game.open_until(self) -> Moment? { @open_year().map(_ => @deadline) }
@@ -41,7 +77,7 @@ pub fn Game.check_is_open(self, year: Int) {
 
 // The year may be played a little after its deadline, but the deadline still holds.
 pub fn Game.check_takes_plans(self, year: Int, now: Moment) {
-  claim succeeds == (year == @years_played + 1 and year <= @years and now < @deadline)
+  claim succeeds == (year == @years_played() + 1 and year <= @years and now < @deadline)
 
   @check_is_open(year)
   if now >= @deadline {
@@ -59,7 +95,7 @@ pub GameIndexes is store.Indexes<Text, Game> {
   fn add_keys(edit self, _id: Text, game: Game) {
     @invitation.add_unique(game.invitation)
     @deadline.add(game.open_until())
-    for member in game.members { @member.add(member.id) }
+    for member in game.members { @member.add(member) }
   }
 }
 
@@ -69,7 +105,7 @@ pub data World { population: Population, untended: Town }
 pub type State {
   pub games: store.Table<Text, Game, store.InMemory, GameIndexes> = store.Table(),
   pub worlds: store.Table<Text, World> = store.Table(),        // By game.
-  pub towns: store.Table<(Text, Text), Town> = store.Table(),  // By game and member.
+  pub towns: store.Table<(Text, Text), Town> = store.Table(),  // By game and whoever has joined it.
   pub plans: store.Table<(Text, Text), Plan> = store.Table(),  // The same, for the open year.
 }
 
@@ -82,7 +118,7 @@ pub fn State.world_of(self, game_id: Str) -> World {
 }
 
 pub fn State.town_of(self, game_id: Str, member_id: Str) -> Town {
-  @towns.get((game_id, member_id)) else panic("every member has a town")
+  @towns.get((game_id, member_id)) else panic("whoever joined has a town")
 }
 
 pub fn State.plan_of(self, game_id: Str, member_id: Str) -> Plan {
@@ -92,21 +128,26 @@ pub fn State.plan_of(self, game_id: Str, member_id: Str) -> Plan {
 pub fn State.start_game(edit self, game_id: Str, game: Game, seed: Int) {
   population = Population(seed)
   untended = Town(population.children)
-  for member in game.members { @towns.insert((game_id, member.id), untended) }
+  for member in game.members { @towns.insert((game_id, member), untended) }
   @worlds.insert(game_id, World { population, untended })
   @games.insert(game_id, game)
 }
 
-// Someone who joins late takes over the untended town, so they've had the same children too.
+// Someone who comes back still has their town. A newcomer takes over the untended one, so they've
+// had the same children too.
 pub fn State.join(edit self, game_id: Str, member: Member) -> Game {
   var game = @games.get(game_id) else panic("a member joins only a game that exists")
-  game.members.push(member)
+  game.members.push(member.id)
+  if not game.names.has(member.id) {
+    game.names[member.id] = member.name
+    @towns.insert((game_id, member.id), @world_of(game_id).untended)
+  }
+
   @games.put(game_id, game)
-  @towns.insert((game_id, member.id), @world_of(game_id).untended)
   game
 }
 
-// Plays the open year in every town of the game, each by its own member's plan.
+// Plays the open year in every town of the game, each by its own member's plan. A leaver has none.
 pub fn State.play_year(edit self, game_id: Str, now: Moment) {
   claim towns_follow_their_plans(old self, self)
 
@@ -133,23 +174,24 @@ pub fn State.play_year(edit self, game_id: Str, now: Moment) {
     @plans.remove(key)
   }
 
-  game.years_played += 1
+  game.rosters.push(game.members)
   game.deadline = calendar.next_deadline(game.deadline, now)
   @worlds.put(game_id, world)
   @games.put(game_id, game)
 }
 
-// The last member to leave takes the game with them.
+// A leaver's town stays, until the last member to leave takes the whole game with them.
 pub fn State.leave(edit self, game_id: Str, member_id: Str) {
   State { games: _, worlds: _, towns: _, plans: _ } = self  // This has to list every table.
   @plans.remove((game_id, member_id))
-  @towns.remove((game_id, member_id))
 
   var game = @games.get(game_id) else panic("a member leaves only a game that exists")
-  game.members.retain(member => member.id != member_id)
+  game.members.retain(member => member != member_id)
   if game.members.is_empty() {
     @games.remove(game_id)
     @worlds.remove(game_id)
+    _ = @towns.remove_range(:under(game_id))
+    _ = @plans.remove_range(:under(game_id))
   } else {
     @games.put(game_id, game)
   }
@@ -164,8 +206,8 @@ fn State.is_in_step(self, game_id: Str, town: Town) -> Bool {
 }
 
 // A game's other members, in the order that they joined.
-fn others_in(game: Game?, besides: Str) -> List<Member> {
-  if game is some(found) { found.members.filter(member => member.id != besides) } else { [] }
+fn others_in(game: Game?, besides: Str) -> List<Text> {
+  if game is some(found) { found.members.filter(member => member != besides) } else { [] }
 }
 
 // The library calls this as a member whose account was deleted.
@@ -176,7 +218,7 @@ pub fn State.remove_member(edit self, edit tx: Tx, _member_id: Str) {
 spec fn was_played(before: State, after: State, game_id: Str) -> Bool {
   before.games.row(game_id) is some(was)
     and after.games.row(game_id) is some(game)
-    and game.years_played != was.years_played
+    and game.years_played() != was.years_played()
 }
 
 // The town has followed the plan that its member had saved, and that plan is used up.
@@ -220,7 +262,9 @@ spec fn has_record_of(town: Town, earlier: Town) -> Bool {
 // For as long as a game lasts, nothing that has been played in it is lost or rewritten.
 pub spec fn keeps_the_past(before: State, after: State, game_id: Text) -> Bool {
   if before.games.row(game_id) is some(was) and after.games.row(game_id) is some(game) {
-    was.years_played <= game.years_played
+    was.rosters.size <= game.rosters.size
+      and game.rosters[..was.rosters.size] == was.rosters
+      and (every id, name in was.names { game.names.get(id) == name })
       and (if before.worlds.row(game_id) is some(last) {
         after.worlds.row(game_id) is some(world) and has_record_of(world.untended, last.untended)
       })
@@ -251,9 +295,9 @@ pub State is saved_state.Stored {
 
     one_at_a_time = games.all_changes(before.games, (game_id, was, now) => {
       now is not some(game)
-        or (game.years_played - (was?.years_played else 0) is 0 | 1
-          and game.years_played <= game.years
-          and game.years_played == after.world_of(game_id).population.year)
+        or (game.years_played() - (was?.years_played() else 0) is 0 | 1
+          and game.years_played() <= game.years
+          and game.years_played() == after.world_of(game_id).population.year)
     })
 
     tx.guard_rule("years are played one at a time, up to the last", one_at_a_time)
@@ -267,15 +311,26 @@ pub State is saved_state.Stored {
       tx.keeps_rule("a member joins and leaves only by their own request", others_stay)
     proved require kept_others_stay
 
-    only_own_town = towns.all_changes(before.towns, ((_, member_id), _, now) => {
-      now is not none or member_id == tx.user_id
+    towns_stay = towns.all_changes(before.towns, ((game_id, _), _, now) => {
+      now is not none or not games.has(game_id)
     })
 
-    kept_only_own_town = tx.keeps_rule("only its member deletes a town", only_own_town)
-    proved require kept_only_own_town
+    kept_towns_stay = tx.keeps_rule("a town is deleted only with its game", towns_stay)
+    proved require kept_towns_stay
+
+    true_rosters = games.all_changes(before.games, (_, was, now) => {
+      was is not some(game)
+        or now is not some(later)
+        or later.rosters == game.rosters
+        or later.rosters == copy game.rosters + [game.members]
+    })
+
+    kept_true_rosters =
+      tx.keeps_rule("a year's roster is its members as it was played", true_rosters)
+    proved require kept_true_rosters
 
     only_own_plan = plans.all_changes(before.plans, ((game_id, member_id), _, now) => {
-      is_played = games.get(game_id)?.years_played != before.games.get(game_id)?.years_played
+      is_played = games.get(game_id)?.years_played() != before.games.get(game_id)?.years_played()
       member_id == tx.user_id or (now is none and is_played)
     })
 
@@ -286,7 +341,7 @@ pub State is saved_state.Stored {
     in_time = plans.all_changes(before.plans, ((game_id, _), _, now) => {
       now is none
         or (before.games.get(game_id) is some(game)
-          and game.years_played < game.years
+          and game.years_played() < game.years
           and tx.now < game.deadline)
     })
 
@@ -306,16 +361,16 @@ pub State is saved_state.Stored {
     none_cut_short = games.all_changes(before.games, (_, was, now) => {
       was is not some(game)
         or now is not some(later)
-        or later.years_played == game.years_played
+        or later.years_played() == game.years_played()
         or tx.now >= game.deadline
-        or game.members.first()?.id == tx.user_id
+        or game.members.first() == tx.user_id
     })
 
     tx.guard_rule("only the chair ends a year before its deadline", none_cut_short)
 
     on_schedule = games.all_changes(before.games, (_, was, now) => {
       now is not some(game)
-        or if was is some(last) and last.years_played == game.years_played {
+        or if was is some(last) and last.years_played() == game.years_played() {
           game.deadline == last.deadline
         } else {
           96h <= game.deadline - tx.now < 264h

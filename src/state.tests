@@ -10,7 +10,8 @@ fn game_of(invitation: Str, ids: [Str]) -> Game {
     years: 15,
     invitation,
     deadline,
-    members: ids.map(id => Member { id, name: id }),
+    names: Map.of(ids, id => (Text(id), Text(id))),
+    members: ids.map(id => Text(id)),
   }
 }
 
@@ -79,7 +80,7 @@ fn skip_years(edit state: State, count: Int, now: Moment = Moment.epoch()) {
 
   state.worlds.put("g", world)
   expect state.games.update("g", game => {
-    game.years_played += count
+    game.rosters.grow_by(count, game.members)
     game.deadline = now + 168h
   })
 }
@@ -96,8 +97,9 @@ test "years are played one at a time, up to the last" {
   saved_state.run_rules(finished, beyond, edit tx)
   expect tx.broken_rule.map(broken => "{broken.text()}") == rule
 
-  expect broken_rule("", state => { _ = state.games.update("g", game => game.years_played = 1) })
-    == rule
+  expect broken_rule("", state => {
+    _ = state.games.update("g", game => game.rosters.push(game.members))
+  }) == rule
 }
 
 test "a member joins and leaves only by their own request" {
@@ -113,9 +115,17 @@ test "a member joins and leaves only by their own request" {
     == rule
 }
 
-test "only its member deletes a town" {
-  expect broken_rule(each("bo", ""), state => state.towns.remove(("g", "ann")))
-    == "only its member deletes a town"
+test "a town is deleted only with its game" {
+  expect broken_rule(each("ann", "bo", ""), state => state.towns.remove(("g", "ann")))
+    == "a town is deleted only with its game"
+}
+
+test "a year's roster is its members as it was played" {
+  roster = each<List<Text>>(["ann"], ["bo", "ann"], ["ann", "bo", "cy"])
+  expect broken_rule("ann", state => {
+    skip_years(edit state, 1)
+    expect state.games.update("g", game => game.rosters[0] = roster)
+  }) == "a year's roster is its members as it was played"
 }
 
 test "only its member changes a plan" {
@@ -194,6 +204,24 @@ test "a deleted account leaves its games, and a game goes with its last member" 
   state.plans.put(("g", "ann"), Plan {})
   state.remove_member(edit tx, "ann")
   expect state.games.all().keys() == ["g"] and state.worlds.all().keys() == ["g"]
-  expect state.towns.all().keys() == [("g", "bo")] and state.plans.all().keys() == [("g", "bo")]
-  expect state.games.get("g")?.members == [Member { id: "bo", name: "bo" }]
+  expect state.towns.all().keys() == [("g", "ann"), ("g", "bo")]
+  expect state.plans.all().keys() == [("g", "bo")] and state.games.get("g")?.members == ["bo"]
+
+  state.leave("g", "bo")
+  expect [state.games.size(), state.worlds.size(), state.towns.size(), state.plans.size()] == [0; 4]
+}
+
+test "a game that was saved without rosters has its members in every year that was played" {
+  played = each(0, 2, 15)
+  saved = GameV1 {
+    name: "Test",
+    years: 15,
+    invitation: "g",
+    members: ["bo", "ann"].map(id => Member { id, name: id }),
+    years_played: played,
+    deadline,
+  }
+
+  expect Game.upgrade(saved)
+    == Game { ..game_of("g", ["bo", "ann"]), rosters: List.filled(played, ["bo", "ann"]) }
 }
