@@ -28,7 +28,7 @@
 9. A saved plan is one that its town accepts, so no member's plan can stop the committee's year.
 10. A year opens with 4 to 11 days to go, and keeps that deadline unless the chair ends it early.
 11. Nobody else takes me out of a game, or deletes a game that I'm in. My town lasts as long as its game.
-12. Once a year is played, its report never changes.
+12. Once a year is played, its report never changes, except that a deleted account loses its name.
 13. Nobody sheds or swaps their town by leaving and coming back.
 
 ## Other rules

@@ -49,7 +49,8 @@ was played, in their order then, and ranks just them. Any member may read it, ev
 
 Someone who joins late takes over the untended town. A leaver loses their saved plan and their access, but
 their town goes on each year with no plan, out of sight and out of new reports. If they rejoin, they get it
-back with its whole record, and are last in line for the chair.
+back with its whole record, and are last in line for the chair. A deleted account's rows keep their figures
+and ranks, with `member` as null, and whoever takes its name is someone new.
 
 | Route | What it does |
 |-|-|
@@ -77,7 +78,8 @@ A proof covers the calls that return, and takes the store's word for how its tab
 - A member joins and leaves only by their own request, and nobody else deletes a game that they're in.
 - A town is deleted only with its game, so nobody sheds or swaps theirs by leaving and coming back.
 - A year's report lists just those who were members when it was played, in order, each with their own
-  town's figures. After any change, it reads the same to every member (src/reports.stet).
+  town's figures. After any change, it reads the same to every member, except that whoever made the
+  change may have lost their name in it (src/reports.stet).
 - Only its member saves or changes a plan, only before the year's deadline, and only if their town accepts it.
 - A year opens with 4 to 11 days to go, by the machine's clock, and its deadline is never moved.
 
@@ -111,6 +113,7 @@ result as JSON is only tested.
 **Checked on every change to the data,** which isn't saved if it fails:
 - Every town of a game is in the same year, with the same children in school, including a late joiner's.
 - Years are played one at a time, and stop at the last. Only the chair ends one before its deadline.
+- Only an account that has been deleted loses its name in a report.
 - The limits of 30 members and 20 games.
 
 **Only tested:**

@@ -25,7 +25,7 @@ pub fn Seat.check_is_chair(self) {
 // Members may look at each other's towns, which show only the years that have been played.
 // Nobody sees a leaver's.
 pub fn Seat.town_of(self, state: State, name: Str) -> Town {
-  member = error.found(@game.members.first_where(each => @game.name_of(each) == name))
+  member = error.found(@game.members.first_where(each => @game.member_name(each) == name))
   state.town_of(@game_id, member)
 }
 

@@ -2,7 +2,7 @@
 import json
 import random { Rng }
 import server/scenarios { TestClient, kill, start }
-import ./committee { end_year, join, leave, sign_up, start_game, with_server }
+import ./committee { delete_account, end_year, join, leave, sign_up, start_game, with_server }
 import ./model { Census, Order, Plan, Report, Square, Town }
 
 data Player { name: Text, client: TestClient, town: Town, plan: Plan = Plan {} }
@@ -226,15 +226,27 @@ fn Game.admit(edit self, player: Player) {
   @players.push(player)
 }
 
+// Whoever signs up with the same name afterward is a newcomer.
+fn Game.delete(edit self, player: Player) {
+  delete_account(player.client)
+  @players.retain(each => each.name != player.name)
+  @leavers.retain(each => each.name != player.name)
+  for edit report in @reports { report.forget(player.name) }
+}
+
 // A leaver loses their plan and keeps their town. Only a newcomer takes over the untended one.
 fn Game.come_or_go(edit self, edit rng: Rng) {
-  known = (@players + @leavers).map(player => player.name)
   name = ["ann", "bo", "cy", "di"][rng.below(4)]
-  if not known.has(name) {
-    @admit(Player { name, client: sign_up(name), town: @untended })
-  } else if @leavers.find_where(leaver => leaver.name == name) is some(at) {
-    @admit(@leavers.remove(at))
-  } else if @players.size > 1 and @players.find_where(player => player.name == name) is some(at) {
+  everyone = @players + @leavers
+  at = everyone.find_where(each => each.name == name)
+    else return @admit(Player { name, client: sign_up(name), town: @untended })
+
+  if at == 0 and @players.size == 1 { return }  // The game would go with them.
+  if rng.chance(0.2) {
+    @delete(everyone[at])
+  } else if at >= @players.size {
+    @admit(@leavers.remove(at - @players.size))
+  } else {
     leaver = @players.remove(at)
     leave(leaver.client, @path)
     @leavers.push(Player { ..leaver, plan: Plan {} })

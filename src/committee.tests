@@ -1,6 +1,6 @@
 // Steps that the scenes share. A scene runs the real server on a simulated network, disk and clock.
 import json
-import server/scenarios { Reply, TestClient, anonymous, as_user }
+import server/scenarios { Reply, TestClient, anonymous, as_user, wait }
 import ./main
 
 pub fn with_server(scenario: fn()) { scenarios.run(main.main, scenario) }
@@ -31,6 +31,12 @@ pub fn end_year(chair: TestClient, game: Str, year: Int) -> Reply {
 }
 
 pub fn leave(member: TestClient, game: Str) { expect member.delete("{game}/me").status() == 204 }
+
+// Its games hear of it a moment later, so this waits for that.
+pub fn delete_account(member: TestClient) {
+  expect member.delete("/me").status() == 204
+  wait(1s)
+}
 
 pub fn order(member: TestClient, game: Str, year: Int, kind: Str, site: Str) {
   orders = json.object().put("kind", kind).put("site", site).finish()

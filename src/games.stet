@@ -37,7 +37,7 @@ fn reply_for(id: Str, game: Game) -> GameReply {
     open_year: game.open_year(),
     open_until: game.open_until(),
     invitation: game.invitation,
-    members: game.members.map(each => game.name_of(each)),
+    members: game.members.map(each => game.member_name(each)),
   }
 }
 

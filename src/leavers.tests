@@ -1,7 +1,9 @@
 // What becomes of towns and reports as members come and go.
 import tasks
 import server/scenarios { TestClient, kill, start, stored_rows }
-import ./committee { end_year, join, leave, order, sign_up, start_game, two_years_in, with_server }
+import ./committee {
+  delete_account, end_year, join, leave, order, sign_up, start_game, two_years_in, with_server,
+}
 
 with scenarios
 
@@ -78,6 +80,26 @@ test "whoever comes back is last in line for the chair, and last in new reports"
     expect end_year(bo, game, 3).status() == 204
     expect costs(ann, game, 2) == ["ann 2,680,000 #1", "bo 4,400,000 #2"]
     expect costs(ann, game, 3) == ["bo 5,660,000 #2", "ann 3,910,000 #1"]
+  })
+}
+
+test "a deleted account's rows lose their name, and whoever takes it is someone new" {
+  has_left = each(true, false)
+  with_server(() => {
+    (ann, bo, game) = two_years_in()
+    reports = first_reports(ann, game).map(report => report.replace(`"bo"`, "null"))
+    if has_left { leave(bo, game) }
+    delete_account(bo)
+    expect costs(ann, game, 2) == ["ann 2,680,000 #1", "null 4,400,000 #2"]
+    expect not stored_rows("games")[0].value.contains(`"bo"`)
+
+    new_bo = sign_up("bo")
+    expect new_bo.get(game).status() == 404
+    expect join(new_bo, ann.get(game)).json_at("members") == `["ann","bo"]`
+    expect ann.get("{game}/towns/bo").int_at("projects.size") == 0
+    expect end_year(ann, game, 3).status() == 204
+    expect costs(ann, game, 3) == ["ann 3,910,000 #2", "bo 3,600,000 #1"]
+    expect first_reports(new_bo, game) == reports
   })
 }
 

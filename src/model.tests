@@ -189,9 +189,10 @@ pub fn Town.reply(self) -> TownReply {
   TownReply { year: @year, schools, projects: @projects[4..] }
 }
 
-data Measures { crowding: Int, walk: Int, cost: Int, moved: Int }
+pub data Measures { crowding: Int, walk: Int, cost: Int, moved: Int }
 data Results { this_year: Measures, so_far: Measures }
-data Standing { member: Text, this_year: Measures, so_far: Measures, ranks: Measures }
+pub data Standing { member: Text?, this_year: Measures, so_far: Measures, ranks: Measures }
+pub Standing is Json { writes_null = true }
 pub data Report is Json { year: Int, towns: List<Standing>, untended: Results }
 
 fn measure(years: [Year]) -> Measures {
@@ -229,6 +230,13 @@ pub fn report(year: Int, members: [(Text, Town)], untended: Town) -> Report {
   })
 
   Report { year, towns, untended: untended.results(year) }
+}
+
+// When an account is deleted, its row keeps all but its name.
+pub fn Report.forget(edit self, name: Str) {
+  for edit row in @towns {
+    if row.member == name { row.member = none }
+  }
 }
 
 pub fn Estate.filled(self, year: Int) -> Int { (60 * (year - @opens + 1)).clamp(0, @homes) }

@@ -13,7 +13,11 @@ pub fn add_routes(edit router: http.Router<Text>) {
 }
 
 pub data Results { this_year: Measures, so_far: Measures }
-pub data Standing { member: Text, this_year: Measures, so_far: Measures, ranks: Measures }
+
+// `member` is none once their account has been deleted.
+pub data Standing { member: Text?, this_year: Measures, so_far: Measures, ranks: Measures }
+pub Standing is Json { writes_null = true }
+
 pub data Report is Json { year: Int, towns: List<Standing>, untended: Results }
 
 fn results(town: Town, year: Int) -> Results {
@@ -33,7 +37,7 @@ spec fn are_ranked(towns: [Standing], measure: fn(Measures) -> Int) -> Bool {
   }
 }
 
-fn standings(all: [(Text, Results)]) -> List<Standing> {
+fn standings(all: [(Text?, Results)]) -> List<Standing> {
   claim result.size == all.size
   claim every i, town in result {
     town.member == all[i].0
@@ -67,6 +71,11 @@ spec fn Report.lists_roster(self, state: State, id: Text) -> Bool {
 
 pub fn report_for(state: State, member_id: Str, id: Str, year: Int) -> Report {
   claim if succeeds { result.year == year and result.lists_roster(state, id) }
+  claim if succeeds {
+    every row in result.towns {
+      row.ranks == row.so_far.ranks_among(result.towns.map(each => each.so_far))
+    }
+  }
 
   seat = access.seat(state, member_id, id)
   if year < 1 or year > seat.game.years_played() {
@@ -74,7 +83,7 @@ pub fn report_for(state: State, member_id: Str, id: Str, year: Int) -> Report {
   }
 
   all = seat.game.rosters[year - 1].map(
-    member => (seat.game.name_of(member), results(state.town_of(seat.game_id, member), year))
+    member => (seat.game.names.get(member), results(state.town_of(seat.game_id, member), year))
   )
 
   untended = results(state.world_of(seat.game_id).untended, year)
@@ -85,11 +94,15 @@ fn show(caller: SignedIn<Text>, request: Request, id: Str, year: Int) -> Report 
   database.read(request, state => report_for(state, caller.id, id, year))
 }
 
-spec fn Report.reads_as(self, earlier: Report) -> Bool {
+// They're the same, except that this user's row may have lost its name.
+spec fn Report.reads_as(self, earlier: Report, roster: [Text], user_id: Text) -> Bool {
   @year == earlier.year
     and @untended == earlier.untended
     and @towns.size == earlier.towns.size
-    and every i, row in @towns { row == earlier.towns[i] }
+    and every i, row in @towns {
+      row == earlier.towns[i]
+        or (roster.get(i) == user_id and row == Standing { ..earlier.towns[i], member: none })
+    }
 }
 
 // Once one member has read a report, every member reads the same after any change, since
@@ -97,6 +110,7 @@ spec fn Report.reads_as(self, earlier: Report) -> Bool {
 pub fn a_report_is_final(
   before: State,
   after: State,
+  changed_by: Text,
   first_reader: Str,
   reader: Str,
   id: Text,
@@ -104,14 +118,17 @@ pub fn a_report_is_final(
 ) -> ProofOnly<Bool> fails nothing {
   claim result
 
-  spec is_allowed = keeps_the_past(before, after, id)
+  spec is_allowed = keeps_the_past(before, after, id, changed_by)
   earlier = report_for(before, first_reader, id, year) catch _ { return proof_only(true) }
-  _ = access.seat(after, reader, id) catch _ { return proof_only(true) }
+  seat = access.seat(after, reader, id) catch _ { return proof_only(true) }
   report = report_for(after, reader, id, year) catch _ { return proof_only(not is_allowed) }
+  roster = seat.game.rosters[year - 1]
   prove if is_allowed { report.untended == earlier.untended }
   prove if is_allowed { report.towns.size == earlier.towns.size }
   prove if is_allowed {
-    every i, row in report.towns { row.member == earlier.towns[i].member }
+    every i, row in report.towns {
+      row.member == earlier.towns[i].member or (row.member is none and roster[i] == changed_by)
+    }
   }
 
   prove if is_allowed {
@@ -123,8 +140,12 @@ pub fn a_report_is_final(
   }
 
   prove if is_allowed {
+    report.towns.map(each => each.so_far) == earlier.towns.map(each => each.so_far)
+  }
+
+  prove if is_allowed {
     every i, row in report.towns { row.ranks == earlier.towns[i].ranks }
   }
 
-  proof_only(if is_allowed { report.reads_as(earlier) })
+  proof_only(if is_allowed { report.reads_as(earlier, roster, changed_by) })
 }

@@ -18,9 +18,8 @@ pub data Game {
   name: GameName,
   years: YearCount,
   invitation: Text,
-  names: Map<Text, Text>,  // Of everyone who has ever joined, by id.
-  // Those who are in it now, by when they last joined. The first is the chair.
-  members: List<Text>,
+  names: Map<Text, Text>,          // By id, for all who ever joined and still have an account.
+  members: List<Text>,             // In the order that they last joined. The first is the chair.
   rosters: List<List<Text>> = [],  // The members as each year was played, from year 1 on.
   deadline: Moment,                // When the open year ends, if there is one.
 }
@@ -56,8 +55,8 @@ pub Game is store.Row {
 
 pub fn Game.has_member(self, id: Str) -> Bool { @members.any(member => member == id) }
 
-pub fn Game.name_of(self, id: Str) -> Text {
-  @names.get(id) else panic("whoever joined has a name")
+pub fn Game.member_name(self, id: Str) -> Text {
+  @names.get(id) else panic("a deleted account leaves a game as it loses its name")
 }
 
 pub fn Game.years_played(self) -> Int { @rosters.size }
@@ -88,6 +87,7 @@ pub fn Game.check_takes_plans(self, year: Int, now: Moment) {
 pub data GameIndexes {
   invitation: store.Index<Text>,
   member: store.Index<Text>,
+  named: store.Index<Text>,
   deadline: store.Due,
 }
 
@@ -96,6 +96,7 @@ pub GameIndexes is store.Indexes<Text, Game> {
     @invitation.add_unique(game.invitation)
     @deadline.add(game.open_until())
     for member in game.members { @member.add(member) }
+    for id, _ in game.names { @named.add(id) }
   }
 }
 
@@ -210,9 +211,22 @@ fn others_in(game: Game?, besides: Str) -> List<Text> {
   if game is some(found) { found.members.filter(member => member != besides) } else { [] }
 }
 
-// The library calls this as a member whose account was deleted.
+// The library calls this as a member whose account was deleted. Their towns stay, for the reports.
 pub fn State.remove_member(edit self, edit tx: Tx, _member_id: Str) {
-  for id in @games.all_with_key(it => it.member, tx.user_id).keys() { @leave(id, tx.user_id) }
+  for id in @games.all_with_key(it => it.member, tx.user_id).keys() {
+    invariant every game_id: Text { keeps_the_past(old self, self, game_id, tx.user_id) }
+    invariant every game_id: Text {
+      if @games.row(game_id) is not none { (old @games).row(game_id) is not none }
+    }
+
+    @leave(id, tx.user_id)
+  }
+
+  for id in @games.all_with_key(it => it.named, tx.user_id).keys() {
+    invariant every game_id: Text { keeps_the_past(old self, self, game_id, tx.user_id) }
+
+    _ = @games.update(id, game => { _ = game.names.swap_remove(tx.user_id) })
+  }
 }
 
 spec fn was_played(before: State, after: State, game_id: Str) -> Bool {
@@ -259,12 +273,18 @@ spec fn has_record_of(town: Town, earlier: Town) -> Bool {
     and town.history[..earlier.history.size] == earlier.history
 }
 
-// For as long as a game lasts, nothing that has been played in it is lost or rewritten.
-pub spec fn keeps_the_past(before: State, after: State, game_id: Text) -> Bool {
+// For as long as a game lasts, nothing that has been played in it is lost or rewritten. Only the
+// name of the user who makes the change may go.
+pub spec fn keeps_the_past(before: State, after: State, game_id: Text, user_id: Text) -> Bool {
   if before.games.row(game_id) is some(was) and after.games.row(game_id) is some(game) {
     was.rosters.size <= game.rosters.size
       and game.rosters[..was.rosters.size] == was.rosters
-      and (every id, name in was.names { game.names.get(id) == name })
+      and (every id, name in was.names {
+        game.names.get(id) == name or (id == user_id and not game.names.has(id))
+      })
+      and (every id, _ in game.names {
+        was.names.has(id) or before.towns.row((game_id, id)) is none
+      })
       and (if before.worlds.row(game_id) is some(last) {
         after.worlds.row(game_id) is some(world) and has_record_of(world.untended, last.untended)
       })
@@ -328,6 +348,14 @@ pub State is saved_state.Stored {
     kept_true_rosters =
       tx.keeps_rule("a year's roster is its members as it was played", true_rosters)
     proved require kept_true_rosters
+
+    names_stay = games.all_changes(before.games, (_, was, now) => {
+      was is not some(game)
+        or now is not some(later)
+        or game.names.all((id, _) => later.names.has(id) or tx.members.get(id) is none)
+    })
+
+    tx.guard_rule("only a deleted account loses its name", names_stay)
 
     only_own_plan = plans.all_changes(before.plans, ((game_id, member_id), _, now) => {
       is_played = games.get(game_id)?.years_played() != before.games.get(game_id)?.years_played()
@@ -396,7 +424,7 @@ pub State is saved_state.Stored {
     if not tx.skips_proof {
       proved require towns_follow_their_plans(before, after)
       proved require children_stay(before, after)
-      proved require every game_id: Text { keeps_the_past(before, after, game_id) }
+      proved require every game_id: Text { keeps_the_past(before, after, game_id, tx.user_id) }
     }
   }
 }

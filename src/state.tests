@@ -1,5 +1,6 @@
 // These tests break each rule in `State.rules` on purpose. The routes never do, so nothing else
 // would notice if a rule were weakened or removed.
+import server/members
 import ./grid { block }
 
 const deadline = Moment.epoch() + 168h
@@ -126,6 +127,18 @@ test "a year's roster is its members as it was played" {
     skip_years(edit state, 1)
     expect state.games.update("g", game => game.rosters[0] = roster)
   }) == "a year's roster is its members as it was played"
+}
+
+test "only a deleted account loses its name" {
+  var before = sample(), tx = saved_state.fake_tx("", Moment.epoch())
+  cy = members.add_account(edit tx, "cy", members.no_password(), database)
+  _ = before.join("g", Member { id: cy.id, name: "cy" })
+  (id, broken) =
+    each<(Str, Str?)>(("ann", none), (cy.id, some("only a deleted account loses its name")))
+  var after = copy before
+  expect after.games.update("g", game => { _ = game.names.swap_remove(id) })
+  saved_state.run_rules(before, after, edit tx)
+  expect tx.broken_rule.map(rule => "{rule.text()}") == broken
 }
 
 test "only its member changes a plan" {
