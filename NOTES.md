@@ -34,7 +34,7 @@
 ## Other rules
 - Whoever has a game's invitation may join it, even someone who has left.
 - The chair is the member who has been in the game longest since they last joined. A game is deleted when its last member leaves, along with the towns of all who left before.
-- A game has at most 30 members, and a member is in at most 20 games, counting finished ones.
+- At most 30 people ever join a game, counting leavers and deleted accounts, once each. A member is in at most 20 games, counting finished ones but not those they've left.
 - Nobody moves house or leaves town. Births rise and fall over 14 years, and a new estate is announced each year, five years ahead.
 - An order can't be canceled once its year is played, and no school closes. Rooms may be ordered for a school that's still being built, if they won't open before it does. An order is accepted and paid for even if the game will end before it opens.
 - No school turns a child away: pupils beyond its places are counted as crowding. A younger sibling gets no special treatment.

@@ -114,7 +114,7 @@ result as JSON is only tested.
 - Every town of a game is in the same year, with the same children in school, including a late joiner's.
 - Years are played one at a time, and stop at the last. Only the chair ends one before its deadline.
 - Only an account that has been deleted loses its name in a report.
-- The limits of 30 members and 20 games.
+- The limits of 30 people who ever join a game, and 20 games for each member.
 
 **Only tested:**
 - Whole replies, against a plain model of this page (src/model.tests), in scripted and random games. That's

@@ -103,6 +103,27 @@ test "a deleted account's rows lose their name, and whoever takes it is someone 
   })
 }
 
+test "a full game keeps a leaver's place for them, and a deleted account's for nobody" {
+  with_server(() => {
+    (ann, bo, game) = two_years_in()
+    invited = ann.get(game)
+    for i in 0..28 { expect join(sign_up("member{i}"), invited).status() == 201 }
+    cy = sign_up("cy")
+    refusal = join(cy, invited)
+    expect refusal.status() == 409 and refusal.text_at("message") == "This game is full."
+
+    for _ in 0..2 {
+      leave(bo, game)
+      expect join(cy, invited).body == refusal.body
+      expect join(bo, invited).status() == 201
+    }
+
+    delete_account(bo)
+    expect join(sign_up("bo"), invited).body == refusal.body
+    expect ann.get(game).int_at("members.size") == 29
+  })
+}
+
 test "leaving frees one of a member's 20 games, and coming back takes one" {
   with_server(() => {
     (ann, bo) = (sign_up("ann"), sign_up("bo"))

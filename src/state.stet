@@ -415,11 +415,12 @@ pub State is saved_state.Stored {
       message: "You're in too many games. Leave one first.",
     )
 
-    tx.guard_rule(
-      "a game has at most 30 members",
-      games.all_new_values(before.games, game => game.members.size, size => size <= max_members),
-      message: "This game is full.",
-    )
+    // Everyone who has ever joined has one town, even if they've left or deleted their account.
+    has_room = towns.all_changes(before.towns, ((game_id, _), was, _) => {
+      was is not none or towns.count_under(game_id) <= max_members
+    })
+
+    tx.guard_rule("at most 30 people ever join a game", has_room, message: "This game is full.")
 
     if not tx.skips_proof {
       proved require towns_follow_their_plans(before, after)

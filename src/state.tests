@@ -43,11 +43,12 @@ test "a member is in at most 20 games" {
     == "You're in too many games. Leave one first."
 }
 
-test "a game has at most 30 members" {
+test "at most 30 people ever join a game, however many of them are still in it" {
   (count, broken) = each<(Int, Str?)>((29, none), (30, some("This game is full.")))
   ids = List.filled_by(count, i => "{i}")
   var before = State {}
   before.start_game("g", game_of("g", ids.map(id => id[..])), seed: 1)
+  for id in ids[..each(0, 1, count - 1)] { before.leave("g", id) }
   var after = copy before, tx = saved_state.fake_tx("cy", Moment.epoch())
   _ = after.join("g", Member { id: "cy", name: "cy" })
   saved_state.run_rules(before, after, edit tx)
