@@ -8,8 +8,6 @@
   which is 5 to 10 (kindergarten to grade 5). Younger children are counted by block and age.
 - **Who wins?** The spec names four measures and no way to weigh them, so a report ranks the towns
   on each and names no overall winner. There's no budget either: cost is one of the measures.
-- **Should a committee be able to shut someone out?** It can't. An invitation never changes, so
-  anyone who has had it can come back and see the game. We could let the chair replace it.
 - **Should a year wait for those who had no chance to plan?** It doesn't. The chair may end it as
   soon as it opens, and one whose whole week fell in an outage is played when the server is back.
 - **Who may sign up?** Anyone who can reach the server, and finished games are kept until their
@@ -32,7 +30,7 @@
 13. Nobody sheds or swaps their town by leaving and coming back.
 
 ## Other rules
-- Whoever has a game's invitation may join it, even someone who has left.
+- Whoever has a game's present invitation may join it, even someone who has left, and even once it's finished. It changes only when the chair replaces it.
 - The chair is the member who has been in the game longest since they last joined. A game is deleted when its last member leaves, along with the towns of all who left before.
 - At most 30 people ever join a game, counting leavers and deleted accounts, once each. A member is in at most 20 games, counting finished ones but not those they've left.
 - Nobody moves house or leaves town. Births rise and fall over 14 years, and a new estate is announced each year, five years ahead.

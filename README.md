@@ -58,6 +58,7 @@ and ranks, with `member` as null, and whoever takes its name is someone new.
 | `POST /logout`, `DELETE /me` | End the session, or delete the account (with its `password`), which leaves its games |
 | `POST /games` | Starts a game, with a `name` and 1 to 40 `years` (15 by default) |
 | `POST /games/join` | Joins a game by its `invitation` |
+| `POST /games/:id/invitation` | Lets the chair replace the invitation, and returns the game. The old one then gets 404 |
 | `GET /games`, `GET /games/:id` | Your games, with their members, invitation, `open_year` and `open_until` |
 | `DELETE /games/:id/me` | Leaves a game |
 | `GET /games/:id/census` | Each block's homes and children by age from 0, and the estates, built or announced |
@@ -81,6 +82,7 @@ A proof covers the calls that return, and takes the store's word for how its tab
   town's figures. After any change, it reads the same to every member, except that whoever made the
   change may have lost their name in it (src/reports.stet).
 - Only its member saves or changes a plan, only before the year's deadline, and only if their town accepts it.
+- Only the chair replaces the invitation.
 - A year opens with 4 to 11 days to go, by the machine's clock, and its deadline is never moved.
 
 **Proved of each such year** (`Town.follows` in src/town.stet):

@@ -1,4 +1,4 @@
-// The routes for starting, joining and leaving a game.
+// The routes for starting, joining and leaving a game, and for replacing its invitation.
 import codec
 import error
 import json { Json }
@@ -15,6 +15,7 @@ pub fn add_routes(edit router: http.Router<Text>) {
   router.read("GET /games", list)
   router.read("GET /games/:id", show)
   router.write("DELETE /games/:id/me", leave)
+  router.write("POST /games/:id/invitation", replace_invitation)
 }
 
 pub data GameReply {
@@ -46,6 +47,8 @@ fn calling_member(tx: Tx) -> Member {
   Member { id: tx.user_id, name: account.name }
 }
 
+fn new_invitation() -> Text { codec.hex(Random.bytes(16)) }
+
 data NewGame is Json { name: GameName, years: YearCount = 15 }
 
 fn create(caller: SignedIn<Text>, request: Request, new: NewGame) -> Response {
@@ -54,7 +57,7 @@ fn create(caller: SignedIn<Text>, request: Request, new: NewGame) -> Response {
     game = Game {
       name: new.name,
       years: new.years,
-      invitation: codec.hex(Random.bytes(16)),
+      invitation: new_invitation(),
       names: Map.of_pairs([(chair.id, chair.name)]),
       members: [chair.id],
       deadline: tx.now + calendar.week,
@@ -105,5 +108,16 @@ fn leave(caller: SignedIn<Text>, request: Request, id: Str) -> Response {
     seat = access.seat(state, tx.user_id, id)
     state.leave(seat.game_id, seat.member_id)
     http.empty(204)
+  })
+}
+
+fn replace_invitation(caller: SignedIn<Text>, request: Request, id: Str) -> Response {
+  database.write(request, caller, (state, tx) => {
+    seat = access.seat(state, tx.user_id, id)
+    seat.check_is_chair()
+    game = Game { ..seat.game, invitation: new_invitation() }
+    state.games.put(seat.game_id, game)
+    tx.mark_response_secret()
+    http.json_of(200, reply_for(id, game))
   })
 }

@@ -33,11 +33,12 @@ test "each game has a seed of its own, which no write's reply shows" {
       bo.put("{game}/years/1/plan", `{"transfers":["D3"]}`),
       bo.put("{game}/years/1/plan", `{"redraw":{"J1":"B3"}}`),
       end_year(ann, game, 1),
+      ann.post("{game}/invitation", ""),
       bo.delete("{game}/me"),
       ann.post("/games", `{"name":"Millbrook"}`),
     ]
 
-    expect replies.map(reply => reply.status()) == [201, 201, 200, 422, 204, 204, 201]
+    expect replies.map(reply => reply.status()) == [201, 201, 200, 422, 204, 200, 204, 201]
     seeds = stored_seeds()
     expect seeds.size == 2 and seeds[0] != seeds[1]
     for seed in seeds {

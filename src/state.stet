@@ -396,6 +396,17 @@ pub State is saved_state.Stored {
 
     tx.guard_rule("only the chair ends a year before its deadline", none_cut_short)
 
+    only_chair_invites = games.all_changes(before.games, (_, was, now) => {
+      was is not some(game)
+        or now is not some(later)
+        or later.invitation == game.invitation
+        or game.members.first() == tx.user_id
+    })
+
+    kept_only_chair_invites =
+      tx.keeps_rule("only the chair replaces the invitation", only_chair_invites)
+    proved require kept_only_chair_invites
+
     on_schedule = games.all_changes(before.games, (_, was, now) => {
       now is not some(game)
         or if was is some(last) and last.years_played() == game.years_played() {

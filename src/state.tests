@@ -171,6 +171,14 @@ test "only the chair ends a year before its deadline" {
   expect broken_rule(user_id, state => skip_years(edit state, 1, now), now) == broken
 }
 
+test "only the chair replaces the invitation" {
+  user_id = each("ann", "bo", "cy", "")
+  broken =
+    broken_rule(user_id, state => { _ = state.games.update("g", game => game.invitation = "new") })
+  expect broken
+    == if user_id == "ann" { none } else { some("only the chair replaces the invitation") }
+}
+
 fn set_deadline(edit state: State, moment: Moment) {
   expect state.games.update("g", game => game.deadline = moment)
 }

@@ -1,0 +1,65 @@
+// Replacing a game's invitation.
+import tasks
+import server/scenarios { kill, start }
+import ./committee { join, leave, sign_up, start_game, two_years_in, with_server }
+
+with scenarios
+
+test "only the chair replaces the invitation, and then the old one works for nobody" {
+  years = each(2, 4)
+  with_server(() => {
+    (ann, bo, game) = two_years_in(years)
+    (di, first, town) = (sign_up("di"), ann.get(game), bo.get("{game}/towns/bo").body)
+    refusal = bo.post("{game}/invitation", "")
+    expect refusal.status() == 403 and refusal.text_at("error") == "not_chair"
+    expect di.post("{game}/invitation", "").status() == 404
+    leave(bo, game)
+    expect bo.post("{game}/invitation", "").status() == 404
+    expect ann.get(game).text_at("invitation") == first.text_at("invitation")
+
+    second = ann.post("{game}/invitation", "")
+    expect second.status() == 200 and second.text_at("invitation") != first.text_at("invitation")
+    kill()
+    start([])
+    expect ann.get(game).body == second.body
+    for person in [ann, bo, di] { expect join(person, first).status() == 404 }
+    expect join(bo, second).status() == 201 and bo.get("{game}/towns/bo").body == town
+  })
+}
+
+test "a new invitation changes nothing else about the game" {
+  with_server(() => {
+    (ann, bo) = (sign_up("ann"), sign_up("bo"))
+    game = start_game([ann, bo])
+    (first, second) = (bo.get(game), ann.post("{game}/invitation", ""))
+    expect bo.get(game).body
+      == first.body.replace(first.text_at("invitation"), second.text_at("invitation"))
+  })
+}
+
+test "someone who joins as the invitation is replaced is either in the chair's reply, or refused" {
+  with_server(() => {
+    (ann, bo) = (sign_up("ann"), sign_up("bo"))
+    game = start_game([ann])
+    first = ann.get(game)
+    replies = simulate(only: [], () => tasks.map_index(2, i => {
+      if i == 0 { ann.post("{game}/invitation", "") } else { join(bo, first) }
+    }))
+
+    expect replies[0].body == ann.get(game).body
+    expect (replies[1].status(), replies[0].int_at("members.size")) is (201, 2) | (404, 1)
+  })
+}
+
+test "a repeated request replaces the invitation once, and doesn't show the game to a leaver" {
+  with_server(() => {
+    (ann, bo) = (sign_up("ann"), sign_up("bo"))
+    game = start_game([ann, bo])
+    with_key = ann.with_header("idempotency-key", "replace")
+    invitation = with_key.post("{game}/invitation", "").text_at("invitation")
+    expect with_key.post("{game}/invitation", "").text_at("error") == "already_done"
+    leave(ann, game)
+    expect with_key.post("{game}/invitation", "").text_at("error") == "already_done"
+    expect bo.get(game).text_at("invitation") == invitation
+  })
+}
