@@ -21,7 +21,7 @@
 4. Every player faces the same births and arrivals, whatever they decide.
 5. An enrolled child finishes where they are, unless I order a transfer, and then my report counts it.
 6. Each year is played once, for everyone together, with the last plan that I saved in time.
-7. Nobody else sees or changes my plan, and nobody outside the committee sees our game.
+7. Nobody else sees or changes my plan, and nobody outside the committee sees our game, whether it's finished or they were once in it.
 8. No reply tells anyone who will be born or arrive. Only the estates are announced.
 9. A saved plan is one that its town accepts, so no member's plan can stop the committee's year.
 10. A year opens with 4 to 11 days to go, and keeps that deadline unless the chair ends it early.

@@ -100,6 +100,8 @@ A proof covers the calls that return, and takes the store's word for how its tab
   is always accepted. Adding a school to the map never panics. It isn't proved that no sum overflows.
 
 **Proved of the functions that build the replies:**
+- Every GET about a game gives 404 to anyone who isn't its member now, and `GET /games` lists only the
+  caller's games. That holds for a finished game and for a leaver (src/privacy.stet).
 - No GET, and no GET's refusal, depends on another member's plan, or on the seed that decides future
   births and arrivals (src/privacy.stet). That trusts each handler to pass the real caller and to send what
   it gets, and says nothing of timing. The seed's generator isn't a cryptographic one. A census is enough
@@ -125,7 +127,8 @@ result as JSON is only tested.
 - That a plan is saved as it was sent, that every connected map and every allowed order is accepted, that
   the limits on a block hold, and which blocks a new school takes.
 - The births and arrivals themselves, and that each census follows from the last.
-- That a write's reply shows neither another's plan nor the seed, and that committees are kept apart.
+- That a write's reply shows neither another's plan nor the seed, that an outsider's write gets 404, and
+  that a reply about one game has nothing from another.
 - That a year is played each week, and only once, through crashes, disk faults and requests that race,
   such as the chair's against the deadline.
 - The largest game, of 30 members and 40 years, on the built server.

@@ -87,6 +87,13 @@ fn join(caller: SignedIn<Text>, request: Request, given: Invitation) -> Response
 pub data GamesReply is Json { games: List<GameReply> }
 
 pub fn list_for(state: State, member_id: Str) -> GamesReply {
+  // It shows only games that the caller is in now.
+  claim every reply in result.games {
+    state.games.row(reply.id) is some(game)
+      and game.members.has(member_id)
+      and reply == reply_for(reply.id, game)
+  }
+
   own = state.games.all_with_key(it => it.member, member_id).to_list()
   GamesReply { games: own.map(((id, game)) => reply_for(id, game)) }
 }

@@ -1,5 +1,6 @@
-// Proves that no GET gives away another member's plan, or who will be born or arrive. Nothing calls
-// this code. Each GET's handler only passes its inputs to one of the functions in `reply_to`.
+// Proves that no GET gives away another committee's game, another member's plan, or who will be
+// born or arrive. Nothing calls this code. Each GET's handler only passes its inputs to one of the
+// functions in `reply_to`.
 import error
 import markup
 import ./forecast { Forecast }
@@ -34,7 +35,28 @@ type Outcome =
   | report(Report)
   | refused(error.Error)
 
+spec fn Get.game_id(self) -> Text? {
+  match self {
+    :games => none
+    :game(id) | :census(id) | :forecast(id) => id
+    :town(id, _) | :map(id, _) | :plan(id, _) | :report(id, _) => id
+  }
+}
+
+spec fn is_member(state: State, viewer: Str, game_id: Text) -> Bool {
+  state.games.row(game_id) is some(game) and game.members.has(viewer)
+}
+
 fn reply_to(state: State, viewer: Str, get: Get) -> Outcome {
+  // Only its present members see a game, whether or not it's finished, and whoever was once in it.
+  claim if get.game_id() is some(id) and not is_member(state, viewer, id) {
+    fails error.Error { status: 404, .. }
+  }
+
+  claim if succeeds and result is :games(list) {
+    every game in list.games { is_member(state, viewer, game.id) }
+  }
+
   match get {
     :games => :games(games.list_for(state, viewer))
     :game(id) => :game(games.game_for(state, viewer, id))

@@ -1,7 +1,8 @@
-// These cover what the proofs leave out: a route that they don't know of, and a write's reply.
+// These cover what the proofs leave out: a route that they don't know of, a write's reply, and the
+// caller that a handler passes on.
 import json
 import server/scenarios { served_routes, stored_rows }
-import ./committee { end_year, join, sign_up, with_server }
+import ./committee { end_year, join, leave, sign_up, two_years_in, with_server }
 
 with scenarios
 
@@ -15,6 +16,36 @@ test "the proofs know of every GET route" {
       "/games/:id/towns/:member", "/games/:id/towns/:member/map", "/games/:id/years/:year/plan",
       "/games/:id/years/:year/report", "/healthz",
     ]
+  })
+}
+
+fn path_in(game: Str, route: Str, year: Int) -> Text {
+  route.replace("/games/:id", game).replace(":member", "ann").replace(":year", "{year}")
+}
+
+test "to a leaver or a stranger, every route answers as if the game didn't exist" {
+  played = each(2, 4)  // Of four.
+  with_server(() => {
+    (ann, bo, game) = two_years_in()
+    for year in 3..=played { expect end_year(ann, game, year).status() == 204 }
+    leave(bo, game)
+    (seen_by_ann, nowhere) = (ann.get(game).body, "/games/{"0".repeat(32)}")
+    routes = served_routes().filter(((_, route)) => route.starts_with("/games/:id"))
+
+    for outsider in [bo, sign_up("di")] {
+      expect outsider.get("/games").json_at("games") == "[]"
+      for (method, route) in routes {
+        body = if method == "PUT" { "\{}" } else { "" }
+        for year in [played, played + 1] {
+          reply = outsider.call(method, path_in(game, route, year), body)
+          expect reply.status() == 404
+          expect reply.body == outsider.call(method, path_in(nowhere, route, year), body).body
+        }
+      }
+    }
+
+    expect routes.size >= 11 and ann.get("/games").json_at("games.size") == "1"
+    expect ann.get(game).body == seen_by_ann
   })
 }
 

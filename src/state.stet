@@ -93,6 +93,10 @@ pub data GameIndexes {
 
 pub GameIndexes is store.Indexes<Text, Game> {
   fn add_keys(edit self, _id: Text, game: Game) {
+    claim every id: Text {
+      @member.has(id) == ((old @member).has(id) or game.members.has(id))
+    }
+
     @invitation.add_unique(game.invitation)
     @deadline.add(game.open_until())
     for member in game.members { @member.add(member) }
