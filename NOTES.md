@@ -28,6 +28,7 @@
 11. Nobody else takes me out of a game, or deletes a game that I'm in. My town lasts as long as its game.
 12. Once a year is played, its report never changes, except that a deleted account loses its name.
 13. Nobody sheds or swaps their town by leaving and coming back.
+14. Only someone who was given the invitation can join, and only the chair replaces it.
 
 ## Other rules
 - Whoever has a game's present invitation may join it, even someone who has left, and even once it's finished. It changes only when the chair replaces it.

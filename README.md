@@ -109,6 +109,7 @@ A proof covers the calls that return, and takes the store's word for how its tab
 - A town's reply lists every school on the map, with its area, places, pupils and grades, which add up to
   its pupils. It lists every project that was ordered, and each has places in just the years that it gives.
 - A census's rows have each block's homes, and its children by age.
+- An invitation is 16 bytes from the system's random source, as 32 hexadecimal digits.
 - A report's figures add up the town's records, and its ranks follow the figures so far.
 
 Those stop at a function's arguments and result. That a route hands it the right town and writes the
@@ -126,6 +127,7 @@ result as JSON is only tested.
   late joiner gets a copy of it.
 - That a plan is saved as it was sent, that every connected map and every allowed order is accepted, that
   the limits on a block hold, and which blocks a new school takes.
+- That joining takes the game's present invitation, and that both routes draw theirs afresh.
 - The births and arrivals themselves, and that each census follows from the last.
 - That a write's reply shows neither another's plan nor the seed, that an outsider's write gets 404, and
   that a reply about one game has nothing from another.

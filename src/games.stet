@@ -47,7 +47,12 @@ fn calling_member(tx: Tx) -> Member {
   Member { id: tx.user_id, name: account.name }
 }
 
-fn new_invitation() -> Text { codec.hex(Random.bytes(16)) }
+fn new_invitation() -> Text {
+  // Whoever has it may join, so there have to be too many to try.
+  claim last Random.bytes returned drawn and drawn.size == 16 and result == codec.hex(drawn)
+
+  codec.hex(Random.bytes(16))
+}
 
 data NewGame is Json { name: GameName, years: YearCount = 15 }
 

@@ -1,9 +1,33 @@
-// Replacing a game's invitation.
+// Drawing a game's invitation, and replacing it.
+import codec
 import tasks
 import server/scenarios { kill, start }
 import ./committee { join, leave, sign_up, start_game, two_years_in, with_server }
 
 with scenarios
+
+// If any digit were fixed, a counter or a copy of another, there would be fewer to try.
+fn expect_drawn_at_random(invitations: [Text]) {
+  for invitation in invitations {
+    expect invitation.size == 32 and codec.from_hex(invitation) is not none
+  }
+
+  columns = List.filled_by(32, at => invitations.map(invitation => invitation[at]))
+  expect columns.all(digits => Set.of(digits).size >= 6) and Set.of(columns).size == 32
+}
+
+test "every invitation is 32 hexadecimal digits drawn at random, and no two are alike" {
+  with_server(() => {
+    ann = sign_up("ann")
+    games = List.filled_by(20, _ => start_game([ann]))
+    firsts = games.map(game => ann.get(game).text_at("invitation"))
+    replacements =
+      List.filled_by(20, _ => ann.post("{games[0]}/invitation", "").text_at("invitation"))
+    expect_drawn_at_random(firsts)
+    expect_drawn_at_random(replacements)
+    expect Set.of(firsts + replacements).size == 40
+  })
+}
 
 test "only the chair replaces the invitation, and then the old one works for nobody" {
   years = each(2, 4)
