@@ -1,18 +1,9 @@
 # Notes
 
 ## Open questions about the spec
-- **Who is ever made to change schools, if those already enrolled finish where they are?** A redraw
-  alone moves nobody. A member may also order a block's pupils to *transfer* to the school of its
-  area, as to fill a new building, and the reports count those children.
-- **Is a baby counted in a school and grade?** No. The rule is taken to mean children of school age,
-  which is 5 to 10 (kindergarten to grade 5). Younger children are counted by block and age.
-- **Who wins?** The spec names four measures and no way to weigh them, so a report ranks the towns
-  on each and names no overall winner. There's no budget either: cost is one of the measures.
-- **Should a year wait for those who had no chance to plan?** It doesn't. The chair may end it as
-  soon as it opens, and one whose whole week fell in an outage is played when the server is back.
-- **Who may sign up?** Anyone who can reach the server, and finished games are kept until their
-  members leave. An account's 20 games can take about 15 MB, so strangers could fill the memory. A
-  public server would need sign-up by invitation, or an end to old games.
+- **Should a committee be able to remove someone who has already joined?** It can't. A new invitation
+  keeps out only those who haven't used the old one, and every member sees it. Whoever joined by mistake
+  also keeps one of the 30 places for good.
 
 ## Rules that must always hold
 1. Every attendance area is one connected piece, with its school in it.
@@ -40,5 +31,6 @@
 - A new school opens with its own block as its area, and any blocks that this would cut off from their old school. That year's plan may give it more. Schools that open in one year do so in the order of their plan's `orders`.
 - A member with no saved plan changes nothing that year.
 - In a game that was stored before reports were final, the years played by then list those who were its members at the upgrade.
+- A year doesn't wait for those who couldn't plan. The chair may end it as soon as it opens, and one whose whole week fell in an outage is played when the server is back.
 - Years end at the time of the week (in UTC) that the game was started. Weeks that are missed in an outage aren't caught up.
 - A year that opens while the machine's clock is wrong keeps the deadline that it was given. If that's far off, the chair ends it, and the next year is weekly again.

@@ -6,6 +6,9 @@ classrooms, the service plays a year, and a report compares the towns.
 
 ## Running it
 
+Anyone who can reach the server may sign up, so it's meant for a district's own network, and not for the
+open internet.
+
     stet build
     tmp/main
 
@@ -42,15 +45,17 @@ A plan has three parts, all optional. It takes effect in the year that it's for.
 | `school` | 400 | 4 years | $7,000,000 | $300,000 | 1 |
 
 A report has four measures, for the year and for the game so far, and ranks the members on the latter.
-Lower is better. `crowding` is pupils beyond their own school's places, `walk` is the average pupil's
-walk in meters, `cost` is in dollars, and `moved` is children made to change schools. `untended` shows
-a town in which nothing was ever done. A report is final: it lists those who were members when its year
-was played, in their order then, and ranks just them. Any member may read it, even one who joined later.
+There's no budget and no overall winner. Lower is better. `crowding` is pupils beyond their own school's
+places, `walk` is the average pupil's walk in meters, `cost` is in dollars, and `moved` is children made
+to change schools. `untended` shows a town in which nothing was ever done.
 
-Someone who joins late takes over the untended town. A leaver loses their saved plan and their access, but
-their town goes on each year with no plan, out of sight and out of new reports. If they rejoin, they get it
-back with its whole record, and are last in line for the chair. A deleted account's rows keep their figures
-and ranks, with `member` as null, and whoever takes its name is someone new.
+A report is final: it lists those who were members when its year was played, in their order then, and
+ranks just them. Any member may read it, even one who joined later.
+
+Someone who joins late takes over the untended town. A leaver loses their saved plan and their access,
+but their town goes on each year with no plan, out of sight and out of new reports. If they rejoin, they
+get it back with its whole record, and are last in line for the chair. A deleted account's rows keep
+their figures and ranks, with `member` as null, and whoever takes its name is someone new.
 
 | Route | What it does |
 |-|-|
