@@ -1,5 +1,6 @@
 // Plays the largest game through the built server: 30 members for 40 years, each of whom builds all
-// that every block can hold. Then it kills the server, and checks that the game is still there.
+// that every block can hold. Then it kills the server, checks that the game is still there, and has
+// everyone leave it.
 import exec
 import json { Json }
 import settings
@@ -77,6 +78,30 @@ fn check_last_year(member: web.Client, id: Str) {
   _ = member.get("/games/{id}/towns/member29/map")
 }
 
+fn join(member: web.Client, game: Game) {
+  _ = member.post_json<Game>(
+    "/games/join",
+    json.object().put("invitation", game.invitation).finish(),
+  )
+}
+
+fn leave(member: web.Client, id: Str) {
+  _ = member.request("/games/{id}/me", web.Request { method: "DELETE" })
+}
+
+fn check_report(member: web.Client, id: Str, report: [u8]) {
+  if member.get("/games/{id}/years/{years}/report").body != report { panic("the report changed") }
+}
+
+// The chair leaves and comes back by a new invitation, and is then the last to go.
+fn disband(members: [web.Client], id: Str, report: [u8]) {
+  leave(members[0], id)
+  join(members[0], members[1].post_json<Game>("/games/{id}/invitation", "\{}"))
+  for member in members[1..] { leave(member, id) }
+  check_report(members[0], id, report)
+  leave(members[0], id)
+}
+
 fn main() {
   var server = start()
   members = List.filled_by(member_count, i => sign_up("member{i}"))
@@ -84,12 +109,7 @@ fn main() {
     "/games",
     json.object().put("name", "Millbrook").put("years", years).finish(),
   )
-  for member in members[1..] {
-    _ = member.post_json<Game>(
-      "/games/join",
-      json.object().put("invitation", game.invitation).finish(),
-    )
-  }
+  for member in members[1..] { join(member, game) }
 
   play(members, game.id)
   report = members[0].get("/games/{game.id}/years/{years}/report").body
@@ -97,9 +117,8 @@ fn main() {
   _ = exec.stop(server, :kill, 0s)
   server = start()
   check_last_year(members[0], game.id)
-  if members[0].get("/games/{game.id}/years/{years}/report").body != report {
-    panic("the report changed")
-  }
+  check_report(members[0], game.id, report)
+  disband(members, game.id, report)
 
   // On Windows, :term is a kill.
   stopped = exec.stop(server, :term, 10s)
