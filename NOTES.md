@@ -2,7 +2,7 @@
 
 ## Open questions about the spec
 - **Should a committee be able to remove someone who has already joined?** It can't. A new invitation
-  keeps out only those who haven't used the old one, and every member sees it. Whoever joined by mistake
+  keeps out only those who aren't members, and every member sees it. Whoever joined by mistake
   also keeps one of the 30 places for good.
 
 ## Rules that must always hold

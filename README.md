@@ -132,6 +132,8 @@ result as JSON is only tested.
   late joiner gets a copy of it.
 - That a plan is saved as it was sent, that every connected map and every allowed order is accepted, that
   the limits on a block hold, and which blocks a new school takes.
+- That leaving drops a saved plan and hides the town, that a deleted account loses its name in every game,
+  and that a game which was stored without rosters keeps its reports.
 - That joining takes the game's present invitation, and that both routes draw theirs afresh.
 - The births and arrivals themselves, and that each census follows from the last.
 - That a write's reply shows neither another's plan nor the seed, that an outsider's write gets 404, and
