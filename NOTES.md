@@ -1,9 +1,7 @@
 # Notes
 
 ## Open questions about the spec
-- **Should a committee be able to remove someone who has already joined?** It can't. A new invitation
-  keeps out only those who aren't members, and every member sees it. Whoever joined by mistake
-  also keeps one of the 30 places for good.
+None.
 
 ## Rules that must always hold
 1. Every attendance area is one connected piece, with its school in it.
@@ -13,16 +11,19 @@
 5. An enrolled child finishes where they are, unless I order a transfer, and then my report counts it.
 6. Each year is played once, for everyone together, with the last plan that I saved in time.
 7. Nobody else sees or changes my plan, and nobody outside the committee sees our game, whether it's finished or they were once in it.
-8. No reply tells anyone who will be born or arrive. Only the estates are announced.
+8. No reply tells anyone who will really be born or arrive. Only the estates are announced, and the expected children come from the census alone.
 9. A saved plan is one that its town accepts, so no member's plan can stop the committee's year.
 10. A year opens with 4 to 11 days to go, and keeps that deadline unless the chair ends it early.
 11. Nobody else takes me out of a game, or deletes a game that I'm in. My town lasts as long as its game.
 12. Once a year is played, its report never changes, except that a deleted account loses its name.
 13. Nobody sheds or swaps their town by leaving and coming back.
 14. Only someone who was given the invitation can join, and only the chair replaces it.
+15. A trial changes nothing, and shows nothing of another member's plan or of who will really be born or arrive.
+16. If I save a trial's plans year by year, each is accepted, and my areas, places and costs come out exactly as it said.
 
 ## Other rules
 - Whoever has a game's present invitation may join it, even someone who has left, and even once it's finished. It changes only when the chair replaces it.
+- Nobody can remove a member. A new invitation keeps out only those who aren't members, and every member sees it.
 - The chair is the member who has been in the game longest since they last joined. A game is deleted when its last member leaves, along with the towns of all who left before.
 - At most 30 people ever join a game, counting leavers and deleted accounts, once each. A member is in at most 20 games, counting finished ones but not those they've left.
 - Nobody moves house or leaves town. Births rise and fall over 14 years, and a new estate is announced each year, five years ahead.
@@ -30,6 +31,8 @@
 - No school turns a child away: pupils beyond its places are counted as crowding. A younger sibling gets no special treatment.
 - A new school opens with its own block as its area, and any blocks that this would cut off from their old school. That year's plan may give it more. Schools that open in one year do so in the order of their plan's `orders`.
 - A member with no saved plan changes nothing that year.
+- Anyone but a member gets 404 from a trial, even for a body that would get 400.
+- A year in a trial's `plans` is a whole number, written plainly: "01" and "+1" get 400, while "0" and "-1" are `outside_trial`. That refusal's `blocks` is empty.
 - In a game that was stored before reports were final, the years played by then list those who were its members at the upgrade.
 - A year doesn't wait for those who couldn't plan. The chair may end it as soon as it opens, and one whose whole week fell in an outage is played when the server is back.
 - Years end at the time of the week (in UTC) that the game was started. Weeks that are missed in an outage aren't caught up.
