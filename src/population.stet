@@ -8,6 +8,10 @@ pub const first_school_age = 5
 pub const grade_count = 6  // Kindergarten, which is grade 0, and grades 1 to 5.
 pub const oldest_age = first_school_age + grade_count - 1
 
+// Six in ten newly filled homes bring a child, and now and then so does any other home.
+pub const arrivals_per_thousand_new_homes = 600
+pub const arrivals_per_thousand_other_homes = 4
+
 const years_of_notice = 5  // How long before an estate opens it's announced.
 const homes_filled_each_year = 60
 const years_an_estate_is_young = 10
@@ -38,6 +42,21 @@ pub fn Estate.homes_filled_by(self, year: Int) -> Int {
   claim result == filled_homes(self, year)
 
   if year < @opens { 0 } else { min(@homes, (year - @opens + 1) * homes_filled_each_year) }
+}
+
+// How many of a block's homes are filled during this year.
+pub fn newly_filled_homes(estates: [Estate], block: Block, year: Int) -> Int {
+  here = estates.filter(estate => estate.block == block)
+  here.sum(estate => estate.homes_filled_by(year) - estate.homes_filled_by(year - 1))
+}
+
+// Young families buy the new homes, so those have twice the births for a while.
+pub fn young_homes(estates: [Estate], block: Block, year: Int) -> Int {
+  young = estates.filter(estate => {
+    estate.block == block and year < estate.opens + years_an_estate_is_young
+  })
+
+  young.sum(estate => estate.homes_filled_by(year))
 }
 
 pub type Population {
@@ -138,21 +157,14 @@ fn Population.birth_rate(self) -> Int {
   28 + 4 * min(point_in_wave, wave_years - point_in_wave)
 }
 
-// Young families buy the new homes, so those have twice the births for a while.
 fn Population.draw_births(self, edit rng: Rng, block: Block) -> Int {
-  young = @estates.filter(estate => {
-    estate.block == block and @year < estate.opens + years_an_estate_is_young
-  })
-
-  young_homes = young.sum(estate => estate.homes_filled_by(@year))
-  draw_count(edit rng, @homes_in(block) + young_homes, @birth_rate())
+  draw_count(edit rng, @homes_in(block) + young_homes(@estates, block, @year), @birth_rate())
 }
 
-// Six in ten newly filled homes bring a child, and now and then so does any other home.
 fn Population.draw_arrivals(self, edit rng: Rng, block: Block) -> Int {
-  estates = @estates.filter(estate => estate.block == block)
-  filled = estates.sum(estate => estate.homes_filled_by(@year) - estate.homes_filled_by(@year - 1))
-  draw_count(edit rng, filled, 600) + draw_count(edit rng, @homes_in(block) - filled, 4)
+  filled = newly_filled_homes(@estates, block, @year)
+  draw_count(edit rng, filled, arrivals_per_thousand_new_homes)
+    + draw_count(edit rng, @homes_in(block) - filled, arrivals_per_thousand_other_homes)
 }
 
 // Builders favor the fields near the first estate, so each town grows in a direction of its own.
