@@ -4,31 +4,46 @@ import json { Json }
 import server/http { Request, SignedIn }
 import server/verbs { Verbs }
 import ./access
+import ./expected { Census }
 import ./grid { Block }
-import ./measures
-import ./population { Child, Estate, first_school_age }
+import ./measures { Measures }
+import ./reports { Results }
 import ./state { database, State }
 import ./town { Plan, Town }
+import ./towns { SchoolReply }
 
 pub fn add_routes(edit router: http.Router<Text>) { router.read("GET /games/:id/forecast", show) }
 
-// Any later year has pupils who aren't born yet.
-const years_ahead = first_school_age
+const forecast_years = 5
 
-// `new_homes` will have filled in the school's area by then. Their children aren't in `pupils`.
-pub data SchoolOutlook { site: Block, places: Int, pupils: Int, crowding: Int, new_homes: Int }
-pub data YearOutlook { year: Int, schools: List<SchoolOutlook> }
+pub data SchoolOutlook {
+  site: Block,
+  places: Int,
+  pupils: Int,
+  grades: List<Int>,
+  area: List<Block>,
+  crowding: Int,
+  new_homes: Int,  // Those that will have filled in its area since the census.
+  known: Int,      // Its pupils who are in the census.
+}
+
+pub data YearOutlook {
+  year: Int,
+  this_year: Measures,
+  so_far: Measures,
+  schools: List<SchoolOutlook>,
+}
+
 pub data Forecast is Json { years: List<YearOutlook> }
 
 pub fn forecast_for(state: State, member_id: Str, id: Str) -> Forecast {
   seat = access.seat(state, member_id, id)
-  population = state.world_of(seat.game_id).population
+  saved = state.plan_of(seat.game_id, seat.member_id)
+  years = min(forecast_years, seat.game.years - seat.game.years_played())
   forecast(
     state.town_of(seat.game_id, seat.member_id),
-    state.plan_of(seat.game_id, seat.member_id),
-    population.children,
-    population.estates,
-    last_year: seat.game.years,
+    List.filled_by(years, i => if i == 0 { saved } else { Plan {} }),
+    Census.of(state.world_of(seat.game_id).population),
   )
 }
 
@@ -36,33 +51,35 @@ fn show(caller: SignedIn<Text>, request: Request, id: Str) -> Forecast {
   database.read(request, state => forecast_for(state, caller.id, id))
 }
 
-// Plays the plan, and then empty ones, with the children who live here now.
-fn forecast(
-  town: Town,
-  plan: Plan,
-  children: Set<Child>,
-  estates: [Estate],
-  last_year: Int,
-) -> Forecast {
-  var future = town, next_plan = plan, years = List<YearOutlook>()
-  while future.year() < min(town.year() + years_ahead, last_year) {
-    future = future.after_checked(replace(edit next_plan, Plan {}), children)
-    schools = future.areas.sites().map(site => outlook(future, site, estates, since: town.year()))
-    years.push(YearOutlook { year: future.year(), schools })
+// Plays a year for each plan, with the census's children and those who are expected by then.
+fn forecast(town: Town, plans: [Plan], census: Census) -> Forecast {
+  newcomers = census.newcomers(plans.size)
+  var future = town, children = copy census.children, years = List<YearOutlook>()
+  for i, plan in plans {
+    children.extend(newcomers[i])
+    future = future.after_checked(plan, children)
+    years.push(year_outlook(future, census))
   }
 
   Forecast { years }
 }
 
-fn outlook(town: Town, site: Block, estates: [Estate], since: Int) -> SchoolOutlook {
-  in_area = estates.filter(estate => town.areas.school_for(estate.block) == site)
+fn year_outlook(town: Town, census: Census) -> YearOutlook {
+  Results { this_year, so_far } = reports.results(town, town.year())
+  schools = town.areas.sites().map(site => school_outlook(town, site, census))
+  YearOutlook { year: town.year(), this_year, so_far, schools }
+}
+
+fn school_outlook(town: Town, site: Block, census: Census) -> SchoolOutlook {
+  SchoolReply { places, pupils, grades, area, .. } = towns.school_reply(town, site)
   SchoolOutlook {
     site,
-    places: town.buildings.places(site, town.year()),
-    pupils: town.roll.count_at(site),
+    places,
+    pupils,
+    grades,
+    area,
     crowding: measures.crowding_at(site, town.buildings, town.roll),
-    new_homes: in_area.sum(
-      estate => estate.homes_filled_by(town.year()) - estate.homes_filled_by(since)
-    ),
+    new_homes: area.sum(block => census.new_homes(block, town.year())),
+    known: town.roll.pupils.count((child, school) => school == site and census.children.has(child)),
   }
 }

@@ -122,7 +122,10 @@ test "the rest of the committee can't tell that Ann has a plan" with scenarios {
   set_time_limit(10m)  // It tries every number in a census in every part of every path.
   two_worlds.run(with_server, worlds => {
     (ann, bo) = (sign_up("ann"), sign_up("bo"))
-    game = start_game([ann, bo])
+
+    // A longer forecast has more numbers than one simulation can try. This one still shows all
+    // three parts of a plan, in its areas, its cost and who is moved.
+    game = start_game([ann, bo], years: 1)
     _ = worlds.secretly(
       owner: ann,
       outsiders: [bo],
@@ -176,11 +179,14 @@ test "each town follows its own plan, through the same births and arrivals" with
   })
 }
 
-test "a forecast uses the caller's own plan, and misses only those who arrive" with scenarios {
+test "a forecast uses the caller's own plan, and knows all but those who arrive" with scenarios {
   with_server(() => {
     (ann, bo) = (sign_up("ann"), sign_up("bo"))
     game = start_game([ann, bo])
+    anns_before = ann.get("{game}/forecast").body
     expect bo.put("{game}/years/1/plan", full_plan).status() == 200
+    expect ann.get("{game}/forecast").body == anns_before
+
     forecast = bo.get("{game}/forecast")
     expect forecast.int_at("years.2.schools.1.places") == 500
     expect ann.get("{game}/forecast").int_at("years.2.schools.1.places") == 400
@@ -189,10 +195,21 @@ test "a forecast uses the caller's own plan, and misses only those who arrive" w
     town = bo.get("{game}/towns/bo")
     missed = List.filled_by(
       4,
-      i => town.int_at("schools.{i}.pupils") - forecast.int_at("years.0.schools.{i}.pupils"),
+      i => town.int_at("schools.{i}.pupils") - forecast.int_at("years.0.schools.{i}.known"),
     )
     expect missed.all(count => count >= 0)
     expect 0 < missed.sum() <= bo.get("{game}/census").int_at("arrivals")
+  })
+}
+
+test "a forecast stops where the game does" with scenarios {
+  with_server(() => {
+    ann = sign_up("ann")
+    game = start_game([ann], years: 2)
+    for played in 0..=2 {
+      if played > 0 { expect end_year(ann, game, played).status() == 204 }
+      expect ann.get("{game}/forecast").int_at("years.size") == 2 - played
+    }
   })
 }
 

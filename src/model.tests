@@ -241,30 +241,80 @@ pub fn Report.forget(edit self, name: Str) {
 
 pub fn Estate.filled(self, year: Int) -> Int { (60 * (year - @opens + 1)).clamp(0, @homes) }
 
-data SchoolOutlook { site: Text, places: Int, pupils: Int, crowding: Int, new_homes: Int }
-data YearOutlook { year: Int, schools: List<SchoolOutlook> }
+// The census as it's expected to read in each of the next years.
+fn Census.expected(self, years: Int) -> List<Census> {
+  var census = copy self, all = List<Census>()
+  var births = 0, arrivals = 0, next_age = 1  // The totals are in thousandths of a child.
+  for year in @year + 1..=@year + years {
+    census.year = year
+    for edit block in census.blocks {
+      var filled = 0, young = 0
+      for estate in @estates.filter(each => each.block == block.block) {
+        filled += estate.filled(year) - estate.filled(year - 1)
+        if estate.opens <= year <= estate.opens + 9 { young += estate.filled(year) }
+      }
+
+      (born_before, arrived_before) = (births / 1000, arrivals / 1000)
+      arrivals += 600 * filled + 4 * block.homes
+      block.homes += filled
+      births += 42 * (block.homes + young)
+      block.children_by_age = [births / 1000 - born_before] + block.children_by_age[..10]
+      for _ in arrived_before..arrivals / 1000 {
+        block.children_by_age[next_age] += 1
+        next_age = if next_age == 10 { 1 } else { next_age + 1 }
+      }
+    }
+
+    all.push(census)
+  }
+
+  all
+}
+
+data SchoolOutlook {
+  site: Text,
+  places: Int,
+  pupils: Int,
+  grades: List<Int>,
+  area: List<Text>,
+  crowding: Int,
+  new_homes: Int,
+  known: Int,
+}
+
+data YearOutlook { year: Int, this_year: Measures, so_far: Measures, schools: List<SchoolOutlook> }
 pub data Forecast is Json { years: List<YearOutlook> }
 
 // It has only the census to go by, so a forecast that agrees with it gives nothing else away.
-pub fn Town.forecast(self, plan: Plan, census: Census, last_year: Int) -> Forecast {
-  var town = self, years = List<YearOutlook>()
-  for year in @year + 1..=min(@year + 5, last_year) {
-    town = town.next_year(if year == @year + 1 { plan } else { Plan {} }, census)
-      else panic("only an allowed plan is kept")
-    schools = town.schools().map(site => SchoolOutlook {
-      site,
-      places: town.places(site),
-      pupils: town.pupils(site),
-      crowding: town.crowding(site),
-      new_homes: census.estates
-        .filter(estate => town.school_for[estate.block] == site)
-        .sum(estate => estate.filled(year) - estate.filled(@year)),
-    })
-
-    years.push(YearOutlook { year, schools })
+pub fn Town.forecast(self, saved: Plan, census: Census, last_year: Int) -> Forecast {
+  // `known` is the same town, if nobody were born or arrived.
+  var town = self, known = self, years = List<YearOutlook>()
+  for expected in census.expected(min(5, last_year - @year)) {
+    plan = if town.year == @year { saved } else { Plan {} }
+    town = town.next_year(plan, expected) else panic("only an allowed plan is kept")
+    known = known.next_year(plan, census) else panic("the children don't decide what's allowed")
+    years.push(town.outlook(known, census))
   }
 
   Forecast { years }
+}
+
+fn Town.outlook(self, known: Town, census: Census) -> YearOutlook {
+  schools = @reply().schools.map(school => SchoolOutlook {
+    site: school.site,
+    places: school.places,
+    pupils: school.pupils,
+    grades: school.grades,
+    area: school.area,
+    crowding: @crowding(school.site),
+    new_homes: census.estates
+      .filter(estate => @school_for[estate.block] == school.site)
+      .sum(estate => estate.filled(@year) - estate.filled(census.year)),
+    known: known.pupils(school.site),
+  })
+
+  Results { this_year, so_far } = @results(@year)
+  YearOutlook { year: @year, this_year, so_far, schools }
 }
 
 // What the map says on one block. `school` is its label, which is empty if there's no school.

@@ -20,7 +20,7 @@ pub Standing is Json { writes_null = true }
 
 pub data Report is Json { year: Int, towns: List<Standing>, untended: Results }
 
-fn results(town: Town, year: Int) -> Results {
+pub fn results(town: Town, year: Int) -> Results {
   claim result.this_year.add_up([town.history[year - 1]])
   claim result.so_far.add_up(town.history[..year])
 

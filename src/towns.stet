@@ -104,7 +104,7 @@ spec fn ProjectReply.describes(self, project: Project) -> Bool {
     }
 }
 
-fn school_reply(town: Town, site: Block) -> SchoolReply {
+pub fn school_reply(town: Town, site: Block) -> SchoolReply {
   claim result.site == site and result.describes(town)
 
   SchoolReply {
