@@ -69,7 +69,8 @@ their figures and ranks, with `member` as null, and whoever takes its name is so
 | `GET /games/:id/census` | Each block's homes and children by age from 0, and the estates, built or announced |
 | `GET /games/:id/towns/:member` | A member's schools, grades, areas and projects. Add `/map` for a page |
 | `PUT`, `GET /games/:id/years/:year/plan` | Your plan for the open year. A 422 names the `blocks` at fault, and a 409 means that the year isn't open |
-| `GET /games/:id/forecast` | Five years of your saved plan, with the children who are expected. A school's `known` counts those of its `pupils` who are in today's census |
+| `POST /games/:id/trial` | Plays your town forward by some `plans`, with the children who are expected, and saves nothing |
+| `GET /games/:id/forecast` | The trial of `{"years": 5}`, which plays your saved plan |
 | `POST /games/:id/years/:year/end` | Lets the chair, who is the first member, end the year before its week is up |
 | `GET /games/:id/years/:year/report` | Compares the towns after a year that has been played |
 

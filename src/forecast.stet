@@ -1,20 +1,13 @@
-// The route that shows a member where their plan is heading. It uses only what the census shows,
-// so it gives nobody a look at future births and arrivals.
+// Where some plans would take a town. It uses only what the census shows, so it gives nobody a look
+// at future births and arrivals.
 import json { Json }
-import server/http { Request, SignedIn }
-import server/verbs { Verbs }
-import ./access
 import ./expected { Census }
 import ./grid { Block }
 import ./measures { Measures }
+import ./plans { Refusal, refusal_of }
 import ./reports { Results }
-import ./state { database, State }
 import ./town { Plan, Town }
 import ./towns { SchoolReply }
-
-pub fn add_routes(edit router: http.Router<Text>) { router.read("GET /games/:id/forecast", show) }
-
-const forecast_years = 5
 
 pub data SchoolOutlook {
   site: Block,
@@ -36,26 +29,16 @@ pub data YearOutlook {
 
 pub data Forecast is Json { years: List<YearOutlook> }
 
-pub fn forecast_for(state: State, member_id: Str, id: Str) -> Forecast {
-  seat = access.seat(state, member_id, id)
-  saved = state.plan_of(seat.game_id, seat.member_id)
-  years = min(forecast_years, seat.game.years - seat.game.years_played())
-  forecast(
-    state.town_of(seat.game_id, seat.member_id),
-    List.filled_by(years, i => if i == 0 { saved } else { Plan {} }),
-    Census.of(state.world_of(seat.game_id).population),
-  )
-}
-
-fn show(caller: SignedIn<Text>, request: Request, id: Str) -> Forecast {
-  database.read(request, state => forecast_for(state, caller.id, id))
-}
-
-// Plays a year for each plan, with the census's children and those who are expected by then.
-fn forecast(town: Town, plans: [Plan], census: Census) -> Forecast {
+// Plays a year for each plan, with the census's children and those who are expected by then. It
+// fails with the Refusal of the first plan that isn't allowed.
+pub fn forecast(town: Town, plans: [Plan], census: Census) -> Forecast {
   newcomers = census.newcomers(plans.size)
   var future = town, children = copy census.children, years = List<YearOutlook>()
   for i, plan in plans {
+    if refusal_of(plan, future) is some(refusal) {
+      fail Refusal { ..refusal, year: future.year() + 1 }
+    }
+
     children.extend(newcomers[i])
     future = future.after_checked(plan, children)
     years.push(year_outlook(future, census))

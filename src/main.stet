@@ -10,7 +10,6 @@ import server/http
 import server/members
 import server/saved_state
 import ./accounts
-import ./forecast
 import ./games
 import ./map_page
 import ./plans
@@ -18,6 +17,7 @@ import ./privacy
 import ./reports
 import ./state { database, State }
 import ./towns
+import ./trials
 import ./years
 
 fn add_routes(edit router: http.Router<Text>) {
@@ -26,7 +26,7 @@ fn add_routes(edit router: http.Router<Text>) {
   towns.add_routes(edit router)
   map_page.add_routes(edit router)
   plans.add_routes(edit router)
-  forecast.add_routes(edit router)
+  trials.add_routes(edit router)
   years.add_routes(edit router)
   reports.add_routes(edit router)
   router.health("/healthz", () => true)

@@ -383,6 +383,10 @@ fn set_up_customer(name: Str) -> Customer {
   expect member.get("{game}/years/1/report").status() == 200
   expect member.put("{game}/years/2/plan", full_plan).status() == 200
   expect member.get("{game}/years/2/plan").status() == 200
+  for plans in ["\"2\":{one_of_each}", "\"2\":{full_plan},\"3\":{extension}"] {
+    expect member.post("{game}/trial", "\{\"plans\":\{{plans}}}").status() == 200
+  }
+
   Customer { people: [chair, member], leavers: [(leaver, leaver.new_request("DELETE", "/me", ""))] }
 }
 
@@ -397,7 +401,8 @@ test "each route keeps committees apart" with scenarios {
 }
 
 test "no sequence of requests breaks a rule" (seed: request_search.Seed) with scenarios {
-  request_search.run(with_server, seed, set_up_customer)
+  // A trial has no change to find, since it never saves.
+  request_search.run(with_server, seed, set_up_customer, except: ["POST /games/:id/trial"])
 }
 
 test "an old session needs the password to delete the account" with scenarios {

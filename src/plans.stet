@@ -8,7 +8,7 @@ import ./areas { RedrawError }
 import ./buildings { Order, OrderError }
 import ./grid { Block }
 import ./state { database, State }
-import ./town { Plan }
+import ./town { Plan, Town }
 
 pub fn add_routes(edit router: http.Router<Text>) {
   router.read("GET /games/:id/years/:year/plan", show)
@@ -19,6 +19,10 @@ pub data PlanBody is Json {
   redraw: Map<Block, Block> = Map(),
   transfers: Set<Block> = Set(),
   orders: List<Order> = [],
+}
+
+pub fn PlanBody.plan(self) -> Plan {
+  Plan { redraw: @redraw, transfers: @transfers, orders: @orders }
 }
 
 pub fn plan_for(state: State, member_id: Str, id: Str, year: Int) -> PlanBody {
@@ -34,17 +38,12 @@ fn show(caller: SignedIn<Text>, request: Request, id: Str, year: Int) -> PlanBod
 
 // The year is in the path so that a late plan is refused, and not used for the next year.
 fn save(caller: SignedIn<Text>, request: Request, id: Str, year: Int, body: PlanBody) -> Response {
-  plan = Plan { redraw: body.redraw, transfers: body.transfers, orders: body.orders }
+  plan = body.plan()
   database.write(request, caller, (state, tx) => {
     seat = access.seat(state, tx.user_id, id)
     seat.game.check_takes_plans(year, tx.now)
-    state.town_of(seat.game_id, seat.member_id).check(plan) catch e {
-      refusal = match e {
-        RedrawError(reason) => refuse_redraw(reason)
-        OrderError(reason) => refuse_order(reason)
-      }
-
-      return http.json(422, json.encode(refusal))
+    if refusal_of(plan, state.town_of(seat.game_id, seat.member_id)) is some(refusal) {
+      return refusal.response()
     }
 
     state.plans.put((seat.game_id, seat.member_id), plan)
@@ -52,8 +51,24 @@ fn save(caller: SignedIn<Text>, request: Request, id: Str, year: Int, body: Plan
   })
 }
 
-// This has the shape of the server's other errors, along with the blocks at fault.
-data Refusal is Json { error: Text, message: Text, blocks: List<Block> }
+// This has the shape of the server's other errors, along with the blocks at fault. Only a trial's
+// has a year.
+pub data Refusal is Json { error: Text, message: Text, blocks: List<Block>, year: Int? = none }
+
+pub fn Refusal.response(self) -> Response { http.json(422, json.encode(self)) }
+
+pub fn refusal_of(plan: Plan, town: Town) -> Refusal? {
+  claim (result is none) == town.accepts(plan)
+
+  town.check(plan) catch e {
+    return match e {
+      RedrawError(reason) => refuse_redraw(reason)
+      OrderError(reason) => refuse_order(reason)
+    }
+  }
+
+  none
+}
 
 fn refuse_redraw(reason: RedrawError) -> Refusal {
   match reason {

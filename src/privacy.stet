@@ -1,17 +1,18 @@
-// Proves that no GET gives away another committee's game, another member's plan, or who will be
-// born or arrive. Nothing calls this code. Each GET's handler only passes its inputs to one of the
-// functions in `reply_to`.
+// Proves that no GET or trial gives away another committee's game, another member's plan, or who
+// will be born or arrive. Nothing calls this code. Each of their handlers only passes its inputs to
+// one of the functions in `reply_to`.
 import error
 import markup
 import ./forecast { Forecast }
 import ./games { GameReply, GamesReply }
 import ./map_page
-import ./plans { PlanBody }
+import ./plans { PlanBody, Refusal }
 import ./population { Population }
 import ./reports { Report }
 import ./state { State, World }
 import ./town { Plan }
 import ./towns { CensusReply, TownReply }
+import ./trials { Trial }
 
 // Every GET route that reads the stored data. privacy.tests fails if one is missing.
 pub type Get =
@@ -21,7 +22,7 @@ pub type Get =
   | town(id: Text, member: Text)
   | map(id: Text, member: Text)
   | plan(id: Text, year: Int)
-  | forecast(id: Text)
+  | trial(id: Text, trial: Trial)  // The forecast is one of these, and the others are POSTs.
   | report(id: Text, year: Int)
 
 type Outcome =
@@ -31,14 +32,15 @@ type Outcome =
   | town(TownReply)
   | map(Html)
   | plan(PlanBody)
-  | forecast(Forecast)
+  | trial(Forecast)
   | report(Report)
   | refused(error.Error)
+  | plan_refused(Refusal)
 
 spec fn Get.game_id(self) -> Text? {
   match self {
     :games => none
-    :game(id) | :census(id) | :forecast(id) => id
+    :game(id) | :census(id) | :trial(id, _) => id
     :town(id, _) | :map(id, _) | :plan(id, _) | :report(id, _) => id
   }
 }
@@ -64,14 +66,19 @@ fn reply_to(state: State, viewer: Str, get: Get) -> Outcome {
     :town(id, member) => :town(towns.town_for(state, viewer, id, member))
     :map(id, member) => :map(map_page.map_for(state, viewer, id, member))
     :plan(id, year) => :plan(plans.plan_for(state, viewer, id, year))
-    :forecast(id) => :forecast(forecast.forecast_for(state, viewer, id))
+    :trial(id, trial) => :trial(trials.trial_for(state, viewer, id, trial))
     :report(id, year) => :report(reports.report_for(state, viewer, id, year))
   }
 }
 
 // A refusal could give a secret away too.
 fn outcome_of(state: State, viewer: Str, get: Get) -> Outcome {
-  reply_to(state, viewer, get) catch refusal { :refused(refusal) }
+  reply_to(state, viewer, get) catch e {
+    match e {
+      error.Error(refusal) => :refused(refusal)
+      Refusal(refusal) => :plan_refused(refusal)
+    }
+  }
 }
 
 // Saving, replacing or removing a plan makes no difference to what anyone but its member is shown.

@@ -44,7 +44,7 @@ test "to a leaver or a stranger, every route answers as if the game didn't exist
       }
     }
 
-    expect routes.size >= 11 and ann.get("/games").json_at("games.size") == "1"
+    expect routes.size >= 12 and ann.get("/games").json_at("games.size") == "1"
     expect ann.get(game).body == seen_by_ann
   })
 }
