@@ -1,9 +1,9 @@
 // Plays games on the server and on the model at once, and compares whole replies after each year.
 import json
 import random { Rng }
-import server/scenarios { TestClient, kill, start }
+import server/scenarios { Reply, TestClient, kill, start }
 import ./committee { delete_account, end_year, join, leave, sign_up, start_game, with_server }
-import ./model { Census, Order, Plan, Report, Square, Town }
+import ./model { Census, Order, Plan, Report, Square, Town, Trial }
 
 data Player { name: Text, client: TestClient, town: Town, plan: Plan = Plan {} }
 
@@ -44,10 +44,29 @@ fn Game.save(edit self, player: Int, plan: Plan) -> Bool {
   is_allowed
 }
 
+fn Game.compare_trial(self, player: Player, trial: Trial, reply: Reply) {
+  match player.town.try_out(trial, player.plan, @census, last_year: @years) {
+    :played(forecast) => expect reply.body == json.encode(forecast)
+    :outside_trial(year) => {
+      expect reply.status() == 422 and reply.int_at("year") == year
+      expect reply.text_at("error") == "outside_trial"
+    }
+    :refused(year) => {
+      expect reply.status() == 422 and reply.int_at("year") == year
+      expect reply.text_at("error") != "outside_trial"
+    }
+  }
+}
+
+fn Game.try_out(self, player: Player, trial: Trial) -> Reply {
+  reply = player.client.post("{@path}/trial", json.encode(trial))
+  @compare_trial(player, trial, reply)
+  reply
+}
+
 fn Game.play_year(edit self) {
   for player in @players {
-    expect player.client.get("{@path}/forecast").body
-      == json.encode(player.town.forecast(player.plan, @census, last_year: @years))
+    @compare_trial(player, Trial { years: 5 }, player.client.get("{@path}/forecast"))
   }
 
   expect end_year(@players[0].client, @path, @census.year + 1).status() == 204
@@ -221,6 +240,36 @@ fn random_plan(edit rng: Rng, town: Town) -> Plan {
   plan
 }
 
+// Plans for most of the next years, each allowed in the town that the earlier ones leave.
+fn random_program(edit rng: Rng, today: Town, census: Census, years: Int) -> Trial {
+  var town = today, trial = Trial { years }
+  for year in today.year + 1..=today.year + years {
+    plan = random_plan(edit rng, town)
+    if town.next_year(plan, census) is some(next) {
+      trial.plans["{year}"] = plan
+      town = next
+    } else {
+      town = left_alone(town, census)
+    }
+  }
+
+  trial
+}
+
+// One plan may be out of place, and a saved plan may get in the way of the others.
+fn Game.try_at_random(self, edit rng: Rng) {
+  player = @players[rng.below(@players.size)]
+  years = rng.between(1, 10)
+  var trial = random_program(edit rng, player.town, @census, min(years, @years - @census.year))
+  trial.years = years
+  if rng.chance(0.3) { _ = trial.plans.swap_remove("{@census.year + 1}") }
+  if rng.chance(0.4) {
+    trial.plans["{@census.year + rng.between(0, years + 1)}"] = random_plan(edit rng, player.town)
+  }
+
+  _ = @try_out(player, trial)
+}
+
 fn Game.admit(edit self, player: Player) {
   expect join(player.client, @players[0].client.get(@path)).status() == 201
   @players.push(player)
@@ -265,6 +314,7 @@ test "a game of random plans, crashes and comings and goings goes as the model s
       }
 
       for _ in 0..rng.below(4) { game.come_or_go(edit rng) }
+      game.try_at_random(edit rng)
       if rng.chance(0.15) {
         kill()
         start([])
@@ -276,5 +326,28 @@ test "a game of random plans, crashes and comings and goings goes as the model s
     for _ in 0..3 { game.come_or_go(edit rng) }
     game.compare()
     expect taken > 0
+  })
+}
+
+// It starts late enough for the first estates to grow old during the trial.
+test "ten years of random plans are tried as the model says, and then come true" (seed: u32)
+    with scenarios {
+  set_time_limit(2m)
+  with_server(() => {
+    var game = Game(["ann"], years: 15), rng = random.new(seed)
+    for _ in 0..3 { game.play_year() }
+    trial = random_program(edit rng, game.players[0].town, game.census, years: 10)
+    said = json.decode_strict<model.Forecast>(game.try_out(game.players[0], trial).body)
+    expect said.years.size == 10
+
+    for outlook in said.years {
+      if trial.plans.get("{outlook.year}") is some(plan) { expect game.save(0, plan) }
+      game.play_year()
+      town = json.decode_strict<model.TownReply>(game.read("towns/ann"))
+      expect town.schools.map(school => (school.site, school.places, school.area))
+        == outlook.schools.map(school => (school.site, school.places, school.area))
+      row = json.decode_strict<Report>(game.read("years/{outlook.year}/report")).towns[0]
+      expect row.this_year.cost == outlook.this_year.cost and row.so_far.cost == outlook.so_far.cost
+    }
   })
 }

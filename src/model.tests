@@ -169,7 +169,7 @@ fn Town.enroll_newcomers(edit self, census: Census) {
   }
 }
 
-data School { site: Text, places: Int, pupils: Int, grades: List<Int>, area: List<Text> }
+pub data School { site: Text, places: Int, pupils: Int, grades: List<Int>, area: List<Text> }
 pub data TownReply is Json { year: Int, schools: List<School>, projects: List<Project> }
 
 pub fn Town.reply(self) -> TownReply {
@@ -271,7 +271,7 @@ fn Census.expected(self, years: Int) -> List<Census> {
   all
 }
 
-data SchoolOutlook {
+pub data SchoolOutlook {
   site: Text,
   places: Int,
   pupils: Int,
@@ -282,21 +282,35 @@ data SchoolOutlook {
   known: Int,
 }
 
-data YearOutlook { year: Int, this_year: Measures, so_far: Measures, schools: List<SchoolOutlook> }
+pub data YearOutlook {
+  year: Int,
+  this_year: Measures,
+  so_far: Measures,
+  schools: List<SchoolOutlook>,
+}
+
 pub data Forecast is Json { years: List<YearOutlook> }
 
-// It has only the census to go by, so a forecast that agrees with it gives nothing else away.
-pub fn Town.forecast(self, saved: Plan, census: Census, last_year: Int) -> Forecast {
+pub data Trial is Json { years: Int, plans: Map<Text, Plan> = Map() }
+pub type Answer = played(Forecast) | outside_trial(year: Int) | refused(year: Int)
+
+// It has only the census to go by, so a trial that agrees with it gives nothing else away.
+pub fn Town.try_out(self, trial: Trial, saved: Plan, census: Census, last_year: Int) -> Answer {
+  coming = census.expected(trial.years).filter(expected => expected.year <= last_year)
+  for year in trial.plans.keys().map(key => key.to_int() else panic("it's a year")).sorted() {
+    if not coming.any(expected => expected.year == year) { return :outside_trial(year) }
+  }
+
   // `known` is the same town, if nobody were born or arrived.
   var town = self, known = self, years = List<YearOutlook>()
-  for expected in census.expected(min(5, last_year - @year)) {
-    plan = if town.year == @year { saved } else { Plan {} }
-    town = town.next_year(plan, expected) else panic("only an allowed plan is kept")
+  for expected in coming {
+    plan = trial.plans.get("{expected.year}") else if town.year == @year { saved } else { Plan {} }
+    town = town.next_year(plan, expected) else return :refused(expected.year)
     known = known.next_year(plan, census) else panic("the children don't decide what's allowed")
     years.push(town.outlook(known, census))
   }
 
-  Forecast { years }
+  :played(Forecast { years })
 }
 
 fn Town.outlook(self, known: Town, census: Census) -> YearOutlook {

@@ -1,4 +1,5 @@
 import json
+import tasks
 import server/scenarios { Reply, TestClient }
 import ./committee { end_year, leave, order, sign_up, start_game, with_server }
 
@@ -172,6 +173,25 @@ test "the open year has the caller's saved plan, unless the trial gives another"
 
     expect all_pupils(with_saved) == all_pupils(bo.post("{game}/trial", `{"years":5}`))
     expect all_pupils(try_plans(ann, game, program)) == all_pupils(bo.post("{game}/trial", "\{}"))
+  })
+}
+
+test "a trial that races a new plan and the year's end sees one moment of the game" {
+  with_server(() => {
+    (ann, bo, game) = ann_and_bo()
+    order(bo, game, 1, "extension", "F3")
+    replies = simulate(only: [], () => tasks.map_index(3, i => match i {
+      0 => bo.post("{game}/trial", `{"years":2}`)
+      1 => ann.put("{game}/years/1/plan", portables(1))
+      else => end_year(ann, game, 1)
+    }))
+
+    // Bo's extension is paid for once, whether it's still his plan or has been ordered.
+    trial = replies[0]
+    expect (each_year(trial, "year"), each_year(trial, "so_far.cost")) is (
+      [1, 2],
+      [3_200_000, 4_400_000],
+    ) | ([2, 3], [4_400_000, 5_660_000])
   })
 }
 

@@ -1,6 +1,6 @@
 // Plays the largest game through the built server: 30 members for 40 years, each of whom builds all
-// that every block can hold. Then it kills the server, checks that the game is still there, and has
-// everyone leave it.
+// that every block can hold. Each year one of them tries the next ten. Then it kills the server,
+// checks that the game is still there, and has everyone leave it.
 import exec
 import json { Json }
 import settings
@@ -17,6 +17,8 @@ data Order { kind: Text, site: Text }
 data Plan is Json { transfers: List<Text>, orders: List<Order> }
 data School { places: Int, pupils: Int }
 data Town is Json { year: Int, schools: List<School> }
+data Trial is Json { plans: Map<Text, Plan> }
+data Forecast is Json { years: List<Town> }
 data Block { children_by_age: List<Int> }
 data Census is Json { blocks: List<Block> }
 
@@ -52,11 +54,26 @@ fn largest_plan(year: Int) -> Plan {
   Plan { transfers: blocks, orders }
 }
 
+fn try_out(member: web.Client, id: Str, open_year: Int) {
+  coming = List.filled_by(min(10, years - open_year + 1), i => open_year + i)
+  trial = Trial { plans: Map.of(coming, year => ("{year}", largest_plan(year))) }
+  began = Clock.monotonic()
+  forecast = member.post_json<Forecast>("/games/{id}/trial", json.encode(trial))
+  if open_year == years - 9 { Console.print("a trial took {Clock.monotonic() - began}") }
+
+  if forecast.years.map(town => town.year) != coming { panic("a trial has the wrong years") }
+  last = forecast.years[coming.size - 1]
+  if last.schools.size != 80 or last.schools.any(school => school.places != 700) {
+    panic("a trial's last year isn't fully built")
+  }
+}
+
 fn play(members: [web.Client], id: Str) {
   for year in 1..=years {
     plan = web.Request { method: "PUT", body: :json(json.encode(largest_plan(year))) }
     for member in members { _ = member.request("/games/{id}/years/{year}/plan", plan) }
     _ = members[0].get("/games/{id}/forecast")
+    try_out(members[0], id, year)
 
     began = Clock.monotonic()
     _ = members[0].request("/games/{id}/years/{year}/end", web.Request { method: "POST" })
