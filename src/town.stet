@@ -63,7 +63,7 @@ pub spec fn Town.follows(self, last: Town, plan: Plan, children: Set<Child>) -> 
     and last.is_redrawn_as(@areas, plan)
 }
 
-spec fn adds_just(before: Buildings, after: Buildings, orders: [Order], year: Int) -> Bool {
+pub spec fn adds_just(before: Buildings, after: Buildings, orders: [Order], year: Int) -> Bool {
   count = before.projects.size
   after.projects.size == count + orders.size
     and after.projects[..count] == before.projects
@@ -140,10 +140,17 @@ pub fn Town.accepts(self, plan: Plan) -> Bool {
   true
 }
 
+// Next year's map, or none if the plan isn't allowed. Only claims use this.
+pub fn Town.areas_after(self, plan: Plan) -> Areas? {
+  (areas, _) = @planned(plan) catch _ { return none }
+  areas
+}
+
 pub fn Town.next_year(self, plan: Plan, children: Set<Child>) -> Town {
   // A plan that was accepted can't be refused later, whoever is born or arrives.
   claim succeeds == @accepts(plan)
   claim if succeeds { result.follows(self, plan, children) }
+  claim if succeeds { @areas_after(plan) == result.areas }
 
   (areas, buildings) = @planned(plan)
   proof every_block_attends_a_school(areas)

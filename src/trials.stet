@@ -38,6 +38,14 @@ pub data Trial is Json { years: TrialLength = 10, plans: Map<YearKey, PlanBody> 
 
 // The plan for each of the trial's years, in a game that has played some of its years.
 fn Trial.plans_in_order(self, saved: Plan, played: Int, last_year: Int) -> List<Plan> {
+  // No plan is dropped, or tried in another year than its own.
+  claim if succeeds {
+    every key, body in @plans {
+      played < key.year <= played + result.size
+        and identical(result[key.year - played - 1], body.plan())
+    }
+  }
+
   count = min(@years, last_year - played)
   outside = @plans.keys().map(key => key.year).filter(year => not (played < year <= played + count))
   if outside.min() is some(year) {
