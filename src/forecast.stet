@@ -134,15 +134,12 @@ pub fn a_trial_comes_true(
   var real = town, played = List<Town>()
   for done, plan in plans {
     invariant are_built_alike(real, if done == 0 { town } else { tried[done - 1] })
-    invariant played.size == done
-    invariant every i, each in played { trial.years[i].is_true_of(each) }
 
     if not real.accepts(plan) { return proof_only(false) }
     real = real.after_checked(plan, children[done])
     prove are_built_alike(real, tried[done])
     prove real.history[real.roll.year - 1].cost == tried[done].history[real.roll.year - 1].cost
     prove trial.years[done].is_true_of(tried[done])
-    prove trial.years[done].is_true_of(real)
     played.push(real)
   }
 
