@@ -57,6 +57,49 @@ but their town goes on each year with no plan, out of sight and out of new repor
 get it back with its whole record, and are last in line for the chair. A deleted account's rows keep
 their figures and ranks, with `member` as null, and whoever takes its name is someone new.
 
+## Trying out a plan
+
+A trial plays your town forward and saves nothing. In a new game, this one orders a school at I4, and
+gives it an area in the year that it opens:
+
+    api $GAME/trial --json '{"years": 6, "plans": {
+      "1": {"orders": [{"kind": "school", "site": "I4"}]},
+      "5": {"redraw": {"H4": "I4", "I3": "I4"}, "transfers": ["H4"]}}}'
+
+Both fields are optional. `years` is 1 to 10, and 10 by default. The trial starts with the open year,
+and stops early at the game's last. If `plans` leaves out the open year, that has your saved plan, and
+any other year that's left out changes nothing.
+
+Each of the reply's `years` has `this_year` and `so_far` as a report would give them, and its `schools`.
+Here is year 5 in one town, with one of its five schools:
+
+    {"year": 5,
+     "this_year": {"crowding": 0, "walk": 357, "cost": 1500000, "moved": 0},
+     "so_far": {"crowding": 73, "walk": 339, "cost": 13300000, "moved": 0},
+     "schools": [{"site": "B6", "places": 400, "pupils": 342, "grades": [55, 48, 56, 49, 59, 75],
+                  "area": ["A5", "B5", ...], "crowding": 0, "new_homes": 190, "known": 254}, ...]}
+
+`known` counts the pupils who are in today's census, and every other figure includes the expected
+children. `new_homes` will have filled in the school's area between today and then.
+
+A plan for a year that isn't in the trial gets 422 `outside_trial`, with the earliest such `year`.
+Otherwise the earliest plan that would be refused gets the 422 that saving it would, with its `year`.
+If you save a trial's plans year by year, each is accepted, and your areas, places and costs come out
+exactly as it said. The pupils are an estimate. **Years 6 to 10 are rough,** since they miss the wave
+of births and the estates that aren't announced yet.
+
+The expected children come from the census alone, so they're the same for every member. Each year,
+announced estates fill as they really will, and then each block expects:
+- 42 births for each 1,000 homes. An estate's filled homes count twice in the year that it opens and the
+  nine after.
+- 600 arrivals for each 1,000 homes filled that year, and 4 for each 1,000 of its other homes.
+
+Births and arrivals each have a running total, from 0, through the years and the census's blocks in
+order. A block gets as many children as the total's whole part goes up by. Arrivals are aged 1 to 10 in
+turn. Expected children age, enroll, finish where they are and are transferred like any others.
+
+## Routes
+
 | Route | What it does |
 |-|-|
 | `POST /join`, `POST /login` | Take a `name` and a `password`, and return a bearer `token` |
@@ -105,13 +148,19 @@ A proof covers the calls that return, and takes the store's word for how its tab
 - A plan that was accepted isn't refused when it's played, whoever is born or arrives, and the empty plan
   is always accepted. Adding a school to the map never panics. It isn't proved that no sum overflows.
 
+**Proved of a trial** (src/forecast.stet and src/trials.stet):
+- Its route only reads the stored data, and uses no files.
+- If its plans are played year by year, each is accepted, and the town has just the schools, areas, places
+  and costs that the trial gave, whoever is really born or arrives.
+- Each plan that was sent is tried in its own year.
+
 **Proved of the functions that build the replies:**
-- Every GET about a game gives 404 to anyone who isn't its member now, and `GET /games` lists only the
-  caller's games. That holds for a finished game and for a leaver (src/privacy.stet).
-- No GET, and no GET's refusal, depends on another member's plan, or on the seed that decides future
-  births and arrivals (src/privacy.stet). That trusts each handler to pass the real caller and to send what
-  it gets, and says nothing of timing. The seed's generator isn't a cryptographic one. A census is enough
-  to check a guess at the seed, and nothing shows that there's no shortcut to trying all 2^63.
+- Every trial and every GET about a game gives 404 to anyone who isn't its member now, and `GET /games`
+  lists only the caller's games. That holds for a finished game and for a leaver (src/privacy.stet).
+- No GET or trial, and no refusal of one, depends on another member's plan, or on the seed that decides
+  future births and arrivals (src/privacy.stet). That trusts each handler to pass the real caller and to
+  send what it gets, and says nothing of timing. The seed's generator isn't a cryptographic one. A census
+  is enough to check a guess at the seed, and nothing shows that there's no shortcut to trying all 2^63.
 - A town's reply lists every school on the map, with its area, places, pupils and grades, which add up to
   its pupils. It lists every project that was ordered, and each has places in just the years that it gives.
 - A census's rows have each block's homes, and its children by age.
@@ -129,8 +178,10 @@ result as JSON is only tested.
 
 **Only tested:**
 - Whole replies, against a plain model of this page (src/model.tests), in scripted and random games. That's
-  what covers the map page, the forecast's figures, the areas at the start, the untended town, and that a
-  late joiner gets a copy of it.
+  what covers the map page, the expected children, a trial's other figures, the areas at the start, the
+  untended town, and that a late joiner gets a copy of it.
+- That a trial starts from the caller's town and saved plan, has the right years, and is refused only for
+  the earliest plan at fault. That the weekly game plays a saved plan as the trial's proof does.
 - That a plan is saved as it was sent, that every connected map and every allowed order is accepted, that
   the limits on a block hold, and which blocks a new school takes.
 - That leaving drops a saved plan and hides the town, that a deleted account loses its name in every game,
@@ -141,4 +192,4 @@ result as JSON is only tested.
   that a reply about one game has nothing from another.
 - That a year is played each week, and only once, through crashes, disk faults and requests that race,
   such as the chair's against the deadline.
-- The largest game, of 30 members and 40 years, on the built server.
+- The largest game, of 30 members and 40 years, and its trials, on the built server.
