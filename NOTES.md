@@ -1,14 +1,14 @@
 # Notes
 
 ## Open questions about the spec
-None.
+- On a map with winding areas, a school can't always take just its nearest blocks and leave every area in one piece (rule 1). Rule 1 wins there: the school also takes any blocks that this cuts off from their old school, even if they aren't nearer, and it leaves any nearer ones that would be an island. Is that what you want? It can't be refused instead, since the map may be redrawn after the order, and the school opens with or without a plan.
 
 ## Rules that must always hold
 1. Every attendance area is one connected piece, with its school in it.
 2. Each child of school age is counted in exactly one school and grade.
 3. A classroom adds no places until its construction has finished.
 4. Every player faces the same births and arrivals, whatever they decide.
-5. An enrolled child finishes where they are, unless I order a transfer, and then my report counts it.
+5. An enrolled child finishes where they are, even if a new school takes their block, unless I order a transfer, and then my report counts it.
 6. Each year is played once, for everyone together, with the last plan that I saved in time.
 7. Nobody else sees or changes my plan, and nobody outside the committee sees our game, whether it's finished or they were once in it.
 8. No reply tells anyone who will really be born or arrive. Only the estates are announced, and the expected children come from the census alone.
@@ -19,7 +19,7 @@ None.
 13. Nobody sheds or swaps their town by leaving and coming back.
 14. Only someone who was given the invitation can join, and only the chair replaces it.
 15. A trial changes nothing, and shows nothing of another member's plan or of who will really be born or arrive.
-16. If I save a trial's plans year by year, each is accepted, and my areas, places and costs come out exactly as it said.
+16. If I save a trial's plans year by year, each is accepted, and my areas, places and costs come out exactly as it said. That goes for the forecast too, and for the area that a new school takes.
 
 ## Other rules
 - Whoever has a game's present invitation may join it, even someone who has left, and even once it's finished. It changes only when the chair replaces it.
@@ -29,7 +29,9 @@ None.
 - Nobody moves house or leaves town. Births rise and fall over 14 years, and a new estate is announced each year, five years ahead.
 - An order can't be canceled once its year is played, and no school closes. Rooms may be ordered for a school that's still being built, if they won't open before it does. An order is accepted and paid for even if the game will end before it opens.
 - No school turns a child away: pupils beyond its places are counted as crowding. A younger sibling gets no special treatment.
-- A new school opens with its own block as its area, and any blocks that this would cut off from their old school. That year's plan may give it more. Schools that open in one year do so in the order of their plan's `orders`.
+- A new school opens with its own block as its area. If its order has `"area": "nearest"`, it also takes every block that's a shorter walk from it than from the school whose area the block is then in, at no extra cost. Either way it takes any blocks that this would cut off from their old school, and then any part of all these that isn't joined to it stays as it was.
+- Schools that open in one year do so in the order of their plan's `orders`, each on the map that the one before left. That year's `redraw` comes afterward, and a school takes nothing in later years.
+- An order's `area` is "nearest" or is left out, and only a school's order has one. Anything else gets 400, including null.
 - A member with no saved plan changes nothing that year.
 - Anyone but a member gets 404 from a trial, even for a body that would get 400.
 - A year in a trial's `plans` is a whole number, written plainly: "01" and "+1" get 400, while "0" and "-1" are `outside_trial`. That refusal's `blocks` is empty.
