@@ -1,6 +1,6 @@
 // Attendance areas. A school is known by the block that it stands on.
 import server/store
-import ./grid { Block, block_count, blocks, by_block, touch }
+import ./grid { Block, block_count, blocks, blocks_apart, by_block, touch }
 
 // The fields are private, so every map in the program was made in this module.
 pub type Areas {
@@ -188,25 +188,83 @@ pub fn Areas.redrawn(self, changes: Map<Block, Block>) -> Areas {
   Areas.of(schools)
 }
 
-// A new school takes its own block, and any that this cuts off from their old school.
-pub fn Areas.with_school(self, site: Block) -> Areas {
+// Where a block would go as a school opens, if areas didn't have to stay in one piece.
+spec fn Areas.asked_for(self, block: Block, site: Block, takes_nearest: Bool) -> Block {
+  school = @school_for(block)
+  is_nearer = blocks_apart(block, site) < blocks_apart(block, school)
+  if block == site or (takes_nearest and is_nearer) { site } else { school }
+}
+
+// A new school takes its own block, and if asked, those that are nearer to it than to their school.
+// Every area has to stay in one piece, so it also takes any blocks that this cuts off from their
+// old school, and leaves any that would be an island.
+pub fn Areas.with_school(self, site: Block, takes_nearest: Bool = false) -> Areas {
   claim every block: Block {
     result.has_school(block) == (@has_school(block) or block == site)
   }
 
-  claim never panics
-
-  var opened = @schools
-  opened[site.index] = site
-  steps = steps_from_schools(opened)
-  schools =
-    by_block(block => if steps[block.index] == unreached { site } else { opened[block.index] })
-  found = steps_from_schools(schools)
-  prove every block: Block { found[block.index] >= 0 } by {
-    a_new_school_strands_nobody(self, site, opened, steps, schools, found, block)
+  // No block goes from one old school to another.
+  claim every block: Block {
+    result.school_for(block) == site or result.school_for(block) == @school_for(block)
   }
 
-  Areas { schools, steps: found }
+  // If the map that's asked for has every area in one piece, it's the result.
+  claim every map: Areas {
+    if every block: Block {
+      map.school_for(block) == @asked_for(block, site, takes_nearest)
+    } {
+      every block: Block { result.school_for(block) == map.school_for(block) }
+    }
+  }
+
+  // On any map, a block goes as asked unless it would then touch no other block of its area.
+  claim every block: Block, next: Block {
+    school = @asked_for(block, site, takes_nearest)
+    if not @has_school(site) and touch(block, next) and result.school_for(next) == school {
+      result.school_for(block) == school
+    }
+  }
+
+  claim never panics
+
+  asked = by_block(block => {
+    is_nearer = block.meters_to(site) < block.meters_to(@school_for(block))
+    if block == site or (takes_nearest and is_nearer) { site } else { @school_for(block) }
+  })
+
+  asked_steps = steps_from_schools(asked)
+  widened =
+    by_block(block => if asked_steps[block.index] == unreached { site } else { asked[block.index] })
+  widened_steps = steps_from_schools(widened)
+  schools = by_block(block => if widened_steps[block.index] == unreached {
+    @school_for(block)
+  } else {
+    widened[block.index]
+  })
+
+  steps = steps_from_schools(schools)
+
+  prove every block: Block { asked[block.index] == @asked_for(block, site, takes_nearest) }
+  prove every block: Block {
+    if asked_steps[block.index] >= 0 { widened_steps[block.index] >= 0 }
+  } by {
+    search_follows_every_way(asked, asked_steps, widened, widened_steps, block)
+  }
+
+  prove every block: Block { steps[block.index] >= 0 } by {
+    an_island_can_stay(self, site, widened, widened_steps, schools, steps, block)
+  }
+
+  prove every map: Areas, block: Block {
+    if every each: Block { map.school_for(each) == asked[each.index] } {
+      asked_steps[block.index] >= 0
+    }
+  } by {
+    search_follows_every_way(map.schools, map.steps, asked, asked_steps, block)
+  }
+
+  proof every_block_attends_a_school(self)
+  Areas { schools, steps }
 }
 
 // What it means for an area to be one piece with its school in it: a walk leads from the block to
@@ -270,28 +328,33 @@ proof fn search_follows_every_way(
   prove touch(nearer, block)
 }
 
-// A block that the site cuts off used to walk to school through the site, so it's joined to it.
-proof fn a_new_school_strands_nobody(
+// If a block is on an island of the new area, its old walk to school crosses only that island, and
+// then blocks that are still joined to their school. So it's joined again once the island is left.
+proof fn an_island_can_stay(
   before: Areas,
   site: Block,
-  opened: [Block; block_count],
-  steps: [Int; block_count],
+  widened: [Block; block_count],
+  widened_steps: [Int; block_count],
   schools: [Block; block_count],
-  found: [Int; block_count],
+  steps: [Int; block_count],
   block: Block,
 ) {
-  require is_sound(opened, steps), is_complete(opened, steps), is_complete(schools, found)
+  require is_sound(widened, widened_steps), is_complete(widened, widened_steps)
+  require is_complete(schools, steps)
   require every each: Block {
-    opened[each.index] == (if each == site { site } else { before.school_for(each) })
-      and schools[each.index]
-        == if steps[each.index] == unreached { site } else { opened[each.index] }
+    if widened_steps[each.index] == unreached {
+      widened[each.index] == site and schools[each.index] == before.school_for(each)
+    } else {
+      schools[each.index] == widened[each.index]
+        and (widened[each.index] == site or widened[each.index] == before.school_for(each))
+    }
   }
 
-  claim found[block.index] >= 0
+  claim steps[block.index] >= 0
   decreases max(before.steps[block.index], 0)
 
-  if steps[block.index] != unreached {
-    search_follows_every_way(opened, steps, schools, found, block)
+  if widened_steps[block.index] != unreached {
+    search_follows_every_way(widened, widened_steps, schools, steps, block)
     return
   }
 
@@ -300,5 +363,6 @@ proof fn a_new_school_strands_nobody(
       and 0 <= before.steps[next.index] < before.steps[block.index]
   }) else return
 
-  a_new_school_strands_nobody(before, site, opened, steps, schools, found, nearer)
+  an_island_can_stay(before, site, widened, widened_steps, schools, steps, nearer)
+  prove touch(nearer, block)
 }

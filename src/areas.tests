@@ -34,6 +34,41 @@ test "a new school takes the blocks that it cuts off" {
   expect areas.blocks_of(block("G1")) == [block("G1"), block("H1")]
 }
 
+fn four_schools() -> Areas {
+  Areas.nearest(["B3", "F3", "B6", "F6"].map(name => block(name)))
+}
+
+fn Areas.with_nearest(self, site: Str) -> Areas { @with_school(block(site), takes_nearest: true) }
+
+fn Areas.area_of(self, school: Str) -> Text {
+  @blocks_of(block(school)).map(each => "{each}").join(" ")
+}
+
+test "a new school can take the nearer blocks, and one that's equally near stays" {
+  areas = four_schools().with_nearest("G3")
+  expect areas.area_of("G3") == "G1 H1 I1 J1 G2 H2 I2 J2 G3 H3 I3 J3 G4 H4 I4 J4"
+  expect four_schools().with_nearest("G4").school_for(block("G3")) == block("F3")
+}
+
+test "a nearer block stays if it would be an island" {
+  // E1 is 4 blocks from G3 and 5 from B3, but F1 and E2 stay with F3.
+  areas = four_schools().redrawn(to("B3", ["E1"])).with_nearest("G3")
+  expect areas.school_for(block("E1")) == block("B3")
+  expect areas.area_of("G3") == four_schools().with_nearest("G3").area_of("G3")
+}
+
+test "a block that's no nearer is taken if it would be cut off" {
+  // D5 and D6 are no nearer to E8 than to B6, but their only way there is through D7.
+  areas = four_schools().redrawn(to("B3", ["C5", "C6"])).with_nearest("E8")
+  expect areas.area_of("E8") == "D5 D6 D7 E7 C8 D8 E8 F8 G8 H8 I8 J8"
+}
+
+test "a nearer block is taken if one that was cut off joins it to the new school" {
+  // H3 and H4 are cut off from F3, and G3 is nearer to I2 than to F6.
+  areas = four_schools().redrawn(to("F6", ["G3", "G4"])).with_nearest("I2")
+  expect areas.area_of("I2") == "H1 I1 J1 H2 I2 J2 G3 H3 I3 J3 H4 I4 J4 I5 J5"
+}
+
 // A plain version of the rule, by union-find and with its own idea of which blocks touch.
 fn is_connected(schools: [Block]) -> Bool {
   var pieces = graph.UnionFind.new()
@@ -64,7 +99,20 @@ test "exactly the connected maps are accepted, and a school can open on any of t
     expect (areas.schools == wanted) == is_connected(wanted)
   }
 
-  opened = areas.with_school(new_site)
-  expect is_connected(opened.schools)
-  expect blocks.all(each => opened.has_school(each) == (areas.has_school(each) or each == new_site))
+  for takes_nearest in [false, true] {
+    opened = areas.with_school(new_site, takes_nearest)
+    expect is_connected(opened.schools)
+    expect blocks.all(
+      each => opened.has_school(each) == (areas.has_school(each) or each == new_site)
+    )
+
+    // It gets just the blocks that it asks for, unless that would break an area.
+    asked = blocks.map(each => {
+      school = areas.school_for(each)
+      is_nearer = each.meters_to(new_site) < each.meters_to(school)
+      if each == new_site or (takes_nearest and is_nearer) { new_site } else { school }
+    })
+
+    expect (opened.schools[..] == asked) == is_connected(asked)
+  }
 }
