@@ -1,4 +1,5 @@
 // What a town has built or ordered, and the places and costs that follow from it in any year.
+import json { Json }
 import server/store
 import ./grid { Block }
 
@@ -13,8 +14,15 @@ pub table Kind | rooms: Int | years_to_build: Int | price: Int | upkeep: Int | m
   school       | 16         | 4                   | 7_000_000  | 300_000     | 1
 }
 
-pub data Order { kind: Kind, site: Block }
-pub data Project { kind: Kind, site: Block, ordered: Int }
+// The blocks that a school is to open with, besides its own.
+pub type OpeningArea = | nearest
+
+pub data Order { kind: Kind, site: Block, area: OpeningArea? = none }
+  where area is none or kind is :school, "only a school has an area"
+
+pub Order is Json { null_is_none = false }
+
+pub data Project { kind: Kind, site: Block, area: OpeningArea? = none, ordered: Int }
 
 pub type OrderError = no_school_by_then(Order) | site_is_full(Order)
 
@@ -101,13 +109,20 @@ pub fn Buildings.schools(self, year: Int) -> List<Block> {
   open.map(project => project.site)
 }
 
+// Whether the school on this site was ordered with its nearest blocks.
+pub fn Buildings.takes_nearest(self, site: Block) -> Bool {
+  @projects.any(project => project.site == site and project.area is some(:nearest))
+}
+
 pub fn Buildings.order(edit self, order: Order, year: Int) {
   claim if fails { self == old self }
   claim if succeeds {
-    @projects == old @projects + [Project { kind: order.kind, site: order.site, ordered: year }]
+    @projects
+      == old @projects
+        + [Project { kind: order.kind, site: order.site, area: order.area, ordered: year }]
   }
 
-  project = Project { kind: order.kind, site: order.site, ordered: year }
+  project = Project { kind: order.kind, site: order.site, area: order.area, ordered: year }
   if order.kind is not :school and not @schools(project.opens()).has(order.site) {
     fail OrderError.no_school_by_then(order)
   }

@@ -43,6 +43,17 @@ pub fn order(member: TestClient, game: Str, year: Int, kind: Str, site: Str) {
   expect member.put("{game}/years/{year}/plan", "\{\"orders\":[{orders}]}").status() == 200
 }
 
+pub fn ann_and_bo(years: Int = 15) -> (TestClient, TestClient, Text) {
+  (ann, bo) = (sign_up("ann"), sign_up("bo"))
+  (ann, bo, start_game([ann, bo], years))
+}
+
+pub fn try_plans(member: TestClient, game: Str, plans: [(Int, Str)], years: Int? = none) -> Reply {
+  length = if years is some(count) { "\"years\":{count}," } else { "" }
+  by_year = plans.map(((year, plan)) => "\"{year}\":{plan}").join(",")
+  member.post("{game}/trial", "\{{length}\"plans\":\{{by_year}}}")
+}
+
 // Ann and Bo have played two years. In the first, she ordered a portable and he an extension.
 pub fn two_years_in(years: Int = 4) -> (TestClient, TestClient, Text) {
   (ann, bo) = (sign_up("ann"), sign_up("bo"))

@@ -22,7 +22,7 @@ pub data Census is Json {
   blocks: List<CensusBlock>,
 }
 
-pub data Order { kind: Text, site: Text }
+pub data Order { kind: Text, site: Text, area: Text? = none }
 
 pub data Plan is Json {
   redraw: Map<Text, Text> = Map(),
@@ -30,7 +30,7 @@ pub data Plan is Json {
   orders: List<Order> = [],
 }
 
-pub data Project { kind: Text, site: Text, ordered: Int, opens: Int, last_year: Int? }
+pub data Project { kind: Text, site: Text, area: Text?, ordered: Int, opens: Int, last_year: Int? }
 
 data Terms { places: Int, years_to_build: Int, price: Int, upkeep: Int, most: Int }
 
@@ -44,6 +44,7 @@ fn Project.of(order: Order, year: Int) -> Project {
   Project {
     kind: order.kind,
     site: order.site,
+    area: order.area,
     ordered: year,
     opens: year + terms(order.kind).years_to_build,
     last_year: if order.kind == "portable" { year + 5 } else { none },
@@ -109,13 +110,26 @@ fn Town.cut_off(self) -> List<Text> {
   blocks.filter(block => not reached.has(block))
 }
 
+fn Town.open(edit self, school: Project) {
+  before = copy @school_for
+  @school_for[school.site] = school.site
+  if school.area == "nearest" {
+    for block, last in before {
+      if blocks_apart(block, school.site) < blocks_apart(block, last) {
+        @school_for[block] = school.site
+      }
+    }
+  }
+
+  for block in @cut_off() { @school_for[block] = school.site }
+  for block in @cut_off() { @school_for[block] = before[block] }  // These would be islands.
+}
+
 // Returns none if the plan isn't allowed. The census may be an old one, as in a forecast.
 pub fn Town.next_year(self, plan: Plan, census: Census) -> Town? {
   var town = Town { ..self, year: @year + 1 }
   for project in @projects {
-    if project.kind != "school" or project.opens != town.year { continue }
-    town.school_for[project.site] = project.site
-    for block in town.cut_off() { town.school_for[block] = project.site }
+    if project.kind == "school" and project.opens == town.year { town.open(project) }
   }
 
   schools = town.schools()

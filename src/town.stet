@@ -69,7 +69,10 @@ pub spec fn adds_just(before: Buildings, after: Buildings, orders: [Order], year
     and after.projects[..count] == before.projects
     and every i, order in orders {
       project = after.projects[count + i]
-      project.kind == order.kind and project.site == order.site and project.ordered == year
+      project.kind == order.kind
+        and project.site == order.site
+        and project.area == order.area
+        and project.ordered == year
     }
 }
 
@@ -113,7 +116,9 @@ fn Town.planned(self, plan: Plan) -> (Areas, Buildings) {
         or not @areas.has_school(areas.school_for(each))
     }
 
-    if not areas.has_school(site) { areas = areas.with_school(site) }
+    if not areas.has_school(site) {
+      areas = areas.with_school(site, @buildings.takes_nearest(site))
+    }
   }
 
   areas = areas.redrawn(plan.redraw)

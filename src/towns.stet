@@ -3,7 +3,7 @@ import json { Json }
 import server/http { Request, SignedIn }
 import server/verbs { Verbs }
 import ./access
-import ./buildings { finished_places, Kind, Project }
+import ./buildings { finished_places, Kind, OpeningArea, Project }
 import ./grid { Block, block_count, blocks }
 import ./population { Child, Estate, oldest_age, Population }
 import ./state { database, State }
@@ -76,7 +76,16 @@ fn show_census(caller: SignedIn<Text>, request: Request, id: Str) -> CensusReply
 }
 
 pub data SchoolReply { site: Block, places: Int, pupils: Int, grades: List<Int>, area: List<Block> }
-pub data ProjectReply { kind: Kind, site: Block, ordered: Int, opens: Int, last_year: Int? }
+
+pub data ProjectReply {
+  kind: Kind,
+  site: Block,
+  area: OpeningArea?,
+  ordered: Int,
+  opens: Int,
+  last_year: Int?,
+}
+
 pub data TownReply is Json { year: Int, schools: List<SchoolReply>, projects: List<ProjectReply> }
 
 spec fn SchoolReply.describes(self, town: Town) -> Bool {
@@ -97,6 +106,7 @@ spec fn SchoolReply.describes(self, town: Town) -> Bool {
 spec fn ProjectReply.describes(self, project: Project) -> Bool {
   @kind == project.kind
     and @site == project.site
+    and @area == project.area
     and @ordered == project.ordered
     and every year: Int {
       (finished_places(project, project.site, year) > 0)
@@ -119,8 +129,8 @@ pub fn school_reply(town: Town, site: Block) -> SchoolReply {
 fn project_reply(project: Project) -> ProjectReply {
   claim result.describes(project)
 
-  Project { kind, site, ordered } = project
-  ProjectReply { kind, site, ordered, opens: project.opens(), last_year: project.last_year() }
+  Project { kind, site, area, ordered } = project
+  ProjectReply { kind, site, area, ordered, opens: project.opens(), last_year: project.last_year() }
 }
 
 fn town_reply(town: Town) -> TownReply {

@@ -1,7 +1,7 @@
 import json
 import tasks
 import server/scenarios { Reply, TestClient }
-import ./committee { end_year, leave, order, sign_up, start_game, with_server }
+import ./committee { ann_and_bo, end_year, leave, order, sign_up, try_plans, with_server }
 
 with scenarios
 
@@ -16,17 +16,6 @@ const program_costs = [
   8_450_000, 1_230_000, 1_230_000, 3_230_000, 1_530_000, 1_590_000, 1_560_000, 1_560_000, 1_560_000,
   1_560_000,
 ]
-
-fn ann_and_bo(years: Int = 15) -> (TestClient, TestClient, Text) {
-  (ann, bo) = (sign_up("ann"), sign_up("bo"))
-  (ann, bo, start_game([ann, bo], years))
-}
-
-fn try_plans(member: TestClient, game: Str, plans: [(Int, Str)], years: Int? = none) -> Reply {
-  length = if years is some(count) { "\"years\":{count}," } else { "" }
-  by_year = plans.map(((year, plan)) => "\"{year}\":{plan}").join(",")
-  member.post("{game}/trial", "\{{length}\"plans\":\{{by_year}}}")
-}
 
 // The number at this path in each of a trial's years.
 fn each_year(trial: Reply, path: Str) -> List<Int> {
