@@ -234,7 +234,8 @@ fn random_plan(edit rng: Rng, town: Town) -> Plan {
       rng.sample(town.projects, 1)[0].site
     }
 
-    plan.orders.push(Order { kind, site })
+    area: Text? = if kind == "school" and rng.chance(0.6) { "nearest" } else { none }
+    plan.orders.push(Order { kind, site, area })
   }
 
   plan
@@ -349,5 +350,34 @@ test "ten years of random plans are tried as the model says, and then come true"
       row = json.decode_strict<Report>(game.read("years/{outlook.year}/report")).towns[0]
       expect row.this_year.cost == outlook.this_year.cost and row.so_far.cost == outlook.so_far.cost
     }
+  })
+}
+
+// Handing blocks to their neighbors' schools makes long and winding areas.
+fn winding_redraw(edit rng: Rng, today: Town, census: Census) -> Plan {
+  var town = today, plan = Plan {}
+  for _ in 0..150 {
+    block = model.blocks[rng.below(80)]
+    beside = rng.sample(model.blocks.filter(each => model.blocks_apart(each, block) == 1), 1)[0]
+    school = town.school_for[beside]
+    if school == town.school_for[block] { continue }
+    town = town.next_year(Plan { redraw: Map.of_pairs([(block, school)]) }, census) else continue
+    plan.redraw[block] = school
+  }
+
+  plan
+}
+
+test "schools that open on a winding map take the blocks that the model says" (seed: u32)
+    with scenarios {
+  set_time_limit(2m)
+  with_server(() => {
+    var game = Game(["ann"], years: 5), rng = random.new(seed)
+    Player { town, .. } = game.players[0]
+    var plan = winding_redraw(edit rng, town, game.census)
+    sites = rng.sample(model.blocks.filter(block => not town.schools().has(block)), 4)
+    plan.orders = sites.map(site => Order { kind: "school", site, area: "nearest" })
+    expect game.save(0, plan)
+    for _ in 0..5 { game.play_year() }
   })
 }

@@ -66,7 +66,7 @@ fn expect_everyone_counted(census: Reply, town: Reply) {
   }
 }
 
-const full_plan = `{"redraw":{"D3":"F3","D4":"F3"},"transfers":["D3","D4"],"orders":[{"kind":"school","site":"I4"},{"kind":"extension","site":"F3"}]}`
+const full_plan = `{"redraw":{"D3":"F3","D4":"F3"},"transfers":["D3","D4"],"orders":[{"kind":"school","site":"I4","area":"nearest"},{"kind":"extension","site":"F3"}]}`
 
 const extension = `{"orders":[{"kind":"extension","site":"F3"}]}`
 

@@ -42,6 +42,7 @@ type Decision =
   | hand_over(from: Block, side: u8)
   | transfer(Block)
   | build(Kind, at: Block)
+  | build_with_nearest(at: Block)
   | end_year
 
 // Returns the plan with this decision added. Most are legal, since they follow the town's map.
@@ -54,6 +55,7 @@ fn Plan.with_decision(take self, town: Town, decision: Decision) -> Plan {
     :transfer(home) => @transfers.add(home)
     :build(:school, at) => @orders.push(Order { kind: :school, site: at })
     :build(kind, at) => @orders.push(Order { kind, site: town.areas.school_for(at) })
+    :build_with_nearest(at) => @orders.push(Order { kind: :school, site: at, area: :nearest })
     :end_year => {}
   }
 

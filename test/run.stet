@@ -13,7 +13,7 @@ const years = 40
 data Login is Json { name: Text, password: Text }
 data Joined is Json { token: Text }
 data Game is Json { id: Text, invitation: Text }
-data Order { kind: Text, site: Text }
+data Order { kind: Text, site: Text, area: Text? = none }
 data Plan is Json { transfers: List<Text>, orders: List<Order> }
 data School { places: Int, pupils: Int }
 data Town is Json { year: Int, schools: List<School> }
@@ -46,7 +46,7 @@ fn largest_plan(year: Int) -> Plan {
   var orders = List<Order>()
   for site in blocks {
     has_school = site is "B3" | "F3" | "B6" | "F6"
-    if year == 1 and not has_school { orders.push(Order { kind: "school", site }) }
+    if year == 1 and not has_school { orders.push(Order { kind: "school", site, area: "nearest" }) }
     if year == 4 { orders.grow_by(2, Order { kind: "extension", site }) }
     if year % 5 == 4 { orders.grow_by(4, Order { kind: "portable", site }) }
   }
