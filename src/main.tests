@@ -124,7 +124,8 @@ test "the rest of the committee can't tell that Ann has a plan" with scenarios {
     (ann, bo) = (sign_up("ann"), sign_up("bo"))
 
     // A longer forecast has more numbers than one simulation can try. This one still shows all
-    // three parts of a plan, in its areas, its cost and who is moved.
+    // three parts of a plan, in its areas, its cost and who is moved. privacy.tests has a
+    // three-year game.
     game = start_game([ann, bo], years: 1)
     _ = worlds.secretly(
       owner: ann,

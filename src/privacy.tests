@@ -1,8 +1,8 @@
 // These cover what the proofs leave out: a route that they don't know of, a write's reply, and the
 // caller that a handler passes on.
 import json
-import server/scenarios { served_routes, stored_rows }
-import ./committee { end_year, join, leave, sign_up, two_years_in, with_server }
+import server/scenarios { Reply, TestClient, anonymous, kill, served_routes, start, stored_rows }
+import ./committee { end_year, join, leave, order, sign_up, start_game, two_years_in, with_server }
 
 with scenarios
 
@@ -46,6 +46,77 @@ test "to a leaver or a stranger, every route answers as if the game didn't exist
 
     expect routes.size >= 12 and ann.get("/games").json_at("games.size") == "1"
     expect ann.get(game).body == seen_by_ann
+  })
+}
+
+// It has all three parts, and each kind of order.
+const secret_plan = `{"redraw":{"D3":"F3"},"transfers":["D3"],"orders":[{"kind":"portable","site":"B3"},{"kind":"extension","site":"F3"},{"kind":"school","site":"I4","area":"nearest"}]}`
+
+// Every GET route, for each member and each year, and for some that don't exist.
+fn every_get(game: Str) -> List<Text> {
+  var paths = List<Text>()
+  for (method, route) in served_routes() {
+    if method != "GET" { continue }
+    for member in ["ann", "bo", "nobody"] {
+      for year in 0..=4 {
+        paths.push_unique(path_in(game, route.replace(":member", member), year))
+      }
+    }
+  }
+
+  expect not paths.any(path => path.contains(":"))  // A new kind of input needs values here.
+  paths
+}
+
+// Among these are trials that would be refused, or would work, only on top of the secret plan.
+fn some_trials(open_year: Int) -> List<Text> {
+  plans = [
+    "\{}",
+    secret_plan,
+    `{"transfers":["D3"]}`,
+    `{"redraw":{"C3":"F3"}}`,
+    `{"orders":[{"kind":"school","site":"I4"}]}`,
+  ]
+
+  ["\{}", `{"years":1}`, `{"years":0}`] + plans.flat_map(plan => {
+    List.filled_by(2, later => "\{\"plans\":\{\"{open_year + later}\":{plan}}}")
+  })
+}
+
+// All of a reply but its date.
+fn lasting_parts(reply: Reply) -> (Int, List<Text>, Text) {
+  headers =
+    reply.header_text.lines().filter(line => not line.starts_with("date:")).map(line => Text(line))
+  (reply.status(), headers, reply.body)
+}
+
+fn all_shown_to(viewer: TestClient, game: Str, open_year: Int) -> List<(Int, List<Text>, Text)> {
+  replies = every_get(game).map(path => viewer.get(path))
+    + some_trials(open_year).map(body => viewer.post("{game}/trial", body))
+  replies.map(lasting_parts)
+}
+
+// The two-worlds test in main.tests can only hold a one-year game, so this one lists its requests.
+test "in each year of three, no GET or trial tells anyone else that Ann has a plan" {
+  (year, bo_has_plan) = (each(1..=3), each(false, true))
+  with_server(() => {
+    (ann, bo) = (sign_up("ann"), sign_up("bo"))
+    game = start_game([ann, bo], years: 3)
+    for played in 1..year { expect end_year(ann, game, played).status() == 204 }
+    if bo_has_plan { order(bo, game, year, "portable", "F6") }
+    others = [bo, sign_up("stranger"), anonymous()]
+    anns_without = all_shown_to(ann, game, year)
+    without = others.map(viewer => all_shown_to(viewer, game, year))
+    expect bo.post("{game}/trial", "\{}").int_at("years.size") == 4 - year
+
+    // The server starts afresh and Ann looks first, so a cache would give her away and not hide it.
+    kill()
+    start([])
+    expect ann.put("{game}/years/{year}/plan", secret_plan).status() == 200
+    expect all_shown_to(ann, game, year) != anns_without
+    for i, viewer in others {
+      for at, shown in all_shown_to(viewer, game, year) { expect shown == without[i][at] }
+    }
   })
 }
 
