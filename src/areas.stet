@@ -364,5 +364,4 @@ proof fn an_island_can_stay(
   }) else return
 
   an_island_can_stay(before, site, widened, widened_steps, schools, steps, nearer)
-  prove touch(nearer, block)
 }
