@@ -228,10 +228,12 @@ pub fn Areas.with_school(self, site: Block, takes_nearest: Bool = false) -> Area
   claim never panics
 
   asked = by_block(block => {
-    is_nearer = block.meters_to(site) < block.meters_to(@school_for(block))
-    if block == site or (takes_nearest and is_nearer) { site } else { @school_for(block) }
+    school = @school_for(block)
+    is_taken = block == site or (takes_nearest and block.meters_to(site) < block.meters_to(school))
+    if is_taken { site } else { school }
   })
 
+  // The cut-off blocks are taken first, since they may join an island to the new school.
   asked_steps = steps_from_schools(asked)
   widened =
     by_block(block => if asked_steps[block.index] == unreached { site } else { asked[block.index] })
@@ -242,7 +244,8 @@ pub fn Areas.with_school(self, site: Block, takes_nearest: Bool = false) -> Area
     widened[block.index]
   })
 
-  steps = steps_from_schools(schools)
+  // With no island, the map is the one that was just searched.
+  steps = if widened_steps.has(unreached) { steps_from_schools(schools) } else { widened_steps }
 
   prove every block: Block { asked[block.index] == @asked_for(block, site, takes_nearest) }
   prove every block: Block {
@@ -252,7 +255,9 @@ pub fn Areas.with_school(self, site: Block, takes_nearest: Bool = false) -> Area
   }
 
   prove every block: Block { steps[block.index] >= 0 } by {
-    an_island_can_stay(self, site, widened, widened_steps, schools, steps, block)
+    if widened_steps.has(unreached) {
+      an_island_can_stay(self, site, widened, widened_steps, schools, steps, block)
+    }
   }
 
   prove every map: Areas, block: Block {
