@@ -21,7 +21,7 @@ names that it answers to. Then, in another shell:
     GAME=/games/$(api /games --json '{"name": "Millbrook", "years": 15}' | field id)
 
     api $GAME/years/1/plan -X PUT --json '{"redraw": {"D3": "F3"}, "transfers": ["D3"],
-      "orders": [{"kind": "extension", "site": "F3"}, {"kind": "school", "site": "I4"}]}'
+      "orders": [{"kind": "extension", "site": "F3"}, {"kind": "school", "site": "I4", "area": "nearest"}]}'
     api $GAME/forecast
     api $GAME/years/1/end -X POST
     api $GAME/years/1/report
@@ -43,6 +43,16 @@ A plan has three parts, all optional. It takes effect in the year that it's for.
 | `portable` | 25 | 1 year, and stays for 5 | $250,000 | $30,000 | 4 at a time |
 | `extension` | 100 | 2 years | $2,000,000 | $60,000 | 2 |
 | `school` | 400 | 4 years | $7,000,000 | $300,000 | 1 |
+
+A new school opens with its own block as its area. If its order has `"area": "nearest"`, it also takes
+every block that's a shorter walk from it than from the school whose area the block is then in. That
+costs nothing, needs no plan in that year, and moves no enrolled pupil. Schools that open in one year do
+so in the order of `orders`, and that year's `redraw` comes afterward. The saved plan and the town's
+`projects` show the `area`. Any other `area`, or one on a portable or an extension, gets 400.
+
+Areas stay in one piece as a school opens, too. So on a winding map it also takes any blocks that would be
+cut off from their old school, and leaves any nearer ones that would still be an island. A trial or the
+forecast shows what it will get.
 
 A report has four measures, for the year and for the game so far, and ranks the members on the latter.
 There's no budget and no overall winner. Lower is better. `crowding` is pupils beyond their own school's
@@ -141,12 +151,18 @@ A proof covers the calls that return, and takes the store's word for how its tab
   pupils go to their area's school.
 - From every block, a walk leads to its school without leaving its area. A block goes where the plan says,
   or else stays in its area unless a new school takes it. A school joins the map in the year that it opens.
-- The year adds just the projects that its plan ordered, dated that year. A school's places are exactly
-  those of its finished projects, by the table above.
+- The year adds just the projects that its plan ordered, each with its `area`, dated that year. A school's
+  places are exactly those of its finished projects, by the table above.
 - The year's record has the crowding of every open school, each pupil's walk, the cost by the table, and
   everyone who changed schools. Earlier records stay as they were.
 - A plan that was accepted isn't refused when it's played, whoever is born or arrives, and the empty plan
   is always accepted. Adding a school to the map never panics. It isn't proved that no sum overflows.
+
+**Proved of adding one school to a map** (`Areas.with_school` in src/areas.stet):
+- It takes exactly its own block, and the nearer ones if it's asked to, whenever that leaves every area in
+  one piece.
+- On any map, it leaves no block that it should take and that touches its area, and takes no other block
+  that touches what's left of its old area. No block goes from one old school to another.
 
 **Proved of a trial** (src/forecast.stet and src/trials.stet):
 - Its route only reads the stored data, and uses no files.
@@ -162,7 +178,8 @@ A proof covers the calls that return, and takes the store's word for how its tab
   send what it gets, and says nothing of timing. The seed's generator isn't a cryptographic one. A census
   is enough to check a guess at the seed, and nothing shows that there's no shortcut to trying all 2^63.
 - A town's reply lists every school on the map, with its area, places, pupils and grades, which add up to
-  its pupils. It lists every project that was ordered, and each has places in just the years that it gives.
+  its pupils. It lists every project that was ordered, with its `area`, and each has places in just the
+  years that it gives.
 - A census's rows have each block's homes, and its children by age.
 - An invitation is 16 bytes from the system's random source, as 32 hexadecimal digits.
 - A report's figures add up the town's records, and its ranks follow the figures so far.
@@ -183,7 +200,11 @@ result as JSON is only tested.
 - That a trial starts from the caller's town and saved plan, has the right years, and is refused only for
   the earliest plan at fault. That the weekly game plays a saved plan as the trial's proof does.
 - That a plan is saved as it was sent, that every connected map and every allowed order is accepted, that
-  the limits on a block hold, and which blocks a new school takes.
+  a bad `area` is refused, and that the limits on a block hold.
+- That a year adds its new schools in order, each by its own order's `area`, and just which blocks they
+  take where the nearest ones would break an area.
+- That the running server's GETs and trials are the same to others whether or not a member has a plan. That's
+  tried with listed requests in each year of a three-year game, and with made-up ones in a one-year game.
 - That leaving drops a saved plan and hides the town, that a deleted account loses its name in every game,
   and that a game which was stored without rosters keeps its reports.
 - That joining takes the game's present invitation, and that both routes draw theirs afresh.
