@@ -129,63 +129,68 @@ turn. Expected children age, enroll, finish where they are and are transferred l
 
 ## What's proved, checked and tested
 
-A proof covers the calls that return, and takes the store's word for how its tables work.
+The proofs take the store's word for how its tables work. They don't rule out a request that panics, as it
+would if a sum overflowed.
 
 **Proved of every change that a route or a job can save** (src/state.stet):
 - A town changes only when its game's year is played. Then every town of the game goes on one year, with
   the same children, by the plan that its own member had saved, and that plan is used up.
 - No child leaves the population before finishing school.
 - A member joins and leaves only by their own request, and nobody else deletes a game that they're in.
-- A town is deleted only with its game, so nobody sheds or swaps theirs by leaving and coming back.
+- A town is deleted only with its game, so an account that leaves and comes back has the same town. Nothing
+  stops a player from starting afresh with a new account, even under the same name.
 - A year's report lists just those who were members when it was played, in order, each with their own
-  town's figures. After any change, it reads the same to every member, except that whoever made the
-  change may have lost their name in it (src/reports.stet).
+  town's figures. It reads the same to every member from then on, except that a member's own request can
+  take their name out of it (src/reports.stet). In a game stored by an early build, the years that it
+  played list those who were members at the upgrade.
 - Only its member saves or changes a plan, only before the year's deadline, and only if their town accepts it.
 - Only the chair replaces the invitation.
 - A year opens with 4 to 11 days to go, by the machine's clock, and its deadline is never moved.
 
-**Proved of each such year** (`Town.follows` in src/town.stet):
+**Proved of each year that a town plays** (`Town.follows` in src/town.stet):
 - Each child of 5 to 10 in the population is on the roll once, at a school that's on the map, and nobody
   else is.
 - An enrolled child stays at their school unless the plan transfers their block. New and transferred
   pupils go to their area's school.
-- From every block, a walk leads to its school without leaving its area. A block goes where the plan says,
-  or else stays in its area unless a new school takes it. A school joins the map in the year that it opens.
+- Every area is one piece, with its school in it. A block goes where the plan says, or else stays in its
+  area unless a new school takes it. A school joins the map in the year that it opens.
 - The year adds just the projects that its plan ordered, each with its `area`, dated that year. A school's
   places are exactly those of its finished projects, by the table above.
 - The year's record has the crowding of every open school, each pupil's walk, the cost by the table, and
   everyone who changed schools. Earlier records stay as they were.
 - A plan that was accepted isn't refused when it's played, whoever is born or arrives, and the empty plan
-  is always accepted. Adding a school to the map never panics. It isn't proved that no sum overflows.
+  is always accepted.
 
 **Proved of adding one school to a map** (`Areas.with_school` in src/areas.stet):
-- It takes exactly its own block, and the nearer ones if it's asked to, whenever that leaves every area in
-  one piece.
-- On any map, it leaves no block that it should take and that touches its area, and takes no other block
-  that touches what's left of its old area. No block goes from one old school to another.
+- The school asks for its own block and, with `"area": "nearest"`, the nearer ones. It gets exactly those,
+  whenever that leaves every area in one piece. Two new schools can spoil that, even with no redraw.
+- On any map, it goes without a nearer block only if that block doesn't touch its area. It takes an extra
+  block only if that block no longer touches its old school's area.
+- No block goes from one old school to another, and adding a school never panics.
+
+It's only tested that a year adds its schools this way, in order and each by its own order's `area`. The
+exact map is only tested, too, when a school can't have just what it asks for.
 
 **Proved of a trial** (src/forecast.stet and src/trials.stet):
-- Its route only reads the stored data, and uses no files.
+- It changes no stored data, and uses no files.
 - If its plans are played year by year, each is accepted, and the town has just the schools, areas, places
   and costs that the trial gave, whoever is really born or arrives.
 - Each plan that was sent is tried in its own year.
 
-**Proved of the functions that build the replies:**
+**Proved of the functions that build the replies.** It's only tested that each route gives its function
+the real caller and the right town, and sends what it gets back.
 - Every trial and every GET about a game gives 404 to anyone who isn't its member now, and `GET /games`
   lists only the caller's games. That holds for a finished game and for a leaver (src/privacy.stet).
 - No GET or trial, and no refusal of one, depends on another member's plan, or on the seed that decides
-  future births and arrivals (src/privacy.stet). That trusts each handler to pass the real caller and to
-  send what it gets, and says nothing of timing. The seed's generator isn't a cryptographic one. A census
-  is enough to check a guess at the seed, and nothing shows that there's no shortcut to trying all 2^63.
+  future births and arrivals (src/privacy.stet). That says nothing of how long a reply takes. Nor does it
+  show that nobody can work out the seed from a census: there are 2^63 to try, but the generator isn't a
+  cryptographic one, so there may be a shortcut.
 - A town's reply lists every school on the map, with its area, places, pupils and grades, which add up to
   its pupils. It lists every project that was ordered, with its `area`, and each has places in just the
   years that it gives.
 - A census's rows have each block's homes, and its children by age.
 - An invitation is 16 bytes from the system's random source, as 32 hexadecimal digits.
 - A report's figures add up the town's records, and its ranks follow the figures so far.
-
-Those stop at a function's arguments and result. That a route hands it the right town and writes the
-result as JSON is only tested.
 
 **Checked on every change to the data,** which isn't saved if it fails:
 - Every town of a game is in the same year, with the same children in school, including a late joiner's.
@@ -198,11 +203,10 @@ result as JSON is only tested.
   what covers the map page, the expected children, a trial's other figures, the areas at the start, the
   untended town, and that a late joiner gets a copy of it.
 - That a trial starts from the caller's town and saved plan, has the right years, and is refused only for
-  the earliest plan at fault. That the weekly game plays a saved plan as the trial's proof does.
-- That a plan is saved as it was sent, that every connected map and every allowed order is accepted, that
-  a bad `area` is refused, and that the limits on a block hold.
-- That a year adds its new schools in order, each by its own order's `area`, and just which blocks they
-  take where the nearest ones would break an area.
+  the earliest plan at fault. That the weekly game plays a saved plan in the same way as a trial does.
+- That a plan is saved or tried as it was sent, and that every connected map and every allowed order is
+  accepted. That an order is refused for a bad `area`, for passing a block's limit, or for rooms that would
+  have no school.
 - That the running server's GETs and trials are the same to others whether or not a member has a plan. That's
   tried with listed requests in each year of a three-year game, and with made-up ones in a one-year game.
 - That leaving drops a saved plan and hides the town, that a deleted account loses its name in every game,
