@@ -1,5 +1,6 @@
 // Who gets an account, and what it takes to delete one.
-import server/scenarios { anonymous }
+import json
+import server/scenarios { anonymous, kill, move_clock, served_routes, start, stored_rows }
 import ./committee { sign_up, start_game, with_server }
 
 with scenarios
@@ -15,5 +16,48 @@ test "a member who has just signed up needs their password to delete the account
 
     expect ann.call("DELETE", "/me", `{"password":"ann password"}`).status() == 204
     expect anonymous().post("/login", `{"name":"ann","password":"ann password"}`).status() == 401
+  })
+}
+
+fn accounts() -> List<Text> { stored_rows("kit_people").map(row => row.key) }
+
+fn writes() -> List<(Text, Text)> { served_routes().filter(((method, _)) => method != "GET") }
+
+// What may happen between signing up and a request. The clock can be set back, too.
+type Event = logs_in_again | restart | clock_moves(seconds: i16)
+
+type Attempt = typed(Text) | anothers | in_capitals | null | left_out | no_body
+
+fn Attempt.body(self) -> Text {
+  match self {
+    :typed(text) => json.object().put("password", text).finish()
+    :anothers => `{"name":"bo","password":"bo password"}`
+    :in_capitals => `{"password":"ANN PASSWORD"}`
+    :null => `{"password":null}`
+    :left_out => "\{}"
+    :no_body => ""
+  }
+}
+
+test "no request deletes an account without its password" (events: [Event; 2], attempt: Attempt) {
+  if attempt is :typed("ann password") { return }
+  with_server(() => {
+    _ = sign_up("bo")
+    var ann = sign_up("ann")
+    for event in events {
+      match event {
+        :logs_in_again => ann = committee.log_in("ann")
+        :restart => start([])
+        :clock_moves(seconds) => move_clock(Duration.from_seconds(seconds))
+      }
+    }
+
+    both = accounts()
+    expect ann.call("DELETE", "/me", attempt.body()).status() == 403
+    for (method, route) in writes() {
+      _ = committee.log_in("ann").call(method, route, attempt.body())
+    }
+
+    expect both.size == 2 and accounts() == both
   })
 }
