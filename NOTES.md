@@ -20,8 +20,10 @@
 14. Only someone who was given the invitation can join, and only the chair replaces it.
 15. A trial changes nothing, and shows nothing of another member's plan or of who will really be born or arrive.
 16. If I save a trial's plans year by year, each is accepted, and my areas, places and costs come out exactly as it said. That goes for the forecast too, and for the area that a new school takes.
+17. No account is deleted without its password.
 
 ## Other rules
+- After five wrong passwords, `DELETE /me` takes one try every 30 s, as logging in does. One that comes sooner waits, or gets 429.
 - Whoever has a game's present invitation may join it, even someone who has left, and even once it's finished. It changes only when the chair replaces it.
 - Nobody can remove a member. A new invitation keeps out only those who aren't members, and every member sees it.
 - The chair is the member who has been in the game longest since they last joined. A game is deleted when its last member leaves, along with the towns of all who left before.

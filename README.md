@@ -27,6 +27,13 @@ names that it answers to. Then, in another shell:
     api $GAME/years/1/report
     api $GAME/towns/ann/map > /tmp/map.html
 
+## Accounts
+
+A password can't be changed or reset, so whoever forgets theirs loses the use of their account.
+
+`DELETE /me` deletes an account for good. It needs the `password`, however recently you logged in, and a
+wrong or missing one gets 403.
+
 ## The game
 
 The town is a grid of blocks 200 m apart, from A1 to J8. A school is known by its block, and the first

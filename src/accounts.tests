@@ -1,7 +1,7 @@
 // Who gets an account, and what it takes to delete one.
 import json
 import server/scenarios { anonymous, kill, move_clock, served_routes, start, stored_rows }
-import ./committee { sign_up, start_game, with_server }
+import ./committee { password, password_body, sign_up, start_game, with_server }
 
 with scenarios
 
@@ -14,8 +14,8 @@ test "a member who has just signed up needs their password to delete the account
       expect ann.get(game).status() == 200
     }
 
-    expect ann.call("DELETE", "/me", `{"password":"ann password"}`).status() == 204
-    expect anonymous().post("/login", `{"name":"ann","password":"ann password"}`).status() == 401
+    expect ann.call("DELETE", "/me", password_body).status() == 204
+    expect anonymous().post("/login", `{"name":"ann","password":"a long password"}`).status() == 401
   })
 }
 
@@ -32,7 +32,7 @@ fn Attempt.body(self) -> Text {
   match self {
     :typed(text) => json.object().put("password", text).finish()
     :anothers => `{"name":"bo","password":"bo password"}`
-    :in_capitals => `{"password":"ANN PASSWORD"}`
+    :in_capitals => `{"password":"A LONG PASSWORD"}`
     :null => `{"password":null}`
     :left_out => "\{}"
     :no_body => ""
@@ -40,9 +40,9 @@ fn Attempt.body(self) -> Text {
 }
 
 test "no request deletes an account without its password" (events: [Event; 2], attempt: Attempt) {
-  if attempt is :typed("ann password") { return }
+  if attempt is :typed(text) and text == password { return }
   with_server(() => {
-    _ = sign_up("bo")
+    expect anonymous().post("/join", Attempt.anothers.body()).status() == 200
     var ann = sign_up("ann")
     for event in events {
       match event {

@@ -5,13 +5,20 @@ import ./main
 
 pub fn with_server(scenario: fn()) { scenarios.run(main.main, scenario) }
 
+// Everyone has this password, so that a search can replay one person's request as another.
+pub const password = "a long password"
+pub const password_body = json.object().put("password", password).finish()
+
 pub fn sign_up(name: Str) -> TestClient {
-  as_user(name).with_login(anonymous().post("/join", "name={name}&password={name}+password", :form))
+  as_user(name).with_login(
+    anonymous().post("/join", "name={name}&password={password.percent_encode()}", :form)
+  )
 }
 
 pub fn log_in(name: Str) -> TestClient {
-  as_user(name)
-    .with_login(anonymous().post("/login", "name={name}&password={name}+password", :form))
+  as_user(name).with_login(
+    anonymous().post("/login", "name={name}&password={password.percent_encode()}", :form)
+  )
 }
 
 pub fn join(client: TestClient, game: Reply) -> Reply {
@@ -34,7 +41,7 @@ pub fn leave(member: TestClient, game: Str) { expect member.delete("{game}/me").
 
 // Its games hear of it a moment later, so this waits for that.
 pub fn delete_account(member: TestClient) {
-  expect member.delete("/me").status() == 204
+  expect member.call("DELETE", "/me", password_body).status() == 204
   wait(1s)
 }
 

@@ -5,7 +5,9 @@ import server/access_test { Customer }
 import server/request_search
 import server/scenarios { Reply, TestClient, anonymous, as_user, day, kill, start, wait }
 import server/two_worlds
-import ./committee { end_year, join, sign_up, start_game, with_server }
+import ./committee {
+  delete_account, end_year, join, password_body, sign_up, start_game, with_server,
+}
 
 test "a game needs a name, and lasts 15 years unless it asks for 1 to 40" with scenarios {
   with_server(() => {
@@ -388,7 +390,9 @@ fn set_up_customer(name: Str) -> Customer {
     expect member.post("{game}/trial", "\{\"plans\":\{{plans}}}").status() == 200
   }
 
-  Customer { people: [chair, member], leavers: [(leaver, leaver.new_request("DELETE", "/me", ""))] }
+  delete_account(sign_up("{name}_visitor"))
+  deletion = leaver.new_request("DELETE", "/me", password_body)
+  Customer { people: [chair, member], leavers: [(leaver, deletion)] }
 }
 
 test "each route keeps committees apart" with scenarios {
@@ -402,6 +406,8 @@ test "each route keeps committees apart" with scenarios {
 }
 
 test "no sequence of requests breaks a rule" (seed: request_search.Seed) with scenarios {
+  set_time_limit(3m)  // The server makes it wait after each few wrong passwords.
+
   // A trial has no change to find, since it never saves.
   request_search.run(with_server, seed, set_up_customer, except: ["POST /games/:id/trial"])
 }
@@ -411,6 +417,6 @@ test "an old session needs the password to delete the account" with scenarios {
     ann = sign_up("ann")
     wait(day)
     expect ann.delete("/me").status() == 403
-    expect ann.call("DELETE", "/me", `{"password":"ann password"}`).status() == 204
+    expect ann.call("DELETE", "/me", password_body).status() == 204
   })
 }
