@@ -1,8 +1,9 @@
 // What becomes of towns and reports as members come and go.
 import tasks
-import server/scenarios { TestClient, kill, start, stored_rows }
+import server/scenarios { Reply, TestClient, kill, start, stored_rows }
 import ./committee {
-  delete_account, end_year, join, leave, order, sign_up, start_game, two_years_in, with_server,
+  ann_and_bo, delete_account, end_year, join, leave, order, sign_up, start_game, two_years_in,
+  with_server,
 }
 
 with scenarios
@@ -134,6 +135,48 @@ test "leaving frees one of a member's 20 games, and coming back takes one" {
     expect join(bo, ann.get(game)).status() == 409
     leave(bo, last)
     expect join(bo, ann.get(game)).status() == 201
+  })
+}
+
+fn is_last_member(reply: Reply) -> Bool {
+  reply.status() == 409 and reply.text_at("error") == "last_member"
+}
+
+test "the last member can't leave without asking to delete the game" {
+  with_server(() => {
+    (ann, bo, game) = ann_and_bo()
+    expect end_year(ann, game, 1).status() == 204
+    leave(bo, game)
+    order(ann, game, 2, "portable", "B3")
+    pages = ["", "/years/2/plan", "/years/1/report"]
+    (invited, before) = (ann.get(game), pages.map(page => ann.get("{game}{page}").body))
+
+    refusal = ann.delete("{game}/me")
+    expect is_last_member(refusal) and refusal.text_at("message").contains("?delete_game=true")
+    expect bo.delete("{game}/me?delete_game=true").status() == 404
+    expect pages.map(page => ann.get("{game}{page}").body) == before
+
+    expect ann.delete("{game}/me?delete_game=true").status() == 204
+    expect join(bo, invited).status() == 404
+  })
+}
+
+test "while there's another member, asking to delete the game only leaves it" {
+  with_server(() => {
+    (ann, bo, game) = ann_and_bo()
+    expect ann.delete("{game}/me?delete_game=true").status() == 204
+    expect bo.get(game).json_at("members") == `["bo"]` and end_year(bo, game, 1).status() == 204
+  })
+}
+
+test "of two members who leave at the same moment, one is refused and keeps the game" {
+  with_server(() => {
+    (ann, bo, game) = ann_and_bo()
+    both = [ann, bo]
+    replies = simulate(only: [], () => tasks.map(both, member => member.delete("{game}/me")))
+    stayed = replies.find_where(is_last_member) else panic("neither was refused")
+    expect replies[1 - stayed].status() == 204
+    expect both[stayed].get(game).int_at("members.size") == 1
   })
 }
 
