@@ -1,6 +1,6 @@
 // What becomes of towns and reports as members come and go.
 import tasks
-import server/scenarios { Reply, TestClient, kill, start, stored_rows }
+import server/scenarios { Reply, TestClient, kill, served_routes, start, stored_rows }
 import ./committee {
   ann_and_bo, delete_account, end_year, join, leave, order, sign_up, start_game, two_years_in,
   with_server,
@@ -177,6 +177,58 @@ test "of two members who leave at the same moment, one is refused and keeps the 
     stayed = replies.find_where(is_last_member) else panic("neither was refused")
     expect replies[1 - stayed].status() == 204
     expect both[stayed].get(game).int_at("members.size") == 1
+  })
+}
+
+type Move = leaves | leaves_saying_no | leaves_deleting | deletes_account | joins | does_all_else
+
+// Sends every write about the game but leaving. A chair plays a year by it.
+fn do_all_else(member: TestClient, game: Str) {
+  for (method, route) in served_routes() {
+    if method != "GET" and route.starts_with("/games/:id") and route != "/games/:id/me" {
+      path = route.replace("/games/:id", game).replace(":year", "1")
+      _ = member.call(method, "{path}?delete_game=true", "\{}")
+    }
+  }
+}
+
+test "a game lasts until its last member asks to delete it, or deletes their account" (
+  moves: [(Bool, Move); 8],
+) {
+  with_server(() => {
+    (ann, bo, game) = ann_and_bo(years: 1)
+    var people = [ann, bo], members: List<Int> = [0, 1]
+    for (is_bo, move) in moves {
+      who = if is_bo { 1 } else { 0 }
+      (person, is_last) = (people[who], members == [who])
+      match move {
+        :leaves | :leaves_saying_no => {
+          query = if move is :leaves { "" } else { "?delete_game=false" }
+          expect is_last_member(person.delete("{game}/me{query}")) == is_last
+          if not is_last { members.retain(each => each != who) }
+        }
+        :leaves_deleting => {
+          _ = person.delete("{game}/me?delete_game=true")
+          members.retain(each => each != who)
+        }
+        :deletes_account => {
+          delete_account(person)
+          members.retain(each => each != who)
+          people[who] = sign_up(person.name)
+        }
+        :joins => {
+          _ = join(person, people[members[0]].get(game))
+          members.push_unique(who)
+        }
+        :does_all_else => do_all_else(person, game)
+      }
+
+      expect stored_rows("games").is_empty() == members.is_empty()
+      if members.is_empty() { return }
+      for each in members {
+        expect people[each].get(game).int_at("members.size") == members.size
+      }
+    }
   })
 }
 

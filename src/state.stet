@@ -187,6 +187,9 @@ pub fn State.play_year(edit self, game_id: Str, now: Moment) {
 
 // A leaver's town stays, until the last member to leave takes the whole game with them.
 pub fn State.leave(edit self, game_id: Str, member_id: Str) {
+  // Leaving never costs anyone a game.
+  claim every id: Text { (@games.row(id) is none) == ((old @games).row(id) is none) }
+
   State { games: _, worlds: _, towns: _, plans: _ } = self  // This has to list every table.
   @plans.remove((game_id, member_id))
 
