@@ -21,12 +21,13 @@
 15. A trial changes nothing, and shows nothing of another member's plan or of who will really be born or arrive.
 16. If I save a trial's plans year by year, each is accepted, and my areas, places and costs come out exactly as it said. That goes for the forecast too, and for the area that a new school takes.
 17. No account is deleted without its password.
+18. No game is deleted unless its last member asks for that, or deletes their account.
 
 ## Other rules
 - After five wrong passwords, `DELETE /me` takes one try every 30 s, as logging in does. One that comes sooner waits, or gets 429.
 - Whoever has a game's present invitation may join it, even someone who has left, and even once it's finished. It changes only when the chair replaces it.
 - Nobody can remove a member. A new invitation keeps out only those who aren't members, and every member sees it.
-- The chair is the member who has been in the game longest since they last joined. A game is deleted when its last member leaves, along with the towns of all who left before.
+- The chair is the member who has been in the game longest since they last joined. A deleted game takes along the towns of all who left before.
 - At most 30 people ever join a game, counting leavers and deleted accounts, once each. A member is in at most 20 games, counting finished ones but not those they've left.
 - Nobody moves house or leaves town. Births rise and fall over 14 years, and a new estate is announced each year, five years ahead.
 - An order can't be canceled once its year is played, and no school closes. Rooms may be ordered for a school that's still being built, if they won't open before it does. An order is accepted and paid for even if the game will end before it opens.

@@ -32,7 +32,8 @@ names that it answers to. Then, in another shell:
 A password can't be changed or reset, so whoever forgets theirs loses the use of their account.
 
 `DELETE /me` deletes an account for good. It needs the `password`, however recently you logged in, and a
-wrong or missing one gets 403.
+wrong or missing one gets 403. **It also deletes every game in which you're the last member,** with all of
+its towns and reports, and doesn't ask first.
 
 ## The game
 
@@ -73,6 +74,10 @@ Someone who joins late takes over the untended town. A leaver loses their saved 
 but their town goes on each year with no plan, out of sight and out of new reports. If they rejoin, they
 get it back with its whole record, and are last in line for the chair. A deleted account's rows keep
 their figures and ranks, with `member` as null, and whoever takes its name is someone new.
+
+The last member can't just leave, even a finished game, and gets 409 `last_member`. Adding
+`?delete_game=true` leaves and deletes the game, with every town and report. While there's another member,
+that only leaves.
 
 ## Trying out a plan
 
@@ -125,7 +130,7 @@ turn. Expected children age, enroll, finish where they are and are transferred l
 | `POST /games/join` | Joins a game by its `invitation` |
 | `POST /games/:id/invitation` | Lets the chair replace the invitation, and returns the game. The old one then gets 404 |
 | `GET /games`, `GET /games/:id` | Your games, with their members, invitation, `open_year` and `open_until` |
-| `DELETE /games/:id/me` | Leaves a game |
+| `DELETE /games/:id/me` | Leaves a game. Its last member has to add `?delete_game=true`, which deletes it |
 | `GET /games/:id/census` | Each block's homes and children by age from 0, and the estates, built or announced |
 | `GET /games/:id/towns/:member` | A member's schools, grades, areas and projects. Add `/map` for a page |
 | `PUT`, `GET /games/:id/years/:year/plan` | Your plan for the open year. A 422 names the `blocks` at fault, and a 409 means that the year isn't open |

@@ -115,10 +115,19 @@ fn show(caller: SignedIn<Text>, request: Request, id: Str) -> GameReply {
   database.read(request, state => game_for(state, caller.id, id))
 }
 
-fn leave(caller: SignedIn<Text>, request: Request, id: Str) -> Response {
+data Leaving is http.Query { delete_game: Bool = false }
+
+fn leave(caller: SignedIn<Text>, request: Request, id: Str, asked: Leaving) -> Response {
+  claim if not asked.delete_game { State.leave_or_delete_game never called }
+
   database.write(request, caller, (state, tx) => {
     seat = access.seat(state, tx.user_id, id)
-    state.leave(seat.game_id, seat.member_id)
+    if asked.delete_game {
+      state.leave_or_delete_game(seat.game_id, seat.member_id)
+    } else {
+      state.leave(seat.game_id, seat.member_id)
+    }
+
     http.empty(204)
   })
 }

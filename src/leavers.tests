@@ -133,7 +133,7 @@ test "leaving frees one of a member's 20 games, and coming back takes one" {
     leave(bo, game)
     last = start_game([bo])
     expect join(bo, ann.get(game)).status() == 409
-    leave(bo, last)
+    expect bo.delete("{last}/me?delete_game=true").status() == 204
     expect join(bo, ann.get(game)).status() == 201
   })
 }
@@ -232,11 +232,12 @@ test "a game lasts until its last member asks to delete it, or deletes their acc
   })
 }
 
-test "the last member to leave takes the game with them, and every leaver's town" {
+test "a game that its last member deletes takes every leaver's town with it" {
   with_server(() => {
     (ann, bo, game) = two_years_in()
     invited = ann.get(game)
-    for member in [bo, ann] { leave(member, game) }
+    leave(bo, game)
+    expect ann.delete("{game}/me?delete_game=true").status() == 204
     expect join(bo, invited).status() == 404
     for name in ["games", "worlds", "towns", "plans"] { expect stored_rows(name).is_empty() }
   })

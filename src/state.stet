@@ -55,6 +55,8 @@ pub Game is store.Row {
 
 pub fn Game.has_member(self, id: Str) -> Bool { @members.any(member => member == id) }
 
+fn Game.has_nobody_but(self, id: Str) -> Bool { @members.all(member => member == id) }
+
 pub fn Game.member_name(self, id: Str) -> Text {
   @names.get(id) else panic("a deleted account leaves a game as it loses its name")
 }
@@ -185,24 +187,34 @@ pub fn State.play_year(edit self, game_id: Str, now: Moment) {
   @games.put(game_id, game)
 }
 
-// A leaver's town stays, until the last member to leave takes the whole game with them.
+// A leaver's town stays. It fails for the last member, since a game can't go on with none.
 pub fn State.leave(edit self, game_id: Str, member_id: Str) {
   // Leaving never costs anyone a game.
   claim every id: Text { (@games.row(id) is none) == ((old @games).row(id) is none) }
 
-  State { games: _, worlds: _, towns: _, plans: _ } = self  // This has to list every table.
-  @plans.remove((game_id, member_id))
-
   var game = @games.get(game_id) else panic("a member leaves only a game that exists")
-  game.members.retain(member => member != member_id)
-  if game.members.is_empty() {
-    @games.remove(game_id)
-    @worlds.remove(game_id)
-    _ = @towns.remove_range(:under(game_id))
-    _ = @plans.remove_range(:under(game_id))
-  } else {
-    @games.put(game_id, game)
+  if game.has_nobody_but(member_id) {
+    fail error.conflict(
+      "you're the last member. Add ?delete_game=true to leave and delete the game, with its towns and reports",
+      code: "last_member",
+    )
   }
+
+  game.members.retain(member => member != member_id)
+  @plans.remove((game_id, member_id))
+  @games.put(game_id, game)
+}
+
+// Like `leave`, but the last member takes the whole game with them.
+pub fn State.leave_or_delete_game(edit self, game_id: Str, member_id: Str) {
+  State { games: _, worlds: _, towns: _, plans: _ } = self  // This has to list every table.
+
+  game = @games.get(game_id) else panic("a member leaves only a game that exists")
+  if not game.has_nobody_but(member_id) { return @leave(game_id, member_id) }
+  @games.remove(game_id)
+  @worlds.remove(game_id)
+  _ = @towns.remove_range(:under(game_id))
+  _ = @plans.remove_range(:under(game_id))
 }
 
 // Whether the town is in the same year as its game's population, with just those children in
@@ -226,7 +238,7 @@ pub fn State.remove_member(edit self, edit tx: Tx, _member_id: Str) {
       if @games.row(game_id) is not none { (old @games).row(game_id) is not none }
     }
 
-    @leave(id, tx.user_id)
+    @leave_or_delete_game(id, tx.user_id)
   }
 
   for id in @games.all_with_key(it => it.named, tx.user_id).keys() {

@@ -229,7 +229,8 @@ test "a deleted account leaves its games, and a game goes with its last member" 
   expect state.towns.all().keys() == [("g", "ann"), ("g", "bo")]
   expect state.plans.all().keys() == [("g", "bo")] and state.games.get("g")?.members == ["bo"]
 
-  state.leave("g", "bo")
+  expect state.leave("g", "bo") fails error.Error { status: 409, .. }
+  state.leave_or_delete_game("g", "bo")
   expect [state.games.size(), state.worlds.size(), state.towns.size(), state.plans.size()] == [0; 4]
 }
 

@@ -116,7 +116,7 @@ fn disband(members: [web.Client], id: Str, report: [u8]) {
   join(members[0], members[1].post_json<Game>("/games/{id}/invitation", "\{}"))
   for member in members[1..] { leave(member, id) }
   check_report(members[0], id, report)
-  leave(members[0], id)
+  _ = members[0].request("/games/{id}/me?delete_game=true", web.Request { method: "DELETE" })
 }
 
 fn main() {
