@@ -2,8 +2,8 @@
 import tasks
 import server/scenarios { Reply, TestClient, kill, served_routes, start, stored_rows }
 import ./committee {
-  ann_and_bo, delete_account, end_year, join, leave, order, sign_up, start_game, two_years_in,
-  with_server,
+  ann_and_bo, delete_account, end_year, join, leave, order, password_body, sign_up, start_game,
+  two_years_in, with_server,
 }
 
 with scenarios
@@ -177,6 +177,15 @@ test "of two members who leave at the same moment, one is refused and keeps the 
     stayed = replies.find_where(is_last_member) else panic("neither was refused")
     expect replies[1 - stayed].status() == 204
     expect both[stayed].get(game).int_at("members.size") == 1
+  })
+}
+
+test "a member is the last one from the moment that the other deletes their account" {
+  with_server(() => {
+    (ann, bo, game) = ann_and_bo()
+    expect bo.call("DELETE", "/me", password_body).status() == 204
+    expect is_last_member(ann.delete("{game}/me"))
+    expect ann.get(game).json_at("members") == `["ann"]`
   })
 }
 
