@@ -1,6 +1,6 @@
 // Steps that the scenes share. A scene runs the real server on a simulated network, disk and clock.
 import json
-import server/scenarios { Reply, TestClient, anonymous, as_user, wait }
+import server/scenarios { Reply, TestClient, anonymous, as_user }
 import ./main
 
 pub fn with_server(scenario: fn()) { scenarios.run(main.main, scenario) }
@@ -39,10 +39,8 @@ pub fn end_year(chair: TestClient, game: Str, year: Int) -> Reply {
 
 pub fn leave(member: TestClient, game: Str) { expect member.delete("{game}/me").status() == 204 }
 
-// Its games hear of it a moment later, so this waits for that.
 pub fn delete_account(member: TestClient) {
   expect member.call("DELETE", "/me", password_body).status() == 204
-  wait(1s)
 }
 
 pub fn order(member: TestClient, game: Str, year: Int, kind: Str, site: Str) {

@@ -2,8 +2,8 @@
 import tasks
 import server/scenarios { Reply, TestClient, kill, served_routes, start, stored_rows }
 import ./committee {
-  ann_and_bo, delete_account, end_year, join, leave, order, password_body, sign_up, start_game,
-  two_years_in, with_server,
+  ann_and_bo, delete_account, end_year, join, leave, order, sign_up, start_game, two_years_in,
+  with_server,
 }
 
 with scenarios
@@ -183,7 +183,7 @@ test "of two members who leave at the same moment, one is refused and keeps the 
 test "a member is the last one from the moment that the other deletes their account" {
   with_server(() => {
     (ann, bo, game) = ann_and_bo()
-    expect bo.call("DELETE", "/me", password_body).status() == 204
+    delete_account(bo)
     expect is_last_member(ann.delete("{game}/me"))
     expect ann.get(game).json_at("members") == `["ann"]`
   })
@@ -223,7 +223,6 @@ test "a game lasts until its last member asks to delete it, or deletes their acc
         :deletes_account => {
           delete_account(person)
           members.retain(each => each != who)
-          people[who] = sign_up(person.name)
         }
         :joins => {
           _ = join(person, people[members[0]].get(game))
@@ -232,11 +231,14 @@ test "a game lasts until its last member asks to delete it, or deletes their acc
         :does_all_else => do_all_else(person, game)
       }
 
-      expect stored_rows("games").is_empty() == members.is_empty()
-      if members.is_empty() { return }
+      // This comes first, so that work left for the background has no time to catch up.
       for each in members {
         expect people[each].get(game).int_at("members.size") == members.size
       }
+
+      expect stored_rows("games").is_empty() == members.is_empty()
+      if members.is_empty() { return }
+      if move is :deletes_account { people[who] = sign_up(person.name) }
     }
   })
 }
