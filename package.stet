@@ -8,5 +8,8 @@ limits src/main.stet
   may edit ($DATA or data) including $MORE_DATA
   // The rules in src/state.stet are proved for every change, so none may opt out.
   nobody may use saved_state.Tx.skip_proof
+  // An account is deleted in one place, which asks for its password.
+  only src/accounts may use members.remove_account
+  nobody may use members.delete_account
   // A route that could take the population forward could show who is still to come.
   only src/state may use src/population.Population.advance

@@ -15,6 +15,7 @@ pub fn add_routes(edit router: http.Router<Text>) {
     group.write("DELETE /me", leave)
   })
 
+  // An older build may have stopped between deleting an account and taking it out of its games.
   members.on_removed(edit router, database, State.remove_member)
 }
 
@@ -32,8 +33,16 @@ fn log_out(caller: SignedIn<Text>, request: Request) -> Response {
   members.log_out(request, caller, database)
 }
 
-// This takes the password, however recently they logged in.
+// The account leaves its games in the same change, so nobody counts it as a member afterward.
 fn leave(caller: SignedIn<Text>, request: Request) -> Response {
-  password = account.password_if_sent(request)
-  members.delete_account(request, caller, password, database, password_grace: 0s)
+  // It takes the password, however recently they logged in.
+  claim before members.remove_account { members.confirm_caller(by: caller, grace: 0s) returned _ }
+
+  members.confirm_caller(request, caller, account.password_if_sent(request), database, grace: 0s)
+  database.write(request, caller, (state, tx) => {
+    tx.allow_when_full()
+    state.remove_member(edit tx, caller.id)
+    members.remove_account(edit tx, caller.id, members.as_self(), database)
+    http.empty(204)
+  })
 }

@@ -1,7 +1,7 @@
 // Who gets an account, and what it takes to delete one.
 import json
 import server/scenarios { anonymous, kill, move_clock, served_routes, start, stored_rows }
-import ./committee { password, password_body, sign_up, start_game, with_server }
+import ./committee { ann_and_bo, password, password_body, sign_up, start_game, with_server }
 
 with scenarios
 
@@ -59,5 +59,15 @@ test "no request deletes an account without its password" (events: [Event; 2], a
     }
 
     expect both.size == 2 and accounts() == both
+  })
+}
+
+test "whatever fails, an account and its seat go together" {
+  with_server(() => {
+    (ann, bo, game) = ann_and_bo()
+    deletion = simulate(() => bo.call("DELETE", "/me", password_body))
+    seats = ann.get(game).int_at("members.size")
+    expect seats == accounts().size
+    if deletion.end is :status(204) { expect seats == 1 }
   })
 }

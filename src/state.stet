@@ -230,7 +230,7 @@ fn others_in(game: Game?, besides: Str) -> List<Text> {
   if game is some(found) { found.members.filter(member => member != besides) } else { [] }
 }
 
-// The library calls this as a member whose account was deleted. Their towns stay, for the reports.
+// Call this as the member whose account is deleted. Their towns stay, for the reports.
 pub fn State.remove_member(edit self, edit tx: Tx, _member_id: Str) {
   for id in @games.all_with_key(it => it.member, tx.user_id).keys() {
     invariant every game_id: Text { keeps_the_past(old self, self, game_id, tx.user_id) }
