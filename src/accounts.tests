@@ -1,6 +1,8 @@
 // Who gets an account, and what it takes to delete one.
 import json
-import server/scenarios { anonymous, kill, move_clock, served_routes, start, stored_rows }
+import server/scenarios {
+  Reply, anonymous, as_user, kill, move_clock, served_routes, start, stored_rows,
+}
 import ./committee { ann_and_bo, password, password_body, sign_up, start_game, with_server }
 
 with scenarios
@@ -69,5 +71,40 @@ test "whatever fails, an account and its seat go together" {
     seats = ann.get(game).int_at("members.size")
     expect seats == accounts().size
     if deletion.end is :status(204) { expect seats == 1 }
+  })
+}
+
+fn sign_up_with(name: Str, code: Str?) -> Reply {
+  body = json.object().put("name", name).put("password", password)
+  anonymous()
+    .post("/join", if code is some(text) { body.put("code", text).finish() } else { body.finish() })
+}
+
+fn is_bad_code(reply: Reply) -> Bool {
+  reply.status() == 403 and reply.text_at("error") == "bad_code"
+}
+
+test "once a sign-up code is set, only a new account needs it" {
+  with_server(() => {
+    game = start_game([sign_up("ann")], years: 15)
+    start(["SIGNUP_CODE=maple-street-41"])
+    expect committee.log_in("ann").get(game).status() == 200
+
+    for code in [none, some(""), some("maple"), some("MAPLE-STREET-41")] {
+      expect is_bad_code(sign_up_with("bo", code))
+    }
+
+    expect is_bad_code(sign_up_with("ann", none))
+    expect anonymous().post("/login", `{"name":"bo","password":"a long password"}`).status() == 401
+
+    bo = as_user("bo").with_login(sign_up_with("bo", "maple-street-41"))
+    expect bo.get("/games").status() == 200
+  })
+}
+
+test "with no sign-up code or an empty one, anyone may sign up" {
+  with_server(() => {
+    if each(false, true) { start(["SIGNUP_CODE="]) }
+    expect sign_up_with("ann", none).status() == 200 and sign_up_with("bo", "any").status() == 200
   })
 }
