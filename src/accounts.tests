@@ -1,7 +1,8 @@
 // Who gets an account, and what it takes to delete one.
 import json
 import server/scenarios {
-  Reply, anonymous, as_user, kill, move_clock, served_routes, start, stored_rows,
+  Reply, anonymous, as_user, checkpoint, count_writes_containing, kill, move_clock, served_routes,
+  start, stored_rows,
 }
 import ./committee { ann_and_bo, password, password_body, sign_up, start_game, with_server }
 
@@ -106,5 +107,60 @@ test "with no sign-up code or an empty one, anyone may sign up" {
   with_server(() => {
     if each(false, true) { start(["SIGNUP_CODE="]) }
     expect sign_up_with("ann", none).status() == 200 and sign_up_with("bo", "any").status() == 200
+  })
+}
+
+// What may be sent in place of the code. Most are near misses.
+type Guess =
+  | typed(Text)
+  | cut_short(bytes: u8)
+  | followed_by(Char)
+  | preceded_by(Char)
+  | in_capitals
+  | in_a_list
+  | other_json(json.Sample)
+
+fn Guess.as_json(self, code: Str) -> Text {
+  match self {
+    :typed(text) => json.quote(text)
+    :cut_short(bytes) => json.quote(code.first_bytes(Int(bytes) % code.size))
+    :followed_by(char) => json.quote("{code}{char}")
+    :preceded_by(char) => json.quote("{char}{code}")
+    :in_capitals => json.quote(code.upper_ascii())
+    :in_a_list => "[{json.quote(code)}]"
+    :other_json(sample) => json.encode(sample.tree())
+  }
+}
+
+test "no request makes an account without the sign-up code, or gives it away" (
+  guesses: [Guess; 6],
+) {
+  code = each("maple-street-41", " érable & 41 ")
+  with_server(() => {
+    _ = sign_up("ann")
+    since = checkpoint()
+    start(["SIGNUP_CODE={code}"])
+    for guess in guesses[..] + [Guess.followed_by(' '), :followed_by('\0')] {
+      sent = guess.as_json(code)
+      if sent == json.quote(code) { continue }
+      for name in ["ann", "bo"] {
+        body = "\{\"name\":\"{name}\",\"password\":\"{password}\",\"code\":{sent}}"
+        expect is_bad_code(anonymous().post("/join", body))
+        for (method, route) in writes() {
+          expect not anonymous().call(method, route, body).contains(code)
+        }
+      }
+    }
+
+    expect accounts().size == 1
+    form = "name=cy&password={password.percent_encode()}&code={code.percent_encode()}"
+    replies = [
+      sign_up_with("ann", code),
+      sign_up_with("bo", code),
+      anonymous().post("/join", form, :form),
+    ]
+    expect replies.map(reply => reply.status()) == [409, 200, 200]
+    expect not replies.any(reply => reply.contains(code))
+    expect since.places_reached(code).is_empty() and count_writes_containing(code) == 0
   })
 }
