@@ -2,6 +2,7 @@
 
 ## Open questions about the spec
 - On a map with winding areas, a school can't always take just its nearest blocks and leave every area in one piece (rule 1). Rule 1 wins there: the school also takes any blocks that this cuts off from their old school, even if they aren't nearer, and it leaves any nearer ones that would be an island. Is that what you want? It can't be refused instead, since the map may be redrawn after the order, and the school opens with or without a plan.
+- Should wrong sign-up codes be slowed down, as wrong passwords are? They aren't, since every one is to get 403, and a limit would let a stranger at the same address hold up real sign-ups. So a short code can be guessed, and README.md advises a long one.
 
 ## Rules that must always hold
 1. Every attendance area is one connected piece, with its school in it.
@@ -22,8 +23,10 @@
 16. If I save a trial's plans year by year, each is accepted, and my areas, places and costs come out exactly as it said. That goes for the forecast too, and for the area that a new school takes.
 17. No account is deleted without its password.
 18. No game is deleted unless its last member asks for that, or deletes their account.
+19. With a sign-up code set, nobody gets an account without it, and no reply or log shows it.
 
 ## Other rules
+- With a sign-up code set, it's checked before anything else in the body, so a `code` that isn't text, or a body that can't be read, gets 403 `bad_code` too. With none set, `code` is ignored.
 - After five wrong passwords, `DELETE /me` takes one try every 30 s, as logging in does. One that comes sooner waits, or gets 429.
 - Whoever has a game's present invitation may join it, even someone who has left, and even once it's finished. It changes only when the chair replaces it.
 - Nobody can remove a member. A new invitation keeps out only those who aren't members, and every member sees it.

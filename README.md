@@ -6,8 +6,8 @@ classrooms, the service plays a year, and a report compares the towns.
 
 ## Running it
 
-Anyone who can reach the server may sign up, so it's meant for a district's own network, and not for the
-open internet.
+It's meant for a district's own network, and not for the open internet. **Set `SIGNUP_CODE`,** as Accounts
+describes, or anyone who can reach the server may sign up.
 
     stet build
     tmp/main
@@ -28,6 +28,15 @@ names that it answers to. Then, in another shell:
     api $GAME/towns/ann/map > /tmp/map.html
 
 ## Accounts
+
+If the server is started with `SIGNUP_CODE`, `POST /join` needs that exact text as `code`, beside `name` and
+`password`. A wrong or missing code gets 403 `bad_code`, whether or not the name is taken. Logging in needs
+none, and existing accounts go on working. Nothing slows down guesses at the code, so make it long and
+random, as `openssl rand -hex 16` does.
+
+If the setting is absent or empty, anyone who can reach the server may sign up and start games, with no
+invitation. **One stranger can then fill its memory in seconds,** and your committee's plans, and even
+ending a year, get 507. Setting a code afterward doesn't remove their accounts or their games.
 
 A password can't be changed or reset, so whoever forgets theirs loses the use of their account.
 
@@ -124,7 +133,7 @@ turn. Expected children age, enroll, finish where they are and are transferred l
 
 | Route | What it does |
 |-|-|
-| `POST /join`, `POST /login` | Take a `name` and a `password`, and return a bearer `token` |
+| `POST /join`, `POST /login` | Take a `name` and a `password`, and return a bearer `token`. Joining also takes the `code`, if one is set |
 | `POST /logout`, `DELETE /me` | End the session, or delete the account (with its `password`), which leaves its games |
 | `POST /games` | Starts a game, with a `name` and 1 to 40 `years` (15 by default) |
 | `POST /games/join` | Joins a game by its `invitation` |

@@ -8,9 +8,10 @@ limits src/main.stet
   may edit ($DATA or data) including $MORE_DATA
   // The rules in src/state.stet are proved for every change, so none may opt out.
   nobody may use saved_state.Tx.skip_proof
-  // An account is made in one place, where the sign-up code can be asked for.
+  // An account is made in one place, which asks for the sign-up code. Only its check reads that.
   only src/accounts may use members.sign_up_by_name
   nobody may use members.sign_up, members.sign_up_and_log_in, members.add_account
+  only src/access may use settings.Secret.expose
   // An account is deleted in one place, which asks for its password.
   only src/accounts may use members.remove_account
   nobody may use members.delete_account

@@ -1,6 +1,8 @@
 // Who may do what. Handlers reach a game only through these functions, and don't test the caller
 // themselves.
 import error
+import settings { Secret }
+import sha256
 import ./state { Game, State }
 import ./town { Town }
 
@@ -32,4 +34,18 @@ pub fn Seat.town_of(self, state: State, name: Str) -> Town {
 // Returns the game that an invitation is to, and its id. Whoever has the invitation may join.
 pub fn invited_game(state: State, invitation: Str) -> (Text, Game) {
   error.found(state.games.find(it => it.invitation, invitation))
+}
+
+// Anyone may sign up if the district has set no code.
+pub data SignUpPolicy { code: Secret? }
+
+pub fn SignUpPolicy.check_code(self, sent: Str?) {
+  if @code is some(code) and not (sent is some(text) and is_secret(text, code)) {
+    fail error.forbidden("signing up needs the district's code", code: "bad_code")
+  }
+}
+
+// It compares hashes, so that the time taken doesn't give away even the secret's length.
+fn is_secret(text: Str, secret: Secret) -> Bool {
+  sha256.constant_time_eq(sha256.sha256(text), sha256.sha256(secret.expose()))
 }

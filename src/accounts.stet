@@ -1,8 +1,11 @@
 // Signing up, logging in and leaving.
+import error
+import settings
 import server/account
 import server/http { Anyone, NoLimit, Request, Response, SignedIn }
 import server/members
 import server/verbs { Verbs }
+import ./access { SignUpPolicy }
 import ./state { database, State }
 
 pub fn add_routes(edit router: http.Router<Text>) {
@@ -22,6 +25,12 @@ pub fn add_routes(edit router: http.Router<Text>) {
 // server/members limits these two itself. Give any other route that lets anyone write a rate limit
 // (`stet doc http.Limit`).
 fn join(_: Anyone<NoLimit>, request: Request) -> Response {
+  claim before members.sign_up_by_name { SignUpPolicy.check_code returned _ }
+
+  // This comes first, so that a stranger can't learn which names are taken. A code that can't be
+  // read counts as missing.
+  code = account.text_if_sent(request, "code") catch error.Error { status: 400 | 415, .. } { none }
+  settings.Given<SignUpPolicy>.get().check_code(code)
   members.sign_up_by_name(request, database)
 }
 

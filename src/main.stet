@@ -9,6 +9,7 @@ import server/config
 import server/http
 import server/members
 import server/saved_state
+import ./access { SignUpPolicy }
 import ./accounts
 import ./games
 import ./map_page
@@ -36,11 +37,13 @@ fn sign_in(request: http.SignInRequest) -> auth.SignIn<Text> {
   members.identify_caller(request, database.members())
 }
 
-// HOSTS lists the names that the server answers to, and DATA is the folder for its data.
+// HOSTS lists the names that the server answers to, and DATA is the folder for its data. If
+// SIGNUP_CODE is set, signing up needs it.
 fn main() {
   system.private_file_modes()  // so that this machine's other users can't read what it saves
   host = settings.host("HOST") else "127.0.0.1"
   port = settings.port("PORT") else 8080
+  sign_up = SignUpPolicy { code: settings.secret("SIGNUP_CODE") }
 
   http_config = http.Config {
     max_body: 65_536,
@@ -49,7 +52,7 @@ fn main() {
 
   // Check the settings first, since opening the data may upgrade it, and that can't be undone.
   http_config.validate(host)
-  with saved_state.Store = database.open() {
+  with saved_state.Store = database.open(), settings.Given = settings.give(sign_up) {
     cores.each(config.core_count(port), _ => {
       http.serve(
         host,
