@@ -1,0 +1,118 @@
+// Who holds one of a game's 30 places.
+import server/rules
+import server/saved_state
+import server/scenarios { Reply, TestClient, run_command, send_sigterm, start, stored_rows }
+import ./committee {
+  ann_and_bo, delete_account, end_year, join, leave, order, sign_up, start_game, with_server,
+}
+import ./main
+import ./state { database }
+
+with scenarios
+
+// Ann starts a game, and this many others join it. She's the first of the members.
+fn ann_and_others(count: Int) -> (List<TestClient>, Text) {
+  members = [sign_up("ann")] + List.filled_by(count, i => sign_up("member{i}"))
+  (members, start_game(members, years: 15))
+}
+
+fn is_full(reply: Reply) -> Bool {
+  reply.status() == 409 and reply.text_at("message") == "This game is full."
+}
+
+test "people who come and go within a year take no place" {
+  with_server(() => {
+    ann = sign_up("ann")
+    game = start_game([ann], years: 15)
+    invited = ann.get(game)
+    for i in 0..40 {
+      visitor = sign_up("visitor{i}")
+      expect join(visitor, invited).status() == 201
+      if i % 4 == 3 { delete_account(visitor) } else { leave(visitor, game) }
+    }
+
+    expect join(sign_up("cy"), invited).status() == 201 and end_year(ann, game, 1).status() == 204
+    report = ann.get("{game}/years/1/report")
+    expect report.int_at("towns.size") == 2
+    expect report.text_at("towns.0.member") == "ann" and report.text_at("towns.1.member") == "cy"
+  })
+}
+
+test "one report is enough to keep a place and a town, even for a deleted account" {
+  with_server(() => {
+    (members, game) = ann_and_others(28)
+    (ann, bo) = (members[0], sign_up("bo"))
+    invited = ann.get(game)
+    expect join(bo, invited).status() == 201
+    order(bo, game, 1, "extension", "F3")
+    expect end_year(ann, game, 1).status() == 204
+    leave(bo, game)
+    delete_account(members[1])
+
+    expect is_full(join(sign_up("cy"), invited)) and join(bo, invited).status() == 201
+    expect bo.get("{game}/towns/bo").text_at("projects.0.kind") == "extension"
+  })
+}
+
+test "someone who leaves before their first report comes back as a newcomer" {
+  with_server(() => {
+    (members, game) = ann_and_others(28)
+    (ann, cy, di) = (members[0], sign_up("cy"), sign_up("di"))
+    invited = ann.get(game)
+    expect end_year(ann, game, 1).status() == 204
+
+    expect join(cy, invited).status() == 201
+    order(cy, game, 2, "extension", "F3")
+    leave(cy, game)
+    expect join(di, invited).status() == 201 and is_full(join(cy, invited))
+    leave(di, game)
+    expect join(cy, invited).status() == 201
+    expect cy.get("{game}/towns/cy").body == cy.get("{game}/towns/ann").body
+    expect cy.get("{game}/years/2/plan").int_at("orders.size") == 0
+
+    expect end_year(ann, game, 2).status() == 204
+    leave(cy, game)
+    expect is_full(join(di, invited))
+  })
+}
+
+// Writes what older builds kept when 28 people joined and left within a year: their towns, and the
+// names of those who still had accounts.
+fn store_old_visitors(_program: Str) -> u8 {
+  {
+    with saved_state.Store = database.open() {
+      database.change(rules.no_caller(), (state, _) => {
+        id = state.games.all().keys()[0]
+        for i in 0..28 {
+          state.towns.insert((id, "visitor{i}"), state.world_of(id).untended)
+          if i < 20 {
+            _ = state.games.update(id, game => game.names["visitor{i}"] = "visitor{i}")
+          }
+        }
+      })
+
+      database.close()
+    }
+  } catch _ {
+    return 1
+  }
+
+  0
+}
+
+test "a stored game gets back the places of those who never played" {
+  scenarios.run(main.main, other_programs: store_old_visitors, () => {
+    (ann, bo, game) = ann_and_bo()
+    expect end_year(ann, game, 1).status() == 204
+    (report, town) = (ann.get("{game}/years/1/report").body, bo.get("{game}/towns/bo").body)
+    leave(bo, game)
+    send_sigterm()
+    expect run_command("", program: "old").exit_code == 0 and stored_rows("towns").size == 30
+
+    start([])
+    expect join(sign_up("cy"), ann.get(game)).status() == 201
+    expect ann.get("{game}/years/1/report").body == report
+    expect stored_rows("towns").size == 3 and not stored_rows("games")[0].value.contains("visitor")
+    expect join(bo, ann.get(game)).status() == 201 and bo.get("{game}/towns/bo").body == town
+  })
+}
