@@ -1,4 +1,5 @@
 // Who holds one of a game's 30 places.
+import tasks
 import server/rules
 import server/saved_state
 import server/scenarios { Reply, TestClient, run_command, send_sigterm, start, stored_rows }
@@ -73,6 +74,71 @@ test "someone who leaves before their first report comes back as a newcomer" {
     expect end_year(ann, game, 2).status() == 204
     leave(cy, game)
     expect is_full(join(di, invited))
+  })
+}
+
+type Who = Int where 0 <= it < 4
+type Move = comes_or_goes(Who) | deletes_account(Who) | year_ends
+
+data Person { client: TestClient, is_member: Bool = false, is_in_report: Bool = false }
+
+fn Person.counts(self) -> Bool { @is_member or @is_in_report }
+
+// Four people compete for the last two places.
+test "a game counts and keeps just its members and those in its reports" (moves: [Move; 14]) {
+  set_time_limit(2m)
+  with_server(() => {
+    (members, game) = ann_and_others(27)
+    invited = members[0].get(game)
+    var people = List.filled_by(4, i => Person { client: sign_up("person{i}") })
+    var year = 1, deleted_in_reports = 0
+    for move in moves {
+      is_room_left = people.count(each => each.counts()) + deleted_in_reports < 2
+      match move {
+        :comes_or_goes(who) => {
+          edit person = people[who]
+          if person.is_member {
+            leave(person.client, game)
+            person.is_member = false
+          } else {
+            reply = join(person.client, invited)
+            person.is_member = person.is_in_report or is_room_left
+            expect if person.is_member { reply.status() == 201 } else { is_full(reply) }
+          }
+        }
+        :deletes_account(who) => {
+          delete_account(people[who].client)
+          if people[who].is_in_report { deleted_in_reports += 1 }
+          people[who] = Person { client: sign_up("person{who}") }
+        }
+        :year_ends => {
+          expect end_year(members[0], game, year).status() == 204
+          year += 1
+          for edit person in people { person.is_in_report = person.counts() }
+        }
+      }
+
+      stored = stored_rows("games")[0].value
+      for person in people {
+        expect stored.contains(person.client.name) == person.counts()
+      }
+
+      expect stored_rows("towns").size
+        == 28 + people.count(each => each.counts()) + deleted_in_reports
+    }
+  })
+}
+
+test "a place that's given up as two people ask for it goes to just one" {
+  with_server(() => {
+    (members, game) = ann_and_others(29)
+    (invited, newcomers) = (members[0].get(game), [sign_up("cy"), sign_up("di")])
+    _ = simulate(only: [], () => tasks.map_index(3, i => {
+      if i == 2 { leave(members[1], game) } else { _ = join(newcomers[i], invited) }
+    }))
+
+    for newcomer in newcomers { _ = join(newcomer, invited) }
+    expect newcomers.map(each => each.get(game).status()).sorted() == [200, 404]
   })
 }
 
