@@ -15,9 +15,9 @@
 8. No reply tells anyone who will really be born or arrive. Only the estates are announced, and the expected children come from the census alone.
 9. A saved plan is one that its town accepts, so no member's plan can stop the committee's year.
 10. A year opens with 4 to 11 days to go, and keeps that deadline unless the chair ends it early.
-11. Nobody else takes me out of a game, or deletes a game that I'm in. My town lasts as long as its game.
+11. Nobody else takes me out of a game, or deletes a game that I'm in. From my first report on, my place and town last as long as the game.
 12. Once a year is played, its report never changes, except that a deleted account loses its name.
-13. Nobody sheds or swaps their town by leaving and coming back.
+13. Nobody who is in a report sheds or swaps their town by leaving and coming back.
 14. Only someone who was given the invitation can join, and only the chair replaces it.
 15. A trial changes nothing, and shows nothing of another member's plan or of who will really be born or arrive.
 16. If I save a trial's plans year by year, each is accepted, and my areas, places and costs come out exactly as it said. That goes for the forecast too, and for the area that a new school takes.
@@ -31,7 +31,8 @@
 - Whoever has a game's present invitation may join it, even someone who has left, and even once it's finished. It changes only when the chair replaces it.
 - Nobody can remove a member. A new invitation keeps out only those who aren't members, and every member sees it.
 - The chair is the member who has been in the game longest since they last joined. A deleted game takes along the towns of all who left before.
-- At most 30 people ever join a game, counting leavers and deleted accounts, once each. A member is in at most 20 games, counting finished ones but not those they've left.
+- A game that an older build stored drops the names and towns of those who have no place when the server starts. If the disk is full, that waits for a later start, but their places are free at once.
+- A member is in at most 20 games, counting finished ones but not those they've left.
 - Nobody moves house or leaves town. Births rise and fall over 14 years, and a new estate is announced each year, five years ahead.
 - An order can't be canceled once its year is played, and no school closes. Rooms may be ordered for a school that's still being built, if they won't open before it does. An order is accepted and paid for even if the game will end before it opens.
 - No school turns a child away: pupils beyond its places are counted as crowding. A younger sibling gets no special treatment.

@@ -79,10 +79,14 @@ to change schools. `untended` shows a town in which nothing was ever done.
 A report is final: it lists those who were members when its year was played, in their order then, and
 ranks just them. Any member may read it, even one who joined later.
 
-Someone who joins late takes over the untended town. A leaver loses their saved plan and their access,
-but their town goes on each year with no plan, out of sight and out of new reports. If they rejoin, they
-get it back with its whole record, and are last in line for the chair. A deleted account's rows keep
-their figures and ranks, with `member` as null, and whoever takes its name is someone new.
+A game has 30 places, and each present member takes one. So does anyone else who is in some year's report,
+even a deleted account. Someone who leaves or deletes their account before their first report gives up
+their place, and the game keeps nothing of them. If they come back, they're a newcomer, and need a free one.
+
+Someone who joins late takes over the untended town. A leaver loses their saved plan and their access. If
+they're in a report, their town goes on each year with no plan, out of sight and out of new reports. If they
+rejoin, they get it back with its whole record, and are last in line for the chair. A deleted account's rows
+keep their figures and ranks, with `member` as null, and whoever takes its name is someone new.
 
 The last member can't just leave, even a finished game, and gets 409 `last_member`. Adding
 `?delete_game=true` leaves and deletes the game, with every town and report. While there's another member,
@@ -158,8 +162,9 @@ would if a sum overflowed.
   the same children, by the plan that its own member had saved, and that plan is used up.
 - No child leaves the population before finishing school.
 - A member joins and leaves only by their own request, and nobody else deletes a game that they're in.
-- A town is deleted only with its game, so an account that leaves and comes back has the same town. Nothing
-  stops a player from starting afresh with a new account, even under the same name.
+- The town of a member, or of anyone in a report, is deleted only with its game, so they have the same one
+  if they come back. Nothing stops a player from starting afresh with a new account, even under the same name.
+- Whoever leaves before their first report leaves no name or town in the game.
 - A year's report lists just those who were members when it was played, in order, each with their own
   town's figures. It reads the same to every member from then on, except that a member's own request can
   take their name out of it (src/reports.stet). In a game stored by an early build, the years that it
@@ -217,7 +222,7 @@ the real caller and the right town, and sends what it gets back.
 - Every town of a game is in the same year, with the same children in school, including a late joiner's.
 - Years are played one at a time, and stop at the last. Only the chair ends one before its deadline.
 - Only an account that has been deleted loses its name in a report.
-- The limits of 30 people who ever join a game, and 20 games for each member.
+- The limits of 30 places in a game, and 20 games for each member.
 
 **Only tested:**
 - Whole replies, against a plain model of this page (src/model.tests), in scripted and random games. That's
@@ -232,6 +237,7 @@ the real caller and the right town, and sends what it gets back.
   tried with listed requests in each year of a three-year game, and with made-up ones in a one-year game.
 - That leaving drops a saved plan and hides the town, that a deleted account loses its name in every game,
   and that a game which was stored without rosters keeps its reports.
+- That a place which is given up can be taken again, including in a game that an older build stored.
 - That joining takes the game's present invitation, and that both routes draw theirs afresh.
 - The births and arrivals themselves, and that each census follows from the last.
 - That a write's reply shows neither another's plan nor the seed, that an outsider's write gets 404, and

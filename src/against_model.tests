@@ -291,7 +291,11 @@ fn Game.come_or_go(edit self, edit rng: Rng) {
   at = everyone.find_where(each => each.name == name)
     else return @admit(Player { name, client: sign_up(name), town: @untended })
 
-  if at == 0 and @players.size == 1 { return }  // The game would go with them.
+  if at == 0 and @players.size == 1 {
+    expect @players[0].client.delete("{@path}/me").status() == 409
+    return
+  }
+
   if rng.chance(0.2) {
     @delete(everyone[at])
   } else if at >= @players.size {

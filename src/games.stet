@@ -3,6 +3,7 @@ import codec
 import error
 import json { Json }
 import server/http { Created, Reply, Request, Response, SignedIn }
+import server/rules
 import server/saved_state { Tx }
 import server/verbs { Verbs }
 import ./access
@@ -141,4 +142,21 @@ fn replace_invitation(caller: SignedIn<Text>, request: Request, id: Str) -> Resp
     tx.mark_response_secret()
     http.json_of(200, reply_for(id, game))
   })
+}
+
+// Older builds kept a name and a town for everyone who had ever joined. Those take no place, so the
+// server can start without this, as it has to if the disk is full.
+pub fn forget_old_visitors() {
+  stored = database.state()
+  for (id, game) in stored.games.all().to_list() {
+    visitors = stored.towns.keys_in(:under(id))
+      .map(key => key.1)
+      .filter(each => not game.has_place_for(each))
+    if visitors.is_empty() { continue }
+    database.change(rules.no_caller(), (state, _) => {
+      for visitor in visitors { state.forget_unless_placed(id, visitor) }
+    }) catch e {
+      return Log.line("old visitors' towns stay until the next start: {e}")
+    }
+  }
 }

@@ -2,7 +2,9 @@
 import tasks
 import server/rules
 import server/saved_state
-import server/scenarios { Reply, TestClient, run_command, send_sigterm, start, stored_rows }
+import server/scenarios {
+  Reply, TestClient, run_command, send_sigterm, set_disk_fault, start, stored_rows,
+}
 import ./committee {
   ann_and_bo, delete_account, end_year, join, leave, order, sign_up, start_game, with_server,
 }
@@ -180,5 +182,22 @@ test "a stored game gets back the places of those who never played" {
     expect ann.get("{game}/years/1/report").body == report
     expect stored_rows("towns").size == 3 and not stored_rows("games")[0].value.contains("visitor")
     expect join(bo, ann.get(game)).status() == 201 and bo.get("{game}/towns/bo").body == town
+  })
+}
+
+test "the server starts on a full disk, and those who never played still take no place" {
+  scenarios.run(main.main, other_programs: store_old_visitors, () => {
+    (ann, _, game) = ann_and_bo()
+    send_sigterm()
+    expect run_command("", program: "old").exit_code == 0
+    set_disk_fault(:full)
+    start([])
+    expect ann.get(game).status() == 200 and stored_rows("towns").size == 30
+
+    set_disk_fault(:ok)
+    expect join(sign_up("cy"), ann.get(game)).status() == 201
+    expect end_year(ann, game, 1).status() == 204
+    start([])
+    expect stored_rows("towns").size == 3
   })
 }

@@ -7,7 +7,7 @@ import ./population { Child, Population }
 import ./town { Plan, Town }
 
 pub const max_games_each = 20
-pub const max_members = 30
+pub const max_places = 30
 
 pub type GameName = Text where 1 <= it.char_count() <= 80
 pub type YearCount = Int where 1 <= it <= 40
@@ -18,7 +18,7 @@ pub data Game {
   name: GameName,
   years: YearCount,
   invitation: Text,
-  names: Map<Text, Text>,          // By id, for all who ever joined and still have an account.
+  names: Map<Text, Text>,          // By id, for all who have a place and still have an account.
   members: List<Text>,             // In the order that they last joined. The first is the chair.
   rosters: List<List<Text>> = [],  // The members as each year was played, from year 1 on.
   deadline: Moment,                // When the open year ends, if there is one.
@@ -56,6 +56,17 @@ pub Game is store.Row {
 pub fn Game.has_member(self, id: Str) -> Bool { @members.any(member => member == id) }
 
 fn Game.has_nobody_but(self, id: Str) -> Bool { @members.all(member => member == id) }
+
+// Being in a report keeps someone's place, even if they leave or delete their account.
+pub fn Game.has_place_for(self, id: Str) -> Bool {
+  @has_member(id) or @rosters.any(roster => roster.any(member => member == id))
+}
+
+fn Game.places_taken(self) -> Int {
+  var holders = Set.of(@members)
+  for roster in @rosters { holders.extend(roster) }
+  holders.size
+}
 
 pub fn Game.member_name(self, id: Str) -> Text {
   @names.get(id) else panic("a deleted account leaves a game as it loses its name")
@@ -112,7 +123,7 @@ pub data World { population: Population, untended: Town }
 pub type State {
   pub games: store.Table<Text, Game, store.InMemory, GameIndexes> = store.Table(),
   pub worlds: store.Table<Text, World> = store.Table(),        // By game.
-  pub towns: store.Table<(Text, Text), Town> = store.Table(),  // By game and whoever has joined it.
+  pub towns: store.Table<(Text, Text), Town> = store.Table(),  // By game and whoever has a place.
   pub plans: store.Table<(Text, Text), Plan> = store.Table(),  // The same, for the open year.
 }
 
@@ -125,7 +136,7 @@ pub fn State.world_of(self, game_id: Str) -> World {
 }
 
 pub fn State.town_of(self, game_id: Str, member_id: Str) -> Town {
-  @towns.get((game_id, member_id)) else panic("whoever joined has a town")
+  @towns.get((game_id, member_id)) else panic("whoever has a place has a town")
 }
 
 pub fn State.plan_of(self, game_id: Str, member_id: Str) -> Plan {
@@ -140,8 +151,8 @@ pub fn State.start_game(edit self, game_id: Str, game: Game, seed: Int) {
   @games.insert(game_id, game)
 }
 
-// Someone who comes back still has their town. A newcomer takes over the untended one, so they've
-// had the same children too.
+// Someone who kept their place still has their town. A newcomer takes over the untended one, so
+// they've had the same children too.
 pub fn State.join(edit self, game_id: Str, member: Member) -> Game {
   var game = @games.get(game_id) else panic("a member joins only a game that exists")
   game.members.push(member.id)
@@ -187,7 +198,7 @@ pub fn State.play_year(edit self, game_id: Str, now: Moment) {
   @games.put(game_id, game)
 }
 
-// A leaver's town stays. It fails for the last member, since a game can't go on with none.
+// It fails for the last member, since a game can't go on with none.
 pub fn State.leave(edit self, game_id: Str, member_id: Str) {
   // Leaving never costs anyone a game.
   claim every id: Text { (@games.row(id) is none) == ((old @games).row(id) is none) }
@@ -203,6 +214,19 @@ pub fn State.leave(edit self, game_id: Str, member_id: Str) {
   game.members.retain(member => member != member_id)
   @plans.remove((game_id, member_id))
   @games.put(game_id, game)
+  @forget_unless_placed(game_id, member_id)
+}
+
+// A game keeps nothing of someone who has no place in it. No plan of theirs was ever played, so
+// their town is only the untended one.
+pub fn State.forget_unless_placed(edit self, game_id: Str, id: Str) {
+  require not @plans.has((game_id, id))
+
+  var game = @games.get(game_id) else panic("only a game that exists has towns")
+  if game.has_place_for(id) { return }
+  _ = game.names.swap_remove(id)
+  @games.put(game_id, game)
+  @towns.remove((game_id, id))
 }
 
 // Like `leave`, but the last member takes the whole game with them.
@@ -230,22 +254,53 @@ fn others_in(game: Game?, besides: Str) -> List<Text> {
   if game is some(found) { found.members.filter(member => member != besides) } else { [] }
 }
 
-// Call this as the member whose account is deleted. Their towns stay, for the reports.
+// Call this as the member whose account is deleted. Towns that are in reports stay.
 pub fn State.remove_member(edit self, edit tx: Tx, _member_id: Str) {
+  claim if succeeds { has_only_left(old self, self, tx.user_id) }
+
   for id in @games.all_with_key(it => it.member, tx.user_id).keys() {
-    invariant every game_id: Text { keeps_the_past(old self, self, game_id, tx.user_id) }
-    invariant every game_id: Text {
-      if @games.row(game_id) is not none { (old @games).row(game_id) is not none }
-    }
+    invariant has_only_left(old self, self, tx.user_id)
 
     @leave_or_delete_game(id, tx.user_id)
   }
 
   for id in @games.all_with_key(it => it.named, tx.user_id).keys() {
-    invariant every game_id: Text { keeps_the_past(old self, self, game_id, tx.user_id) }
+    invariant has_only_left(old self, self, tx.user_id)
 
     _ = @games.update(id, game => { _ = game.names.swap_remove(tx.user_id) })
   }
+}
+
+// This user may have left some games, and nothing else has changed in one that's still there.
+spec fn has_only_left(before: State, after: State, user_id: Text) -> Bool {
+  (every game_id: Text { keeps_the_past(before, after, game_id, user_id) })
+    and (every game_id: Text {
+      after.worlds.row(game_id) is none
+        or identical(after.worlds.row(game_id), before.worlds.row(game_id))
+    })
+    and (every key: (Text, Text) {
+      identical(after.towns.row(key), before.towns.row(key))
+        or (after.towns.row(key) is none and after.plans.row(key) is none)
+    })
+    and (every key: (Text, Text) {
+      is_deleted = before.games.row(key.0) is not none and after.games.row(key.0) is none
+      identical(after.plans.row(key), before.plans.row(key))
+        or (after.plans.row(key) is none and (key.1 == user_id or is_deleted))
+    })
+    and every game_id: Text {
+      now = after.games.row(game_id)
+      others_in(before.games.row(game_id), besides: user_id) == others_in(now, besides: user_id)
+        and if now is some(game) {
+          before.games.row(game_id) is some(was)
+            and game.rosters == was.rosters
+            and game.invitation == was.invitation
+            and game.deadline == was.deadline
+            and every id in was.members {
+              game.has_place_for(id)
+                or (not game.names.has(id) and after.towns.row((game_id, id)) is none)
+            }
+        }
+    }
 }
 
 spec fn was_played(before: State, after: State, game_id: Str) -> Bool {
@@ -292,14 +347,15 @@ spec fn has_record_of(town: Town, earlier: Town) -> Bool {
     and town.history[..earlier.history.size] == earlier.history
 }
 
-// For as long as a game lasts, nothing that has been played in it is lost or rewritten. Only the
-// name of the user who makes the change may go.
+// For as long as a game lasts, nothing that has been played in it is lost or rewritten. All that
+// may go is the name of the user who makes the change, and whoever has no place.
 pub spec fn keeps_the_past(before: State, after: State, game_id: Text, user_id: Text) -> Bool {
   if before.games.row(game_id) is some(was) and after.games.row(game_id) is some(game) {
     was.rosters.size <= game.rosters.size
       and game.rosters[..was.rosters.size] == was.rosters
       and (every id, name in was.names {
-        game.names.get(id) == name or (id == user_id and not game.names.has(id))
+        game.names.get(id) == name
+          or (not game.names.has(id) and (id == user_id or not game.has_place_for(id)))
       })
       and (every id, _ in game.names {
         was.names.has(id) or before.towns.row((game_id, id)) is none
@@ -309,7 +365,10 @@ pub spec fn keeps_the_past(before: State, after: State, game_id: Text, user_id: 
       })
       and every member_id: Text {
         if before.towns.row((game_id, member_id)) is some(last) {
-          after.towns.row((game_id, member_id)) is some(town) and has_record_of(town, last)
+          match after.towns.row((game_id, member_id)) {
+            some(town) => has_record_of(town, last)
+            none => not game.has_place_for(member_id)
+          }
         }
       }
   }
@@ -350,12 +409,22 @@ pub State is saved_state.Stored {
       tx.keeps_rule("a member joins and leaves only by their own request", others_stay)
     proved require kept_others_stay
 
-    towns_stay = towns.all_changes(before.towns, ((game_id, _), _, now) => {
-      now is not none or not games.has(game_id)
+    towns_stay = towns.all_changes(before.towns, ((game_id, id), _, now) => {
+      now is not none or games.get(game_id) is not some(game) or not game.has_place_for(id)
     })
 
-    kept_towns_stay = tx.keeps_rule("a town is deleted only with its game", towns_stay)
+    kept_towns_stay = tx.keeps_rule("a town is deleted only with its game or its place", towns_stay)
     proved require kept_towns_stay
+
+    nothing_left = games.all_changes(before.games, (game_id, was, now) => {
+      was is not some(game) or now is not some(later) or game.members.all(id => {
+        later.has_place_for(id) or not (later.names.has(id) or towns.has((game_id, id)))
+      })
+    })
+
+    kept_nothing_left =
+      tx.keeps_rule("whoever gives up a place leaves no name or town", nothing_left)
+    proved require kept_nothing_left
 
     true_rosters = games.all_changes(before.games, (_, was, now) => {
       was is not some(game)
@@ -369,12 +438,12 @@ pub State is saved_state.Stored {
     proved require kept_true_rosters
 
     names_stay = games.all_changes(before.games, (_, was, now) => {
-      was is not some(game)
-        or now is not some(later)
-        or game.names.all((id, _) => later.names.has(id) or tx.members.get(id) is none)
+      was is not some(game) or now is not some(later) or game.names.all((id, _) => {
+        later.names.has(id) or not later.has_place_for(id) or tx.members.get(id) is none
+      })
     })
 
-    tx.guard_rule("only a deleted account loses its name", names_stay)
+    tx.guard_rule("only a deleted account has a place and no name", names_stay)
 
     only_own_plan = plans.all_changes(before.plans, ((game_id, member_id), _, now) => {
       is_played = games.get(game_id)?.years_played() != before.games.get(game_id)?.years_played()
@@ -445,12 +514,11 @@ pub State is saved_state.Stored {
       message: "You're in too many games. Leave one first.",
     )
 
-    // Everyone who has ever joined has one town, even if they've left or deleted their account.
-    has_room = towns.all_changes(before.towns, ((game_id, _), was, _) => {
-      was is not none or towns.count_under(game_id) <= max_members
+    has_room = games.all_changes(before.games, (_, _, now) => {
+      now is not some(game) or game.places_taken() <= max_places
     })
 
-    tx.guard_rule("at most 30 people ever join a game", has_room, message: "This game is full.")
+    tx.guard_rule("a game has 30 places", has_room, message: "This game is full.")
 
     if not tx.skips_proof {
       proved require towns_follow_their_plans(before, after)

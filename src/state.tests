@@ -43,16 +43,19 @@ test "a member is in at most 20 games" {
     == "You're in too many games. Leave one first."
 }
 
-test "at most 30 people ever join a game, however many of them are still in it" {
-  (count, broken) = each<(Int, Str?)>((29, none), (30, some("This game is full.")))
-  ids = List.filled_by(count, i => "{i}")
+test "a game has 30 places, for its members and for leavers who are in a report" {
+  (count, is_played) = (each(29, 30), each(false, true))
+  (ids, leavers) = (List.filled_by(count, i => "{i}"), each(0, 1, count - 1))
   var before = State {}
   before.start_game("g", game_of("g", ids.map(id => id[..])), seed: 1)
-  for id in ids[..each(0, 1, count - 1)] { before.leave("g", id) }
+  if is_played { before.play_year("g", Moment.epoch()) }
+  for id in ids[..leavers] { before.leave("g", id) }
   var after = copy before, tx = saved_state.fake_tx("cy", Moment.epoch())
   _ = after.join("g", Member { id: "cy", name: "cy" })
   saved_state.run_rules(before, after, edit tx)
-  expect tx.broken_rule.map(rule => "{rule.text()}") == broken
+  is_full = count == 30 and (is_played or leavers == 0)
+  expect tx.broken_rule.map(rule => "{rule.text()}")
+    == if is_full { some("This game is full.") } else { none }
 }
 
 test "every town of a game has the same children" {
@@ -117,9 +120,31 @@ test "a member joins and leaves only by their own request" {
     == rule
 }
 
-test "a town is deleted only with its game" {
-  expect broken_rule(each("ann", "bo", ""), state => state.towns.remove(("g", "ann")))
-    == "a town is deleted only with its game"
+test "a town is deleted only with its game or its place" {
+  rule = "a town is deleted only with its game or its place"
+  user_id = each("ann", "bo", "")
+  expect broken_rule(user_id, state => state.towns.remove(("g", "ann"))) == rule
+
+  // A leaver who is in a report still has their place.
+  var before = sample(), tx = saved_state.fake_tx(user_id, Moment.epoch())
+  skip_years(edit before, 1)
+  before.leave("g", "ann")
+  var after = copy before
+  after.towns.remove(("g", "ann"))
+  saved_state.run_rules(before, after, edit tx)
+  expect tx.broken_rule.map(broken => "{broken.text()}") == rule
+}
+
+test "whoever gives up a place leaves no name or town" {
+  keeps_name = each(false, true)
+  expect broken_rule("ann", state => {
+    state.leave("g", "ann")
+    if keeps_name {
+      expect state.games.update("g", game => game.names["ann"] = "ann")
+    } else {
+      state.towns.put(("g", "ann"), state.world_of("g").untended)
+    }
+  }) == "whoever gives up a place leaves no name or town"
 }
 
 test "a year's roster is its members as it was played" {
@@ -130,12 +155,14 @@ test "a year's roster is its members as it was played" {
   }) == "a year's roster is its members as it was played"
 }
 
-test "only a deleted account loses its name" {
+test "only a deleted account has a place and no name" {
   var before = sample(), tx = saved_state.fake_tx("", Moment.epoch())
   cy = members.add_account(edit tx, "cy", members.no_password(), database)
   _ = before.join("g", Member { id: cy.id, name: "cy" })
-  (id, broken) =
-    each<(Str, Str?)>(("ann", none), (cy.id, some("only a deleted account loses its name")))
+  (id, broken) = each<(Str, Str?)>(
+    ("ann", none),
+    (cy.id, some("only a deleted account has a place and no name")),
+  )
   var after = copy before
   expect after.games.update("g", game => { _ = game.names.swap_remove(id) })
   saved_state.run_rules(before, after, edit tx)
@@ -222,8 +249,9 @@ test "a plan is late from the deadline on, even if the year hasn't been played y
 
 test "a deleted account leaves its games, and a game goes with its last member" {
   var state = sample(), tx = saved_state.fake_tx("ann", Moment.epoch())
+  skip_years(edit state, 1)
   start_games(edit state, 2)
-  state.plans.put(("g", "ann"), Plan {})
+  for id in ["ann", "bo"] { state.plans.put(("g", id), Plan {}) }
   state.remove_member(edit tx, "ann")
   expect state.games.all().keys() == ["g"] and state.worlds.all().keys() == ["g"]
   expect state.towns.all().keys() == [("g", "ann"), ("g", "bo")]
