@@ -120,8 +120,13 @@ children. `new_homes` will have filled in the school's area between today and th
 A plan for a year that isn't in the trial gets 422 `outside_trial`, with the earliest such `year`.
 Otherwise the earliest plan that would be refused gets the 422 that saving it would, with its `year`.
 If you save a trial's plans year by year, each is accepted, and your areas, places and costs come out
-exactly as it said. The pupils are an estimate. **Years 6 to 10 are rough,** since they miss the wave
-of births and the estates that aren't announced yet.
+exactly as it said. The pupils are an estimate.
+
+**A trial's years 6 to 10 run low, so leave spare places.** They miss the wave of births and the estates that
+aren't announced yet, which no census can show. In untended games, a trial made in year 1 is within about 3%
+for five years. It then has about 3% too few pupils on average in year 7, and about 10% too few in year 10,
+which ranges from about 25% too few to 11% too many. Year 10 shows only about a third of the real crowding.
+So if you build just enough to fit a trial, you'll usually build too little.
 
 The expected children come from the census alone, so they're the same for every member. Each year,
 announced estates fill as they really will, and then each block expects:
