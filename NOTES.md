@@ -1,7 +1,6 @@
 # Notes
 
 ## Open questions about the spec
-- On a map with winding areas, a school can't always take just its nearest blocks and leave every area in one piece (rule 1). Rule 1 wins there: the school also takes any blocks that this cuts off from their old school, even if they aren't nearer, and it leaves any nearer ones that would be an island. Is that what you want? It can't be refused instead, since the map may be redrawn after the order, and the school opens with or without a plan.
 - Should wrong sign-up codes be slowed down, as wrong passwords are? They aren't, since every one is to get 403, and a limit would let a stranger at the same address hold up real sign-ups. So a short code can be guessed, and README.md advises a long one.
 
 ## Rules that must always hold

@@ -67,9 +67,9 @@ costs nothing, needs no plan in that year, and moves no enrolled pupil. Schools 
 so in the order of `orders`, and that year's `redraw` comes afterward. The saved plan and the town's
 `projects` show the `area`. Any other `area`, or one on a portable or an extension, gets 400.
 
-Areas stay in one piece as a school opens, too. So on a winding map it also takes any blocks that would be
-cut off from their old school, and leaves any nearer ones that would still be an island. A trial or the
-forecast shows what it will get.
+Areas stay in one piece as a school opens, too. So it also takes any blocks that would be cut off from their
+old school, and leaves any nearer ones that would still be an island. That can happen even on a map that
+nobody has redrawn. A trial or the forecast shows what it will get.
 
 A report has four measures, for the year and for the game so far, and ranks the members on the latter.
 There's no budget and no overall winner. Lower is better. `crowding` is pupils beyond their own school's
