@@ -9,6 +9,7 @@ import web
 
 const member_count = 30
 const years = 40
+const password = "a long password"
 
 data Login is Json { name: Text, password: Text }
 data Joined is Json { token: Text }
@@ -36,8 +37,7 @@ fn start() -> exec.Child {
 fn sign_up(name: Str) -> web.Client {
   url = settings.url("URL") else panic("URL isn't set")
   var api = web.Client { site: web.site(url) }
-  token =
-    api.post_json<Joined>("/join", json.encode(Login { name, password: "a long password" })).token
+  token = api.post_json<Joined>("/join", json.encode(Login { name, password })).token
   api.auth = web.bearer_from_secret(copy token, url)
   api
 }
@@ -106,16 +106,23 @@ fn leave(member: web.Client, id: Str) {
   _ = member.request("/games/{id}/me", web.Request { method: "DELETE" })
 }
 
+fn delete_account(member: web.Client) {
+  body = json.object().put("password", password).finish()
+  _ = member.request("/me", web.Request { method: "DELETE", body: :json(body) })
+}
+
 fn check_report(member: web.Client, id: Str, report: [u8]) {
   if member.get("/games/{id}/years/{years}/report").body != report { panic("the report changed") }
 }
 
-// The chair leaves and comes back by a new invitation, and is then the last to go.
+// The chair leaves and comes back by a new invitation, and is then the last to go. One of the
+// leavers deletes their account.
 fn disband(members: [web.Client], id: Str, report: [u8]) {
   leave(members[0], id)
   join(members[0], members[1].post_json<Game>("/games/{id}/invitation", "\{}"))
   for member in members[1..] { leave(member, id) }
   check_report(members[0], id, report)
+  delete_account(members[1])
   _ = members[0].request("/games/{id}/me?delete_game=true", web.Request { method: "DELETE" })
 }
 
