@@ -223,6 +223,13 @@ the real caller and the right town, and sends what it gets back.
 - An invitation is 16 bytes from the system's random source, as 32 hexadecimal digits.
 - A report's figures add up the town's records, and its ranks follow the figures so far.
 
+**Proved of three routes** (src/accounts.stet and src/games.stet):
+- `POST /join` makes no account until the check of the sign-up code has passed, and `DELETE /me` deletes none
+  until the library's check of the caller's password has. It's only tested that those checks refuse every
+  wrong code and password, that no other route makes or deletes an account, and that nothing shows the code.
+- Leaving by itself deletes no game, and `DELETE /games/:id/me` calls the function that does only with
+  `?delete_game=true`. It's only tested that nothing else deletes one, apart from its last member's `DELETE /me`.
+
 **Checked on every change to the data,** which isn't saved if it fails:
 - Every town of a game is in the same year, with the same children in school, including a late joiner's.
 - Years are played one at a time, and stop at the last. Only the chair ends one before its deadline.
@@ -240,8 +247,8 @@ the real caller and the right town, and sends what it gets back.
   have no school.
 - That the running server's GETs and trials are the same to others whether or not a member has a plan. That's
   tried with listed requests in each year of a three-year game, and with made-up ones in a one-year game.
-- That leaving drops a saved plan and hides the town, that a deleted account loses its name in every game,
-  and that a game which was stored without rosters keeps its reports.
+- That leaving drops a saved plan and hides the town, that a deleted account at once leaves and loses its
+  name in every game, and that a game which was stored without rosters keeps its reports.
 - That a place which is given up can be taken again, including in a game that an older build stored.
 - That joining takes the game's present invitation, and that both routes draw theirs afresh.
 - The births and arrivals themselves, and that each census follows from the last.
