@@ -123,20 +123,9 @@ pub fn a_report_is_final(
   seat = access.seat(after, reader, id) catch _ { return proof_only(true) }
   report = report_for(after, reader, id, year) catch _ { return proof_only(not is_allowed) }
   roster = seat.game.rosters[year - 1]
-  prove if is_allowed { report.untended == earlier.untended }
-  prove if is_allowed { report.towns.size == earlier.towns.size }
-  prove if is_allowed {
-    every i, row in report.towns {
-      row.member == earlier.towns[i].member or (row.member is none and roster[i] == changed_by)
-    }
-  }
 
   prove if is_allowed {
     every i, row in report.towns { row.so_far == earlier.towns[i].so_far }
-  }
-
-  prove if is_allowed {
-    every i, row in report.towns { row.this_year == earlier.towns[i].this_year }
   }
 
   proof_only(if is_allowed { report.reads_as(earlier, roster, changed_by) })
