@@ -67,7 +67,7 @@ test "no request deletes an account without its password" (events: [Event; 2], a
 
 test "whatever fails, an account and its seat go together" {
   with_server(() => {
-    (ann, bo, game) = ann_and_bo()
+    (ann, bo, game) = ann_and_bo(years: 15)
     deletion = simulate(() => bo.call("DELETE", "/me", password_body))
     seats = ann.get(game).int_at("members.size")
     expect seats == accounts().size

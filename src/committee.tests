@@ -26,7 +26,7 @@ pub fn join(client: TestClient, game: Reply) -> Reply {
 }
 
 // Starts a game whose chair is the first of these people, and returns its path.
-pub fn start_game(people: [TestClient], years: Int = 3) -> Text {
+pub fn start_game(people: [TestClient], years: Int) -> Text {
   game =
     people[0].post("/games", json.object().put("name", "Millbrook").put("years", years).finish())
   for person in people[1..] { expect join(person, game).status() == 201 }
@@ -48,7 +48,8 @@ pub fn order(member: TestClient, game: Str, year: Int, kind: Str, site: Str) {
   expect member.put("{game}/years/{year}/plan", "\{\"orders\":[{orders}]}").status() == 200
 }
 
-pub fn ann_and_bo(years: Int = 15) -> (TestClient, TestClient, Text) {
+// Ann starts a game of this many years, and Bo joins it.
+pub fn ann_and_bo(years: Int) -> (TestClient, TestClient, Text) {
   (ann, bo) = (sign_up("ann"), sign_up("bo"))
   (ann, bo, start_game([ann, bo], years))
 }
@@ -59,10 +60,10 @@ pub fn try_plans(member: TestClient, game: Str, plans: [(Int, Str)], years: Int?
   member.post("{game}/trial", "\{{length}\"plans\":\{{by_year}}}")
 }
 
-// Ann and Bo have played two years. In the first, she ordered a portable and he an extension.
-pub fn two_years_in(years: Int = 4) -> (TestClient, TestClient, Text) {
-  (ann, bo) = (sign_up("ann"), sign_up("bo"))
-  game = start_game([ann, bo], years)
+// Ann and Bo have played two of their game's years. In the first, she ordered a portable and he an
+// extension.
+pub fn two_years_in(years: Int) -> (TestClient, TestClient, Text) {
+  (ann, bo, game) = ann_and_bo(years)
   order(ann, game, 1, "portable", "B3")
   order(bo, game, 1, "extension", "F3")
   for year in 1..=2 { expect end_year(ann, game, year).status() == 204 }

@@ -2,7 +2,7 @@
 import tasks
 import time
 import server/scenarios { checkpoint, day, move_clock, TestClient, wait }
-import ./committee { end_year, log_in, sign_up, start_game, with_server }
+import ./committee { ann_and_bo, end_year, log_in, sign_up, start_game, with_server }
 
 with scenarios
 
@@ -16,7 +16,7 @@ fn time_left(member: TestClient, game: Str) -> Duration {
 test "a late plan is refused while its year is still waiting to be played" {
   with_server(() => {
     ann = sign_up("ann")
-    game = start_game([ann])
+    game = start_game([ann], years: 3)
     expect ann.put("{game}/years/1/plan", extension).status() == 200
 
     move_clock(day * 7)  // The job that plays the year takes a moment to notice.
@@ -32,7 +32,7 @@ test "a late plan is refused while its year is still waiting to be played" {
 test "a chair who ends an overdue year doesn't set off a second" {
   with_server(() => {
     ann = sign_up("ann")
-    game = start_game([ann])
+    game = start_game([ann], years: 3)
     move_clock(day * 7)
     expect end_year(ann, game, 1).status() == 204
 
@@ -45,8 +45,7 @@ test "a chair who ends an overdue year doesn't set off a second" {
 test "the chair, a plan and the deadline race, and the year is played once" {
   offset = each(-1ms, 0ms, 1ms)
   with_server(() => {
-    (ann, bo) = (sign_up("ann"), sign_up("bo"))
-    game = start_game([ann, bo])
+    (ann, bo, game) = ann_and_bo(years: 3)
     move_clock(time_left(ann, game) - 5s)
     wait(time_left(ann, game) - 1s)
     pause = time_left(ann, game) + offset

@@ -2,7 +2,7 @@
 import codec
 import tasks
 import server/scenarios { kill, start }
-import ./committee { join, leave, sign_up, start_game, two_years_in, with_server }
+import ./committee { ann_and_bo, join, leave, sign_up, start_game, two_years_in, with_server }
 
 with scenarios
 
@@ -19,7 +19,7 @@ fn expect_drawn_at_random(invitations: [Text]) {
 test "every invitation is 32 hexadecimal digits drawn at random, and no two are alike" {
   with_server(() => {
     ann = sign_up("ann")
-    games = List.filled_by(20, _ => start_game([ann]))
+    games = List.filled_by(20, _ => start_game([ann], years: 3))
     firsts = games.map(game => ann.get(game).text_at("invitation"))
     replacements =
       List.filled_by(20, _ => ann.post("{games[0]}/invitation", "").text_at("invitation"))
@@ -53,8 +53,7 @@ test "only the chair replaces the invitation, and then the old one works for nob
 
 test "a new invitation changes nothing else about the game" {
   with_server(() => {
-    (ann, bo) = (sign_up("ann"), sign_up("bo"))
-    game = start_game([ann, bo])
+    (ann, bo, game) = ann_and_bo(years: 3)
     (first, second) = (bo.get(game), ann.post("{game}/invitation", ""))
     expect bo.get(game).body
       == first.body.replace(first.text_at("invitation"), second.text_at("invitation"))
@@ -64,7 +63,7 @@ test "a new invitation changes nothing else about the game" {
 test "someone who joins as the invitation is replaced is either in the chair's reply, or refused" {
   with_server(() => {
     (ann, bo) = (sign_up("ann"), sign_up("bo"))
-    game = start_game([ann])
+    game = start_game([ann], years: 3)
     first = ann.get(game)
     replies = simulate(only: [], () => tasks.map_index(2, i => {
       if i == 0 { ann.post("{game}/invitation", "") } else { join(bo, first) }
@@ -77,8 +76,7 @@ test "someone who joins as the invitation is replaced is either in the chair's r
 
 test "a repeated request replaces the invitation once, and doesn't show the game to a leaver" {
   with_server(() => {
-    (ann, bo) = (sign_up("ann"), sign_up("bo"))
-    game = start_game([ann, bo])
+    (ann, bo, game) = ann_and_bo(years: 3)
     with_key = ann.with_header("idempotency-key", "replace")
     invitation = with_key.post("{game}/invitation", "").text_at("invitation")
     expect with_key.post("{game}/invitation", "").text_at("error") == "already_done"

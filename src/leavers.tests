@@ -54,7 +54,7 @@ test "a member who leaves and comes back has the town that they left" {
 
 test "a leaver's town goes on without their plan, and is in no report until they're back" {
   with_server(() => {
-    (ann, bo, game) = two_years_in()
+    (ann, bo, game) = two_years_in(years: 4)
     order(bo, game, 3, "portable", "F3")
     leave(bo, game)
     expect join(sign_up("cy"), ann.get(game)).status() == 201
@@ -74,7 +74,7 @@ test "a leaver's town goes on without their plan, and is in no report until they
 
 test "whoever comes back is last in line for the chair, and last in new reports" {
   with_server(() => {
-    (ann, bo, game) = two_years_in()
+    (ann, bo, game) = two_years_in(years: 4)
     leave(ann, game)
     expect join(ann, bo.get(game)).json_at("members") == `["bo","ann"]`
     expect end_year(ann, game, 3).status() == 403
@@ -87,7 +87,7 @@ test "whoever comes back is last in line for the chair, and last in new reports"
 test "a deleted account's rows lose their name, and whoever takes it is someone new" {
   has_left = each(true, false)
   with_server(() => {
-    (ann, bo, game) = two_years_in()
+    (ann, bo, game) = two_years_in(years: 4)
     reports = first_reports(ann, game).map(report => report.replace(`"bo"`, "null"))
     if has_left { leave(bo, game) }
     delete_account(bo)
@@ -106,7 +106,7 @@ test "a deleted account's rows lose their name, and whoever takes it is someone 
 
 test "a full game keeps a leaver's place for them, and a deleted account's for nobody" {
   with_server(() => {
-    (ann, bo, game) = two_years_in()
+    (ann, bo, game) = two_years_in(years: 4)
     invited = ann.get(game)
     for i in 0..28 { expect join(sign_up("member{i}"), invited).status() == 201 }
     cy = sign_up("cy")
@@ -127,11 +127,10 @@ test "a full game keeps a leaver's place for them, and a deleted account's for n
 
 test "leaving frees one of a member's 20 games, and coming back takes one" {
   with_server(() => {
-    (ann, bo) = (sign_up("ann"), sign_up("bo"))
-    game = start_game([ann, bo])
-    for _ in 0..19 { _ = start_game([bo]) }
+    (ann, bo, game) = ann_and_bo(years: 3)
+    for _ in 0..19 { _ = start_game([bo], years: 3) }
     leave(bo, game)
-    last = start_game([bo])
+    last = start_game([bo], years: 3)
     expect join(bo, ann.get(game)).status() == 409
     expect bo.delete("{last}/me?delete_game=true").status() == 204
     expect join(bo, ann.get(game)).status() == 201
@@ -144,7 +143,7 @@ fn is_last_member(reply: Reply) -> Bool {
 
 test "the last member can't leave without asking to delete the game" {
   with_server(() => {
-    (ann, bo, game) = ann_and_bo()
+    (ann, bo, game) = ann_and_bo(years: 15)
     expect end_year(ann, game, 1).status() == 204
     leave(bo, game)
     order(ann, game, 2, "portable", "B3")
@@ -163,7 +162,7 @@ test "the last member can't leave without asking to delete the game" {
 
 test "while there's another member, asking to delete the game only leaves it" {
   with_server(() => {
-    (ann, bo, game) = ann_and_bo()
+    (ann, bo, game) = ann_and_bo(years: 15)
     expect ann.delete("{game}/me?delete_game=true").status() == 204
     expect bo.get(game).json_at("members") == `["bo"]` and end_year(bo, game, 1).status() == 204
   })
@@ -171,7 +170,7 @@ test "while there's another member, asking to delete the game only leaves it" {
 
 test "of two members who leave at the same moment, one is refused and keeps the game" {
   with_server(() => {
-    (ann, bo, game) = ann_and_bo()
+    (ann, bo, game) = ann_and_bo(years: 15)
     both = [ann, bo]
     replies = simulate(only: [], () => tasks.map(both, member => member.delete("{game}/me")))
     stayed = replies.find_where(is_last_member) else panic("neither was refused")
@@ -182,7 +181,7 @@ test "of two members who leave at the same moment, one is refused and keeps the 
 
 test "a member is the last one from the moment that the other deletes their account" {
   with_server(() => {
-    (ann, bo, game) = ann_and_bo()
+    (ann, bo, game) = ann_and_bo(years: 15)
     delete_account(bo)
     expect is_last_member(ann.delete("{game}/me"))
     expect ann.get(game).json_at("members") == `["ann"]`
@@ -245,7 +244,7 @@ test "a game lasts until its last member asks to delete it, or deletes their acc
 
 test "a game that its last member deletes takes every leaver's town with it" {
   with_server(() => {
-    (ann, bo, game) = two_years_in()
+    (ann, bo, game) = two_years_in(years: 4)
     invited = ann.get(game)
     leave(bo, game)
     expect ann.delete("{game}/me?delete_game=true").status() == 204
@@ -256,7 +255,7 @@ test "a game that its last member deletes takes every leaver's town with it" {
 
 test "a report that was read as people came and went is the one that stays" {
   with_server(() => {
-    (ann, bo, game) = two_years_in()
+    (ann, bo, game) = two_years_in(years: 4)
     (cy, invited) = (sign_up("cy"), ann.get(game))
     seen = simulate(only: [], () => tasks.map_index(3, i => {
       match i {

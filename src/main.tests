@@ -6,7 +6,7 @@ import server/request_search
 import server/scenarios { Reply, TestClient, anonymous, as_user, day, kill, start, wait }
 import server/two_worlds
 import ./committee {
-  delete_account, end_year, join, password_body, sign_up, start_game, with_server,
+  ann_and_bo, delete_account, end_year, join, password_body, sign_up, start_game, with_server,
 }
 
 test "a game needs a name, and lasts 15 years unless it asks for 1 to 40" with scenarios {
@@ -23,7 +23,7 @@ test "a game needs a name, and lasts 15 years unless it asks for 1 to 40" with s
 test "only those who were invited see a game, and only until they leave" with scenarios {
   with_server(() => {
     (ann, bo, cy) = (sign_up("ann"), sign_up("bo"), sign_up("cy"))
-    game = start_game([ann, bo])
+    game = start_game([ann, bo], years: 3)
     expect bo.get(game).json_at("members") == `["ann","bo"]`
     expect bo.get("/games").int_at("games.size") == 1
 
@@ -39,7 +39,7 @@ test "only those who were invited see a game, and only until they leave" with sc
 test "people who join at the same moment each get one seat" with scenarios {
   with_server(() => {
     (ann, bo, cy) = (sign_up("ann"), sign_up("bo"), sign_up("cy"))
-    game = start_game([ann])
+    game = start_game([ann], years: 3)
     invited = ann.get(game)
     statuses = simulate(only: [], () => tasks.map([bo, bo, cy], who => join(who, invited).status()))
     expect statuses.sorted() == [201, 201, 409]
@@ -49,8 +49,7 @@ test "people who join at the same moment each get one seat" with scenarios {
 
 test "everyone starts with the same town, whose schools hold the census's children" with scenarios {
   with_server(() => {
-    (ann, bo) = (sign_up("ann"), sign_up("bo"))
-    game = start_game([ann, bo])
+    (ann, bo, game) = ann_and_bo(years: 3)
     town = ann.get("{game}/towns/ann")
     expect town.body == ann.get("{game}/towns/bo").body
     expect town.text_at("schools.0.site") == "B3" and town.int_at("schools.0.places") == 400
@@ -75,7 +74,7 @@ const extension = `{"orders":[{"kind":"extension","site":"F3"}]}`
 test "a plan replaces the last one, survives a crash, and changes nothing yet" with scenarios {
   with_server(() => {
     ann = sign_up("ann")
-    game = start_game([ann])
+    game = start_game([ann], years: 3)
     (plan, town) = ("{game}/years/1/plan", ann.get("{game}/towns/ann").body)
     expect ann.put(plan, extension).status() == 200
     expect ann.put(plan, `{"redraw":{"D3":"F3"},"transfers":["D3"]}`).status() == 200
@@ -90,7 +89,7 @@ test "a plan replaces the last one, survives a crash, and changes nothing yet" w
 test "a refused plan names the blocks at fault, and leaves the saved one alone" with scenarios {
   with_server(() => {
     ann = sign_up("ann")
-    game = start_game([ann])
+    game = start_game([ann], years: 3)
     plan = "{game}/years/1/plan"
     saved = ann.put(plan, extension).body
 
@@ -142,7 +141,7 @@ test "the rest of the committee can't tell that Ann has a plan" with scenarios {
 test "a guest gets the same refusal from every read, whether or not Ann has a plan" with scenarios {
   with_server(() => {
     ann = sign_up("ann")
-    game = start_game([ann])
+    game = start_game([ann], years: 3)
     expect end_year(ann, game, 1).status() == 204
     pages = [
       "", "/census", "/forecast", "/towns/ann", "/towns/ann/map", "/years/1/report",
@@ -161,8 +160,7 @@ test "a guest gets the same refusal from every read, whether or not Ann has a pl
 
 test "each town follows its own plan, through the same births and arrivals" with scenarios {
   with_server(() => {
-    (ann, bo) = (sign_up("ann"), sign_up("bo"))
-    game = start_game([ann, bo])
+    (ann, bo, game) = ann_and_bo(years: 3)
     expect bo.put("{game}/years/1/plan", full_plan).status() == 200
 
     for year, places in [400, 400, 500] {
@@ -184,8 +182,7 @@ test "each town follows its own plan, through the same births and arrivals" with
 
 test "a forecast uses the caller's own plan, and knows all but those who arrive" with scenarios {
   with_server(() => {
-    (ann, bo) = (sign_up("ann"), sign_up("bo"))
-    game = start_game([ann, bo])
+    (ann, bo, game) = ann_and_bo(years: 3)
     anns_before = ann.get("{game}/forecast").body
     expect bo.put("{game}/years/1/plan", full_plan).status() == 200
     expect ann.get("{game}/forecast").body == anns_before
@@ -240,15 +237,14 @@ test "a town can be found whatever its member is called" with scenarios {
     if login.status() == 400 { return }
 
     member = as_user("member").with_login(login)
-    town = "{start_game([member])}/towns/{name.percent_encode()}"
+    town = "{start_game([member], years: 3)}/towns/{name.percent_encode()}"
     expect member.get(town).status() == 200 and member.get("{town}/map").status() == 200
   })
 }
 
 test "a report compares the towns, and stays the same as later years are played" with scenarios {
   with_server(() => {
-    (ann, bo) = (sign_up("ann"), sign_up("bo"))
-    game = start_game([ann, bo])
+    (ann, bo, game) = ann_and_bo(years: 3)
     expect bo.put("{game}/years/1/plan", full_plan).status() == 200
     expect ann.get("{game}/years/1/report").status() == 404
     expect end_year(ann, game, 1).status() == 204
@@ -271,7 +267,7 @@ test "a report compares the towns, and stays the same as later years are played"
 test "a year is played each week, until the game is over" with scenarios {
   with_server(() => {
     ann = sign_up("ann")
-    game = start_game([ann])
+    game = start_game([ann], years: 3)
     expect ann.get(game).text_at("open_until").starts_with("2027-03-08T09:00")
     wait(day * 7 - 1m)
     expect ann.put("{game}/years/1/plan", extension).status() == 200
@@ -290,7 +286,7 @@ test "a year is played each week, until the game is over" with scenarios {
 test "an outage of weeks costs the committee just one year" with scenarios {
   with_server(() => {
     ann = sign_up("ann")
-    game = start_game([ann])
+    game = start_game([ann], years: 3)
     kill()
     wait(day * 22)
     start([])
@@ -303,7 +299,7 @@ test "an outage of weeks costs the committee just one year" with scenarios {
 test "whatever fails at the deadline, the year is played once" with scenarios {
   with_server(() => {
     ann = sign_up("ann")
-    game = start_game([ann])
+    game = start_game([ann], years: 3)
     expect ann.put("{game}/years/1/plan", extension).status() == 200
     wait(day * 7 - 2s)
     simulate(() => wait(4s))
@@ -316,8 +312,7 @@ test "whatever fails at the deadline, the year is played once" with scenarios {
 
 test "only the chair ends a year, and the chair passes on when they leave" with scenarios {
   with_server(() => {
-    (ann, bo) = (sign_up("ann"), sign_up("bo"))
-    game = start_game([ann, bo])
+    (ann, bo, game) = ann_and_bo(years: 3)
     expect end_year(bo, game, 1).status() == 403
     expect ann.delete("{game}/me").status() == 204
     expect end_year(bo, game, 1).status() == 204
@@ -327,7 +322,7 @@ test "only the chair ends a year, and the chair passes on when they leave" with 
 test "someone who joins late gets the town of a member who did nothing" with scenarios {
   with_server(() => {
     (ann, bo) = (sign_up("ann"), sign_up("bo"))
-    game = start_game([ann])
+    game = start_game([ann], years: 3)
     for year in 1..=2 { expect end_year(ann, game, year).status() == 204 }
     expect join(bo, ann.get(game)).int_at("open_year") == 3
     expect bo.get("{game}/towns/bo").body == bo.get("{game}/towns/ann").body
@@ -337,8 +332,7 @@ test "someone who joins late gets the town of a member who did nothing" with sce
 test "a plan that races the year's end is played or refused, and the year ends once"
     with scenarios {
   with_server(() => {
-    (ann, bo) = (sign_up("ann"), sign_up("bo"))
-    game = start_game([ann, bo])
+    (ann, bo, game) = ann_and_bo(years: 3)
     statuses = simulate(only: [], () => tasks.map_index(3, i => {
       if i == 0 {
         bo.put("{game}/years/1/plan", extension).status()
@@ -357,8 +351,7 @@ test "a plan that races the year's end is played or refused, and the year ends o
 test "whatever fails, an acknowledged plan is played, and the year is played once for everyone"
     with scenarios {
   with_server(() => {
-    (ann, bo) = (sign_up("ann"), sign_up("bo"))
-    game = start_game([ann, bo])
+    (ann, bo, game) = ann_and_bo(years: 3)
     (saved, ended) =
       simulate(() => (bo.put("{game}/years/1/plan", extension), end_year(ann, game, 1)))
 

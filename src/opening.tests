@@ -44,7 +44,7 @@ fn play_through(chair: TestClient, game: Str, last_year: Int) {
 
 test "a school opens with its nearest blocks as the forecast said, and nobody is moved" {
   with_server(() => {
-    (ann, _, game) = ann_and_bo()
+    (ann, _, game) = ann_and_bo(years: 15)
     first = areas_of(ann, game)
     save(ann, game, 1, i4_order)
     forecast = ann.get("{game}/forecast")
@@ -75,7 +75,7 @@ test "a school opens with its nearest blocks as the forecast said, and nobody is
 
 test "a school that's ordered without an area opens with its own block" {
   with_server(() => {
-    (ann, bo, game) = ann_and_bo()
+    (ann, bo, game) = ann_and_bo(years: 15)
     save(bo, game, 1, `{"orders":[{"kind":"school","site":"I4"}]}`)
     expect bo.get("{game}/years/1/plan").json_at("orders") == `[{"kind":"school","site":"I4"}]`
     play_through(ann, game, 5)
@@ -87,7 +87,7 @@ test "a school that's ordered without an area opens with its own block" {
 
 test "the opening year's redraw comes afterward, and the school takes nothing back later" {
   with_server(() => {
-    (ann, _, game) = ann_and_bo()
+    (ann, _, game) = ann_and_bo(years: 15)
     save(ann, game, 1, i4_order)
     play_through(ann, game, 4)
     save(ann, game, 5, `{"redraw":{"H3":"I4","I8":"F6","J8":"F6"}}`)
@@ -102,7 +102,7 @@ test "the opening year's redraw comes afterward, and the school takes nothing ba
 
 test "the blocks that a school takes can be transferred as it opens" {
   with_server(() => {
-    (ann, _, game) = ann_and_bo()
+    (ann, _, game) = ann_and_bo(years: 15)
     save(ann, game, 1, i4_order)
     play_through(ann, game, 4)
     taken = i4_area.words().map(name => Text(name))
@@ -128,7 +128,7 @@ fn ordering(sites: [Str]) -> Text {
 
 test "a block is measured against the school whose area it's in by then" {
   with_server(() => {
-    (ann, _, game) = ann_and_bo()
+    (ann, _, game) = ann_and_bo(years: 15)
     order = ordering(["H3"])
     areas = areas_in(try_plans(ann, game, [(1, order)]), 5)
     expect areas.of("H3") == "H1 I1 J1 H2 I2 J2 H3 I3 J3 H4 I4 J4 H5 I5 J5"
@@ -142,7 +142,7 @@ test "a block is measured against the school whose area it's in by then" {
 
 test "schools that open in one year take their blocks in the order of `orders`" {
   with_server(() => {
-    (ann, _, game) = ann_and_bo()
+    (ann, _, game) = ann_and_bo(years: 15)
     areas = areas_in(try_plans(ann, game, [(1, ordering(["I2", "I6"]))]), 5)
     expect areas.of("I2") == "H1 I1 J1 H2 I2 J2 I3 J3 I4 J4"
     expect areas.of("I6") == "H5 I5 J5 H6 I6 J6 H7 I7 J7 H8 I8 J8"
@@ -162,7 +162,7 @@ test "a redraw while a school is being built can't leave an area in pieces, or s
   )
 
   with_server(() => {
-    (ann, _, game) = ann_and_bo()
+    (ann, _, game) = ann_and_bo(years: 15)
     order = ordering([site])
     trial = try_plans(ann, game, [(1, order), (4, redraw)])
     save(ann, game, 1, order)
@@ -175,7 +175,7 @@ test "a redraw while a school is being built can't leave an area in pieces, or s
 
 test "any other area gets 400, as does one on a portable or an extension" {
   with_server(() => {
-    (ann, _, game) = ann_and_bo()
+    (ann, _, game) = ann_and_bo(years: 15)
     saved = ann.put("{game}/years/1/plan", i4_order).body
     for order in [
       `{"kind":"school","site":"I4","area":"all"}`,

@@ -170,7 +170,7 @@ fn store_old_visitors(_program: Str) -> u8 {
 
 test "a stored game gets back the places of those who never played" {
   scenarios.run(main.main, other_programs: store_old_visitors, () => {
-    (ann, bo, game) = ann_and_bo()
+    (ann, bo, game) = ann_and_bo(years: 15)
     expect end_year(ann, game, 1).status() == 204
     (report, town) = (ann.get("{game}/years/1/report").body, bo.get("{game}/towns/bo").body)
     leave(bo, game)
@@ -187,7 +187,7 @@ test "a stored game gets back the places of those who never played" {
 
 test "the server starts on a full disk, and those who never played still take no place" {
   scenarios.run(main.main, other_programs: store_old_visitors, () => {
-    (ann, _, game) = ann_and_bo()
+    (ann, _, game) = ann_and_bo(years: 15)
     send_sigterm()
     expect run_command("", program: "old").exit_code == 0
     set_disk_fault(:full)

@@ -2,7 +2,9 @@
 // caller that a handler passes on.
 import json
 import server/scenarios { Reply, TestClient, anonymous, kill, served_routes, start, stored_rows }
-import ./committee { end_year, join, leave, order, sign_up, start_game, two_years_in, with_server }
+import ./committee {
+  ann_and_bo, end_year, join, leave, order, sign_up, start_game, two_years_in, with_server,
+}
 
 with scenarios
 
@@ -26,7 +28,7 @@ fn path_in(game: Str, route: Str, year: Int) -> Text {
 test "to a leaver or a stranger, every route answers as if the game didn't exist" {
   played = each(2, 4)  // Of four.
   with_server(() => {
-    (ann, bo, game) = two_years_in()
+    (ann, bo, game) = two_years_in(years: 4)
     for year in 3..=played { expect end_year(ann, game, year).status() == 204 }
     leave(bo, game)
     (seen_by_ann, nowhere) = (ann.get(game).body, "/games/{"0".repeat(32)}")
@@ -100,8 +102,7 @@ fn all_shown_to(viewer: TestClient, game: Str, open_year: Int) -> List<(Int, Lis
 test "in each year of three, no GET or trial tells anyone else that Ann has a plan" {
   (year, bo_has_plan) = (each(1..=3), each(false, true))
   with_server(() => {
-    (ann, bo) = (sign_up("ann"), sign_up("bo"))
-    game = start_game([ann, bo], years: 3)
+    (ann, bo, game) = ann_and_bo(years: 3)
     for played in 1..year { expect end_year(ann, game, played).status() == 204 }
     if bo_has_plan { order(bo, game, year, "portable", "F6") }
     others = [bo, sign_up("stranger"), anonymous()]

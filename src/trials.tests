@@ -38,7 +38,7 @@ fn every_get(member: TestClient, game: Str) -> List<Text> {
 
 test "a trial plays a building program for ten years, and changes nothing" {
   with_server(() => {
-    (ann, bo, game) = ann_and_bo()
+    (ann, bo, game) = ann_and_bo(years: 15)
     before = (every_get(ann, game), every_get(bo, game))
     trial = try_plans(ann, game, program)
     expect trial.status() == 200 and each_year(trial, "year") == [1, 2, 3, 4, 5, 6, 7, 8, 9, 10]
@@ -69,7 +69,7 @@ fn follow_program(chair: TestClient, game: Str, year: Int) {
 
 test "a program that's saved year by year has the trial's areas, places and costs" {
   with_server(() => {
-    (ann, _, game) = ann_and_bo()
+    (ann, _, game) = ann_and_bo(years: 15)
     trial = try_plans(ann, game, program)
     for year in 1..=10 {
       follow_program(ann, game, year)
@@ -90,7 +90,7 @@ test "a program that's saved year by year has the trial's areas, places and cost
 
 test "a later trial starts with the open year, and adds to the years that were played" {
   with_server(() => {
-    (ann, _, game) = ann_and_bo()
+    (ann, _, game) = ann_and_bo(years: 15)
     for year in 1..=3 { follow_program(ann, game, year) }
     trial = try_plans(ann, game, program[1..], years: 2)
     expect each_year(trial, "year") == [4, 5]
@@ -101,7 +101,7 @@ test "a later trial starts with the open year, and adds to the years that were p
 
 test "the earliest refusal is reported, after any year that's outside the trial" {
   with_server(() => {
-    (ann, _, game) = ann_and_bo()
+    (ann, _, game) = ann_and_bo(years: 15)
     too_soon: (Int, Str) = (4, `{"redraw":{"H4":"I4"}}`)
     cut_off: (Int, Str) = (6, `{"redraw":{"A1":"F6"}}`)
     both = [cut_off, too_soon, program[0]]
@@ -118,7 +118,7 @@ test "the earliest refusal is reported, after any year that's outside the trial"
 
 test "a refusal is the one that saving the plan gets, with its year added" {
   with_server(() => {
-    (ann, _, game) = ann_and_bo()
+    (ann, _, game) = ann_and_bo(years: 15)
     for plan in [`{"redraw":{"B3":"F3"}}`, `{"orders":[{"kind":"portable","site":"A1"}]}`] {
       saving = ann.put("{game}/years/1/plan", plan).body
       expect try_plans(ann, game, [(1, plan)]).body == "{saving.trim_suffix("}")},\"year\":1}"
@@ -132,7 +132,7 @@ fn portables(count: Int) -> Text {
 
 test "a site is full until its earlier portables have gone" {
   with_server(() => {
-    (ann, _, game) = ann_and_bo()
+    (ann, _, game) = ann_and_bo(years: 15)
     (four, one) = (portables(4), portables(1))
     expect_refusal(try_plans(ann, game, [(1, four), (5, one)]), "site_is_full", `["B3"]`, year: 5)
     expect try_plans(ann, game, [(1, four), (6, one)]).status() == 200
@@ -148,7 +148,7 @@ fn all_pupils(trial: Reply) -> List<Int> {
 
 test "the open year has the caller's saved plan, unless the trial gives another" {
   with_server(() => {
-    (ann, bo, game) = ann_and_bo()
+    (ann, bo, game) = ann_and_bo(years: 15)
     order(ann, game, 1, "extension", "F3")
     saved = ann.get("{game}/years/1/plan").body
     with_saved = ann.post("{game}/trial", `{"years":5}`)
@@ -167,7 +167,7 @@ test "the open year has the caller's saved plan, unless the trial gives another"
 
 test "a trial that races a new plan and the year's end sees one moment of the game" {
   with_server(() => {
-    (ann, bo, game) = ann_and_bo()
+    (ann, bo, game) = ann_and_bo(years: 15)
     order(bo, game, 1, "extension", "F3")
     replies = simulate(only: [], () => tasks.map_index(3, i => match i {
       0 => bo.post("{game}/trial", `{"years":2}`)
@@ -198,7 +198,7 @@ test "a trial stops where the game does" {
 
 test "a malformed trial gets 400, and a stranger or a leaver gets 404 whatever they send" {
   with_server(() => {
-    (ann, bo, game) = ann_and_bo()
+    (ann, bo, game) = ann_and_bo(years: 15)
     leave(bo, game)
     outsiders = [bo, sign_up("cy")]
     for outsider in outsiders { expect outsider.post("{game}/trial", "\{}").status() == 404 }
