@@ -69,7 +69,7 @@ fn Game.play_year(edit self) {
     @compare_trial(player, Trial { years: 5 }, player.client.get("{@path}/forecast"))
   }
 
-  expect end_year(@players[0].client, @path, @census.year + 1).status() == 204
+  end_year(@players[0].client, @path, @census.year + 1)
   census = json.decode_strict<Census>(@read("census"))
   expect_a_year_later(@census, census)
   @census = census
@@ -272,7 +272,7 @@ fn Game.try_at_random(self, edit rng: Rng) {
 }
 
 fn Game.admit(edit self, player: Player) {
-  expect join(player.client, @players[0].client.get(@path)).status() == 201
+  join(player.client, @players[0].client.get(@path))
   @players.push(player)
 }
 

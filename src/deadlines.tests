@@ -2,11 +2,12 @@
 import tasks
 import time
 import server/scenarios { checkpoint, day, move_clock, TestClient, wait }
-import ./committee { ann_and_bo, end_year, log_in, sign_up, start_game, with_server }
+import ./committee {
+  ann_and_bo, ask_to_end_year, ask_to_save, end_year, extension_plan, log_in, save_plan, sign_up,
+  start_game, with_server,
+}
 
 with scenarios
-
-const extension = `{"orders":[{"kind":"extension","site":"F3"}]}`
 
 fn time_left(member: TestClient, game: Str) -> Duration {
   deadline = time.parse(member.get(game).text_at("open_until")) else panic("that's a time")
@@ -17,10 +18,10 @@ test "a late plan is refused while its year is still waiting to be played" {
   with_server(() => {
     ann = sign_up("ann")
     game = start_game([ann], years: 3)
-    expect ann.put("{game}/years/1/plan", extension).status() == 200
+    save_plan(ann, game, 1, extension_plan)
 
     move_clock(day * 7)  // The job that plays the year takes a moment to notice.
-    late = ann.put("{game}/years/1/plan", "\{}")
+    late = ask_to_save(ann, game, 1, "\{}")
     expect late.status() == 409 and late.text_at("error") == "year_not_open"
     expect ann.get(game).int_at("open_year") == 1
 
@@ -34,7 +35,7 @@ test "a chair who ends an overdue year doesn't set off a second" {
     ann = sign_up("ann")
     game = start_game([ann], years: 3)
     move_clock(day * 7)
-    expect end_year(ann, game, 1).status() == 204
+    end_year(ann, game, 1)
 
     wait(1h)
     expect ann.get(game).int_at("open_year") == 2
@@ -52,8 +53,8 @@ test "the chair, a plan and the deadline race, and the year is played once" {
     since = checkpoint()
     statuses = simulate(only: [], () => tasks.map_index(2, i => {
       wait(pause)
-      if i == 0 { return end_year(ann, game, 1).status() }
-      bo.put("{game}/years/1/plan", extension).status()
+      if i == 0 { return ask_to_end_year(ann, game, 1).status() }
+      ask_to_save(bo, game, 1, extension_plan).status()
     }))
 
     wait(1m)
@@ -75,7 +76,7 @@ test "once a clock that ran ahead is put right, the next year to open is weekly 
     move_clock(day * -3650)
 
     ann = log_in("ann")
-    expect end_year(ann, game, 2).status() == 204
+    end_year(ann, game, 2)
     expect ann.get(game).text_at("open_until").starts_with("2027-03-08T09:00")
 
     wait(day * 7)

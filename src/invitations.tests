@@ -2,7 +2,9 @@
 import codec
 import tasks
 import server/scenarios { kill, start }
-import ./committee { ann_and_bo, join, leave, sign_up, start_game, two_years_in, with_server }
+import ./committee {
+  ann_and_bo, ask_to_join, join, leave, sign_up, start_game, two_years_in, with_server,
+}
 
 with scenarios
 
@@ -46,8 +48,9 @@ test "only the chair replaces the invitation, and then the old one works for nob
     kill()
     start([])
     expect ann.get(game).body == second.body
-    for person in [ann, bo, di] { expect join(person, first).status() == 404 }
-    expect join(bo, second).status() == 201 and bo.get("{game}/towns/bo").body == town
+    for person in [ann, bo, di] { expect ask_to_join(person, first).status() == 404 }
+    join(bo, second)
+    expect bo.get("{game}/towns/bo").body == town
   })
 }
 
@@ -66,7 +69,7 @@ test "someone who joins as the invitation is replaced is either in the chair's r
     game = start_game([ann], years: 3)
     first = ann.get(game)
     replies = simulate(only: [], () => tasks.map_index(2, i => {
-      if i == 0 { ann.post("{game}/invitation", "") } else { join(bo, first) }
+      if i == 0 { ann.post("{game}/invitation", "") } else { ask_to_join(bo, first) }
     }))
 
     expect replies[0].body == ann.get(game).body

@@ -2,8 +2,8 @@
 import tasks
 import server/scenarios { Reply, TestClient, kill, served_routes, start, stored_rows }
 import ./committee {
-  ann_and_bo, delete_account, end_year, join, leave, order, sign_up, start_game, two_years_in,
-  with_server,
+  ann_and_bo, ask_to_end_year, ask_to_join, delete_account, end_year, join, leave, order, path_in,
+  sign_up, start_game, two_years_in, with_server,
 }
 
 with scenarios
@@ -30,9 +30,9 @@ test "leaving, joining, rejoining and a restart change no report, even in a fini
 
     leave(bo, game)
     expect first_reports(ann, game) == reports
-    expect join(cy, ann.get(game)).status() == 201
+    join(cy, ann.get(game))
     expect first_reports(ann, game) == reports
-    expect join(bo, ann.get(game)).status() == 201
+    join(bo, ann.get(game))
     expect first_reports(ann, game) == reports
 
     kill()
@@ -46,7 +46,7 @@ test "a member who leaves and comes back has the town that they left" {
     (ann, bo, game) = two_years_in(years: 2)
     town = bo.get("{game}/towns/bo").body
     leave(bo, game)
-    expect join(bo, ann.get(game)).status() == 201
+    join(bo, ann.get(game))
     expect costs(ann, game, 2) == ["ann 2,680,000 #1", "bo 4,400,000 #2"]
     expect bo.get("{game}/towns/bo").body == town
   })
@@ -57,16 +57,16 @@ test "a leaver's town goes on without their plan, and is in no report until they
     (ann, bo, game) = two_years_in(years: 4)
     order(bo, game, 3, "portable", "F3")
     leave(bo, game)
-    expect join(sign_up("cy"), ann.get(game)).status() == 201
-    expect end_year(ann, game, 3).status() == 204
+    join(sign_up("cy"), ann.get(game))
+    end_year(ann, game, 3)
     third: List<Text> = ["ann 3,910,000 #2", "cy 3,600,000 #1"]
     expect costs(ann, game, 3) == third
     for page in ["towns/bo", "towns/bo/map"] { expect ann.get("{game}/{page}").status() == 404 }
 
-    expect join(bo, ann.get(game)).status() == 201
+    join(bo, ann.get(game))
     town = bo.get("{game}/towns/bo")
     expect town.text_at("schools.1.site") == "F3" and town.int_at("schools.1.places") == 500
-    expect end_year(ann, game, 4).status() == 204
+    end_year(ann, game, 4)
     expect costs(ann, game, 4) == ["ann 5,140,000 #2", "cy 4,800,000 #1", "bo 6,920,000 #3"]
     expect costs(bo, game, 3) == third
   })
@@ -76,9 +76,9 @@ test "whoever comes back is last in line for the chair, and last in new reports"
   with_server(() => {
     (ann, bo, game) = two_years_in(years: 4)
     leave(ann, game)
-    expect join(ann, bo.get(game)).json_at("members") == `["bo","ann"]`
-    expect end_year(ann, game, 3).status() == 403
-    expect end_year(bo, game, 3).status() == 204
+    expect ask_to_join(ann, bo.get(game)).json_at("members") == `["bo","ann"]`
+    expect ask_to_end_year(ann, game, 3).status() == 403
+    end_year(bo, game, 3)
     expect costs(ann, game, 2) == ["ann 2,680,000 #1", "bo 4,400,000 #2"]
     expect costs(ann, game, 3) == ["bo 5,660,000 #2", "ann 3,910,000 #1"]
   })
@@ -96,9 +96,9 @@ test "a deleted account's rows lose their name, and whoever takes it is someone 
 
     new_bo = sign_up("bo")
     expect new_bo.get(game).status() == 404
-    expect join(new_bo, ann.get(game)).json_at("members") == `["ann","bo"]`
+    expect ask_to_join(new_bo, ann.get(game)).json_at("members") == `["ann","bo"]`
     expect ann.get("{game}/towns/bo").int_at("projects.size") == 0
-    expect end_year(ann, game, 3).status() == 204
+    end_year(ann, game, 3)
     expect costs(ann, game, 3) == ["ann 3,910,000 #2", "bo 3,600,000 #1"]
     expect first_reports(new_bo, game) == reports
   })
@@ -108,19 +108,19 @@ test "a full game keeps a leaver's place for them, and a deleted account's for n
   with_server(() => {
     (ann, bo, game) = two_years_in(years: 4)
     invited = ann.get(game)
-    for i in 0..28 { expect join(sign_up("member{i}"), invited).status() == 201 }
+    for i in 0..28 { join(sign_up("member{i}"), invited) }
     cy = sign_up("cy")
-    refusal = join(cy, invited)
+    refusal = ask_to_join(cy, invited)
     expect refusal.status() == 409 and refusal.text_at("message") == "This game is full."
 
     for _ in 0..2 {
       leave(bo, game)
-      expect join(cy, invited).body == refusal.body
-      expect join(bo, invited).status() == 201
+      expect ask_to_join(cy, invited).body == refusal.body
+      join(bo, invited)
     }
 
     delete_account(bo)
-    expect join(sign_up("bo"), invited).body == refusal.body
+    expect ask_to_join(sign_up("bo"), invited).body == refusal.body
     expect ann.get(game).int_at("members.size") == 29
   })
 }
@@ -131,9 +131,9 @@ test "leaving frees one of a member's 20 games, and coming back takes one" {
     for _ in 0..19 { _ = start_game([bo], years: 3) }
     leave(bo, game)
     last = start_game([bo], years: 3)
-    expect join(bo, ann.get(game)).status() == 409
+    expect ask_to_join(bo, ann.get(game)).status() == 409
     expect bo.delete("{last}/me?delete_game=true").status() == 204
-    expect join(bo, ann.get(game)).status() == 201
+    join(bo, ann.get(game))
   })
 }
 
@@ -144,7 +144,7 @@ fn is_last_member(reply: Reply) -> Bool {
 test "the last member can't leave without asking to delete the game" {
   with_server(() => {
     (ann, bo, game) = ann_and_bo(years: 15)
-    expect end_year(ann, game, 1).status() == 204
+    end_year(ann, game, 1)
     leave(bo, game)
     order(ann, game, 2, "portable", "B3")
     pages = ["", "/years/2/plan", "/years/1/report"]
@@ -156,7 +156,7 @@ test "the last member can't leave without asking to delete the game" {
     expect pages.map(page => ann.get("{game}{page}").body) == before
 
     expect ann.delete("{game}/me?delete_game=true").status() == 204
-    expect join(bo, invited).status() == 404
+    expect ask_to_join(bo, invited).status() == 404
   })
 }
 
@@ -164,7 +164,8 @@ test "while there's another member, asking to delete the game only leaves it" {
   with_server(() => {
     (ann, bo, game) = ann_and_bo(years: 15)
     expect ann.delete("{game}/me?delete_game=true").status() == 204
-    expect bo.get(game).json_at("members") == `["bo"]` and end_year(bo, game, 1).status() == 204
+    expect bo.get(game).json_at("members") == `["bo"]`
+    end_year(bo, game, 1)
   })
 }
 
@@ -194,8 +195,7 @@ type Move = leaves | leaves_saying_no | leaves_deleting | deletes_account | join
 fn do_all_else(member: TestClient, game: Str) {
   for (method, route) in served_routes() {
     if method != "GET" and route.starts_with("/games/:id") and route != "/games/:id/me" {
-      path = route.replace("/games/:id", game).replace(":year", "1")
-      _ = member.call(method, "{path}?delete_game=true", "\{}")
+      _ = member.call(method, "{path_in(game, route, year: 1)}?delete_game=true", "\{}")
     }
   }
 }
@@ -224,7 +224,7 @@ test "a game lasts until its last member asks to delete it, or deletes their acc
           members.retain(each => each != who)
         }
         :joins => {
-          _ = join(person, people[members[0]].get(game))
+          _ = ask_to_join(person, people[members[0]].get(game))
           members.push_unique(who)
         }
         :does_all_else => do_all_else(person, game)
@@ -248,7 +248,7 @@ test "a game that its last member deletes takes every leaver's town with it" {
     invited = ann.get(game)
     leave(bo, game)
     expect ann.delete("{game}/me?delete_game=true").status() == 204
-    expect join(bo, invited).status() == 404
+    expect ask_to_join(bo, invited).status() == 404
     for name in ["games", "worlds", "towns", "plans"] { expect stored_rows(name).is_empty() }
   })
 }
@@ -260,14 +260,14 @@ test "a report that was read as people came and went is the one that stays" {
     seen = simulate(only: [], () => tasks.map_index(3, i => {
       match i {
         0 => leave(bo, game)
-        1 => expect join(cy, invited).status() == 201
-        else => expect end_year(ann, game, 3).status() == 204
+        1 => join(cy, invited)
+        else => end_year(ann, game, 3)
       }
 
       ann.get("{game}/years/3/report")
     }))
 
-    expect join(bo, invited).status() == 201
+    join(bo, invited)
     report = bo.get("{game}/years/3/report").body
     expect seen[2].body == report and seen.all(each => each.status() == 404 or each.body == report)
     expect bo.get("{game}/towns/bo").int_at("schools.1.places") == 500

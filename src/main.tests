@@ -6,7 +6,8 @@ import server/request_search
 import server/scenarios { Reply, TestClient, anonymous, as_user, day, kill, start, wait }
 import server/two_worlds
 import ./committee {
-  ann_and_bo, delete_account, end_year, join, password_body, sign_up, start_game, with_server,
+  ann_and_bo, ask_to_end_year, ask_to_join, ask_to_save, delete_account, end_year, extension_plan,
+  full_plan, join, leave, password_body, play_through, save_plan, sign_up, start_game, with_server,
 }
 
 test "a game needs a name, and lasts 15 years unless it asks for 1 to 40" with scenarios {
@@ -30,7 +31,7 @@ test "only those who were invited see a game, and only until they leave" with sc
     expect cy.get(game).status() == 404 and cy.get("/games").int_at("games.size") == 0
     expect cy.post("/games/join", `{"invitation":"a guess"}`).status() == 404
 
-    expect ann.delete("{game}/me").status() == 204
+    leave(ann, game)
     expect ann.get(game).status() == 404
     expect bo.get(game).json_at("members") == `["bo"]`
   })
@@ -41,7 +42,8 @@ test "people who join at the same moment each get one seat" with scenarios {
     (ann, bo, cy) = (sign_up("ann"), sign_up("bo"), sign_up("cy"))
     game = start_game([ann], years: 3)
     invited = ann.get(game)
-    statuses = simulate(only: [], () => tasks.map([bo, bo, cy], who => join(who, invited).status()))
+    statuses =
+      simulate(only: [], () => tasks.map([bo, bo, cy], who => ask_to_join(who, invited).status()))
     expect statuses.sorted() == [201, 201, 409]
     expect ann.get(game).int_at("members.size") == 3
   })
@@ -67,17 +69,13 @@ fn expect_everyone_counted(census: Reply, town: Reply) {
   }
 }
 
-const full_plan = `{"redraw":{"D3":"F3","D4":"F3"},"transfers":["D3","D4"],"orders":[{"kind":"school","site":"I4","area":"nearest"},{"kind":"extension","site":"F3"}]}`
-
-const extension = `{"orders":[{"kind":"extension","site":"F3"}]}`
-
 test "a plan replaces the last one, survives a crash, and changes nothing yet" with scenarios {
   with_server(() => {
     ann = sign_up("ann")
     game = start_game([ann], years: 3)
     (plan, town) = ("{game}/years/1/plan", ann.get("{game}/towns/ann").body)
-    expect ann.put(plan, extension).status() == 200
-    expect ann.put(plan, `{"redraw":{"D3":"F3"},"transfers":["D3"]}`).status() == 200
+    save_plan(ann, game, 1, extension_plan)
+    save_plan(ann, game, 1, `{"redraw":{"D3":"F3"},"transfers":["D3"]}`)
 
     kill()
     start([])
@@ -91,7 +89,7 @@ test "a refused plan names the blocks at fault, and leaves the saved one alone" 
     ann = sign_up("ann")
     game = start_game([ann], years: 3)
     plan = "{game}/years/1/plan"
-    saved = ann.put(plan, extension).body
+    saved = ann.put(plan, extension_plan).body
 
     for (body, code, blocks) in [
       (`{"redraw":{"J1":"B3","J2":"B3"}}`, "cut_off", `["J1","J2"]`),
@@ -109,8 +107,8 @@ test "a refused plan names the blocks at fault, and leaves the saved one alone" 
       expect ann.put(plan, body).status() == 400
     }
 
-    expect sign_up("stranger").put(plan, extension).status() == 404
-    expect ann.put("{game}/years/2/plan", "\{}").status() == 409
+    expect sign_up("stranger").put(plan, extension_plan).status() == 404
+    expect ask_to_save(ann, game, 2, "\{}").status() == 409
     expect ann.get(plan).body == saved
   })
 }
@@ -128,11 +126,7 @@ test "the rest of the committee can't tell that Ann has a plan" with scenarios {
     // three parts of a plan, in its areas, its cost and who is moved. privacy.tests has a
     // three-year game.
     game = start_game([ann, bo], years: 1)
-    _ = worlds.secretly(
-      owner: ann,
-      outsiders: [bo],
-      () => ann.put("{game}/years/1/plan", one_of_each),
-    )
+    _ = worlds.secretly(owner: ann, outsiders: [bo], () => ask_to_save(ann, game, 1, one_of_each))
     worlds.also_get(["{game}/years/1/plan", "{game}/towns/ann"])
   })
 }
@@ -142,7 +136,7 @@ test "a guest gets the same refusal from every read, whether or not Ann has a pl
   with_server(() => {
     ann = sign_up("ann")
     game = start_game([ann], years: 3)
-    expect end_year(ann, game, 1).status() == 204
+    end_year(ann, game, 1)
     pages = [
       "", "/census", "/forecast", "/towns/ann", "/towns/ann/map", "/years/1/report",
       "/years/2/plan",
@@ -150,7 +144,7 @@ test "a guest gets the same refusal from every read, whether or not Ann has a pl
     paths = pages.map(page => "{game}{page}") + ["/games"]
     before = paths.map(path => anonymous().get(path).body)
 
-    expect ann.put("{game}/years/2/plan", extension).status() == 200
+    save_plan(ann, game, 2, extension_plan)
     for i, path in paths {
       reply = anonymous().get(path)
       expect ann.get(path).status() == 200 and reply.status() == 401 and reply.body == before[i]
@@ -161,10 +155,10 @@ test "a guest gets the same refusal from every read, whether or not Ann has a pl
 test "each town follows its own plan, through the same births and arrivals" with scenarios {
   with_server(() => {
     (ann, bo, game) = ann_and_bo(years: 3)
-    expect bo.put("{game}/years/1/plan", full_plan).status() == 200
+    save_plan(bo, game, 1, full_plan)
 
     for year, places in [400, 400, 500] {
-      expect end_year(ann, game, year + 1).status() == 204
+      end_year(ann, game, year + 1)
       (census, anns, bos) =
         (ann.get("{game}/census"), ann.get("{game}/towns/ann"), ann.get("{game}/towns/bo"))
       expect census.int_at("year") == year + 1
@@ -175,8 +169,8 @@ test "each town follows its own plan, through the same births and arrivals" with
     }
 
     expect bo.get(game).json_at("open_year") == "null"
-    expect end_year(ann, game, 4).status() == 409
-    expect bo.put("{game}/years/4/plan", extension).status() == 409
+    expect ask_to_end_year(ann, game, 4).status() == 409
+    expect ask_to_save(bo, game, 4, extension_plan).status() == 409
   })
 }
 
@@ -184,14 +178,14 @@ test "a forecast uses the caller's own plan, and knows all but those who arrive"
   with_server(() => {
     (ann, bo, game) = ann_and_bo(years: 3)
     anns_before = ann.get("{game}/forecast").body
-    expect bo.put("{game}/years/1/plan", full_plan).status() == 200
+    save_plan(bo, game, 1, full_plan)
     expect ann.get("{game}/forecast").body == anns_before
 
     forecast = bo.get("{game}/forecast")
     expect forecast.int_at("years.2.schools.1.places") == 500
     expect ann.get("{game}/forecast").int_at("years.2.schools.1.places") == 400
 
-    expect end_year(ann, game, 1).status() == 204
+    end_year(ann, game, 1)
     town = bo.get("{game}/towns/bo")
     missed = List.filled_by(
       4,
@@ -207,7 +201,7 @@ test "a forecast stops where the game does" with scenarios {
     ann = sign_up("ann")
     game = start_game([ann], years: 2)
     for played in 0..=2 {
-      if played > 0 { expect end_year(ann, game, played).status() == 204 }
+      if played > 0 { end_year(ann, game, played) }
       expect ann.get("{game}/forecast").int_at("years.size") == 2 - played
     }
   })
@@ -218,8 +212,8 @@ test "the map shows each block, the schools, and what is being built" with scena
     ann = sign_up("ann")
     game = "/games/{ann.post("/games", `{"name":"<b>Mill</b>"}`).text_at("id")}"
     expect ann.get("{game}/towns/ann/map").body.count("<line") == 18
-    expect ann.put("{game}/years/1/plan", full_plan).status() == 200
-    expect end_year(ann, game, 1).status() == 204
+    save_plan(ann, game, 1, full_plan)
+    end_year(ann, game, 1)
 
     map = ann.get("{game}/towns/ann/map").body
     expect map.count(`class="block"`) == 80 and map.count(`class="roll"`) == 4
@@ -245,16 +239,16 @@ test "a town can be found whatever its member is called" with scenarios {
 test "a report compares the towns, and stays the same as later years are played" with scenarios {
   with_server(() => {
     (ann, bo, game) = ann_and_bo(years: 3)
-    expect bo.put("{game}/years/1/plan", full_plan).status() == 200
+    save_plan(bo, game, 1, full_plan)
     expect ann.get("{game}/years/1/report").status() == 404
-    expect end_year(ann, game, 1).status() == 204
+    end_year(ann, game, 1)
     first = ann.get("{game}/years/1/report")
     expect first.text_at("towns.1.member") == "bo"
     expect first.json_at("towns.0.so_far") == first.json_at("untended.so_far")
     expect first.int_at("towns.0.so_far.moved") == 0 and first.int_at("towns.1.so_far.moved") > 0
     expect first.int_at("towns.0.ranks.cost") == 1 and first.int_at("towns.1.ranks.cost") == 2
 
-    expect end_year(ann, game, 2).status() == 204
+    end_year(ann, game, 2)
     second = bo.get("{game}/years/2/report")
     expect second.int_at("towns.1.this_year.cost") == 1_200_000
     expect second.int_at("towns.1.so_far.cost") == 9_000_000 + 2 * 1_200_000
@@ -270,10 +264,10 @@ test "a year is played each week, until the game is over" with scenarios {
     game = start_game([ann], years: 3)
     expect ann.get(game).text_at("open_until").starts_with("2027-03-08T09:00")
     wait(day * 7 - 1m)
-    expect ann.put("{game}/years/1/plan", extension).status() == 200
+    save_plan(ann, game, 1, extension_plan)
 
     wait(2m)
-    expect ann.put("{game}/years/1/plan", "\{}").status() == 409
+    expect ask_to_save(ann, game, 1, "\{}").status() == 409
     expect ann.get("{game}/towns/ann").int_at("projects.size") == 1
     expect ann.get(game).text_at("open_until").starts_with("2027-03-15T09:00")
 
@@ -300,7 +294,7 @@ test "whatever fails at the deadline, the year is played once" with scenarios {
   with_server(() => {
     ann = sign_up("ann")
     game = start_game([ann], years: 3)
-    expect ann.put("{game}/years/1/plan", extension).status() == 200
+    save_plan(ann, game, 1, extension_plan)
     wait(day * 7 - 2s)
     simulate(() => wait(4s))
 
@@ -313,9 +307,9 @@ test "whatever fails at the deadline, the year is played once" with scenarios {
 test "only the chair ends a year, and the chair passes on when they leave" with scenarios {
   with_server(() => {
     (ann, bo, game) = ann_and_bo(years: 3)
-    expect end_year(bo, game, 1).status() == 403
-    expect ann.delete("{game}/me").status() == 204
-    expect end_year(bo, game, 1).status() == 204
+    expect ask_to_end_year(bo, game, 1).status() == 403
+    leave(ann, game)
+    end_year(bo, game, 1)
   })
 }
 
@@ -323,8 +317,8 @@ test "someone who joins late gets the town of a member who did nothing" with sce
   with_server(() => {
     (ann, bo) = (sign_up("ann"), sign_up("bo"))
     game = start_game([ann], years: 3)
-    for year in 1..=2 { expect end_year(ann, game, year).status() == 204 }
-    expect join(bo, ann.get(game)).int_at("open_year") == 3
+    play_through(ann, game, 2)
+    expect ask_to_join(bo, ann.get(game)).int_at("open_year") == 3
     expect bo.get("{game}/towns/bo").body == bo.get("{game}/towns/ann").body
   })
 }
@@ -335,9 +329,9 @@ test "a plan that races the year's end is played or refused, and the year ends o
     (ann, bo, game) = ann_and_bo(years: 3)
     statuses = simulate(only: [], () => tasks.map_index(3, i => {
       if i == 0 {
-        bo.put("{game}/years/1/plan", extension).status()
+        ask_to_save(bo, game, 1, extension_plan).status()
       } else {
-        end_year(ann, game, 1).status()
+        ask_to_end_year(ann, game, 1).status()
       }
     }))
 
@@ -353,10 +347,10 @@ test "whatever fails, an acknowledged plan is played, and the year is played onc
   with_server(() => {
     (ann, bo, game) = ann_and_bo(years: 3)
     (saved, ended) =
-      simulate(() => (bo.put("{game}/years/1/plan", extension), end_year(ann, game, 1)))
+      simulate(() => (ask_to_save(bo, game, 1, extension_plan), ask_to_end_year(ann, game, 1)))
 
     if ended.end is :status(204) { expect ann.get(game).int_at("open_year") == 2 }
-    _ = end_year(ann, game, 1)  // A chair who got no reply tries again.
+    _ = ask_to_end_year(ann, game, 1)  // A chair who got no reply tries again.
     for name in ["ann", "bo"] { expect ann.get("{game}/towns/{name}").int_at("year") == 1 }
     if saved.end is :status(200) {
       expect bo.get("{game}/towns/bo").int_at("projects.size") == 1
@@ -369,17 +363,17 @@ test "whatever fails, an acknowledged plan is played, and the year is played onc
 fn set_up_customer(name: Str) -> Customer {
   (chair, member, leaver) = (sign_up(name), sign_up("{name}_member"), sign_up("{name}_leaver"))
   created = chair.post("/games", json.object().put("name", name).finish())
-  for person in [member, leaver] { expect join(person, created).status() == 201 }
+  for person in [member, leaver] { join(person, created) }
   game = "/games/{created.text_at("id")}"
   for path in ["towns/{name}", "towns/{name}/map"] {
     expect member.get("{game}/{path}").status() == 200
   }
 
-  expect end_year(chair, game, 1).status() == 204
+  end_year(chair, game, 1)
   expect member.get("{game}/years/1/report").status() == 200
-  expect member.put("{game}/years/2/plan", full_plan).status() == 200
+  save_plan(member, game, 2, full_plan)
   expect member.get("{game}/years/2/plan").status() == 200
-  for plans in ["\"2\":{one_of_each}", "\"2\":{full_plan},\"3\":{extension}"] {
+  for plans in ["\"2\":{one_of_each}", "\"2\":{full_plan},\"3\":{extension_plan}"] {
     expect member.post("{game}/trial", "\{\"plans\":\{{plans}}}").status() == 200
   }
 

@@ -1,7 +1,7 @@
 // Scenes in which a new school opens with its nearest blocks.
 import json
 import server/scenarios { Reply, TestClient, kill, start }
-import ./committee { ann_and_bo, end_year, try_plans, with_server }
+import ./committee { ann_and_bo, ask_to_save, play_through, save_plan, try_plans, with_server }
 import ./model { Census, Forecast, TownReply }
 
 with scenarios
@@ -32,21 +32,11 @@ fn areas_in(trial: Reply, year: Int) -> Areas {
   Areas { by_site: Map.of(schools, school => (school.site, school.area)) }
 }
 
-fn save(member: TestClient, game: Str, year: Int, plan: Str) {
-  expect member.put("{game}/years/{year}/plan", plan).status() == 200
-}
-
-fn play_through(chair: TestClient, game: Str, last_year: Int) {
-  for year in chair.get(game).int_at("open_year")..=last_year {
-    expect end_year(chair, game, year).status() == 204
-  }
-}
-
 test "a school opens with its nearest blocks as the forecast said, and nobody is moved" {
   with_server(() => {
     (ann, _, game) = ann_and_bo(years: 15)
     first = areas_of(ann, game)
-    save(ann, game, 1, i4_order)
+    save_plan(ann, game, 1, i4_order)
     forecast = ann.get("{game}/forecast")
     kill()
     start([])
@@ -76,7 +66,7 @@ test "a school opens with its nearest blocks as the forecast said, and nobody is
 test "a school that's ordered without an area opens with its own block" {
   with_server(() => {
     (ann, bo, game) = ann_and_bo(years: 15)
-    save(bo, game, 1, `{"orders":[{"kind":"school","site":"I4"}]}`)
+    save_plan(bo, game, 1, `{"orders":[{"kind":"school","site":"I4"}]}`)
     expect bo.get("{game}/years/1/plan").json_at("orders") == `[{"kind":"school","site":"I4"}]`
     play_through(ann, game, 5)
     expect bo.get("{game}/towns/bo").json_at("projects")
@@ -88,9 +78,9 @@ test "a school that's ordered without an area opens with its own block" {
 test "the opening year's redraw comes afterward, and the school takes nothing back later" {
   with_server(() => {
     (ann, _, game) = ann_and_bo(years: 15)
-    save(ann, game, 1, i4_order)
+    save_plan(ann, game, 1, i4_order)
     play_through(ann, game, 4)
-    save(ann, game, 5, `{"redraw":{"H3":"I4","I8":"F6","J8":"F6"}}`)
+    save_plan(ann, game, 5, `{"redraw":{"H3":"I4","I8":"F6","J8":"F6"}}`)
     for year in 5..=6 {
       play_through(ann, game, year)
       areas = areas_of(ann, game)
@@ -103,10 +93,10 @@ test "the opening year's redraw comes afterward, and the school takes nothing ba
 test "the blocks that a school takes can be transferred as it opens" {
   with_server(() => {
     (ann, _, game) = ann_and_bo(years: 15)
-    save(ann, game, 1, i4_order)
+    save_plan(ann, game, 1, i4_order)
     play_through(ann, game, 4)
     taken = i4_area.words().map(name => Text(name))
-    save(ann, game, 5, json.object().put("transfers", taken).finish())
+    save_plan(ann, game, 5, json.object().put("transfers", taken).finish())
     play_through(ann, game, 5)
 
     census = json.decode_strict<Census>(ann.get("{game}/census").body)
@@ -165,9 +155,9 @@ test "a redraw while a school is being built can't leave an area in pieces, or s
     (ann, _, game) = ann_and_bo(years: 15)
     order = ordering([site])
     trial = try_plans(ann, game, [(1, order), (4, redraw)])
-    save(ann, game, 1, order)
+    save_plan(ann, game, 1, order)
     play_through(ann, game, 3)
-    save(ann, game, 4, redraw)
+    save_plan(ann, game, 4, redraw)
     play_through(ann, game, 5)
     expect areas_of(ann, game).of(site) == area and areas_in(trial, 5) == areas_of(ann, game)
   })
@@ -176,7 +166,7 @@ test "a redraw while a school is being built can't leave an area in pieces, or s
 test "any other area gets 400, as does one on a portable or an extension" {
   with_server(() => {
     (ann, _, game) = ann_and_bo(years: 15)
-    saved = ann.put("{game}/years/1/plan", i4_order).body
+    saved = ask_to_save(ann, game, 1, i4_order).body
     for order in [
       `{"kind":"school","site":"I4","area":"all"}`,
       `{"kind":"school","site":"I4","area":"Nearest"}`,
@@ -189,7 +179,7 @@ test "any other area gets 400, as does one on a portable or an extension" {
       `{"kind":"portable","site":"F3","area":null}`,
     ] {
       plan = "\{\"orders\":[{order}]}"
-      expect ann.put("{game}/years/1/plan", plan).status() == 400
+      expect ask_to_save(ann, game, 1, plan).status() == 400
       expect try_plans(ann, game, [(1, plan)]).status() == 400
     }
 

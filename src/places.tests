@@ -6,7 +6,8 @@ import server/scenarios {
   Reply, TestClient, run_command, send_sigterm, set_disk_fault, start, stored_rows,
 }
 import ./committee {
-  ann_and_bo, delete_account, end_year, join, leave, order, sign_up, start_game, with_server,
+  ann_and_bo, ask_to_join, delete_account, end_year, join, leave, order, sign_up, start_game,
+  with_server,
 }
 import ./main
 import ./state { database }
@@ -30,11 +31,12 @@ test "people who come and go within a year take no place" {
     invited = ann.get(game)
     for i in 0..40 {
       visitor = sign_up("visitor{i}")
-      expect join(visitor, invited).status() == 201
+      join(visitor, invited)
       if i % 4 == 3 { delete_account(visitor) } else { leave(visitor, game) }
     }
 
-    expect join(sign_up("cy"), invited).status() == 201 and end_year(ann, game, 1).status() == 204
+    join(sign_up("cy"), invited)
+    end_year(ann, game, 1)
     report = ann.get("{game}/years/1/report")
     expect report.int_at("towns.size") == 2
     expect report.text_at("towns.0.member") == "ann" and report.text_at("towns.1.member") == "cy"
@@ -46,13 +48,14 @@ test "one report is enough to keep a place and a town, even for a deleted accoun
     (members, game) = ann_and_others(28)
     (ann, bo) = (members[0], sign_up("bo"))
     invited = ann.get(game)
-    expect join(bo, invited).status() == 201
+    join(bo, invited)
     order(bo, game, 1, "extension", "F3")
-    expect end_year(ann, game, 1).status() == 204
+    end_year(ann, game, 1)
     leave(bo, game)
     delete_account(members[1])
 
-    expect is_full(join(sign_up("cy"), invited)) and join(bo, invited).status() == 201
+    expect is_full(ask_to_join(sign_up("cy"), invited))
+    join(bo, invited)
     expect bo.get("{game}/towns/bo").text_at("projects.0.kind") == "extension"
   })
 }
@@ -62,20 +65,21 @@ test "someone who leaves before their first report comes back as a newcomer" {
     (members, game) = ann_and_others(28)
     (ann, cy, di) = (members[0], sign_up("cy"), sign_up("di"))
     invited = ann.get(game)
-    expect end_year(ann, game, 1).status() == 204
+    end_year(ann, game, 1)
 
-    expect join(cy, invited).status() == 201
+    join(cy, invited)
     order(cy, game, 2, "extension", "F3")
     leave(cy, game)
-    expect join(di, invited).status() == 201 and is_full(join(cy, invited))
+    join(di, invited)
+    expect is_full(ask_to_join(cy, invited))
     leave(di, game)
-    expect join(cy, invited).status() == 201
+    join(cy, invited)
     expect cy.get("{game}/towns/cy").body == cy.get("{game}/towns/ann").body
     expect cy.get("{game}/years/2/plan").int_at("orders.size") == 0
 
-    expect end_year(ann, game, 2).status() == 204
+    end_year(ann, game, 2)
     leave(cy, game)
-    expect is_full(join(di, invited))
+    expect is_full(ask_to_join(di, invited))
   })
 }
 
@@ -103,7 +107,7 @@ test "a game counts and keeps just its members and those in its reports" (moves:
             leave(person.client, game)
             person.is_member = false
           } else {
-            reply = join(person.client, invited)
+            reply = ask_to_join(person.client, invited)
             person.is_member = person.is_in_report or is_room_left
             expect if person.is_member { reply.status() == 201 } else { is_full(reply) }
           }
@@ -114,7 +118,7 @@ test "a game counts and keeps just its members and those in its reports" (moves:
           people[who] = Person { client: sign_up("person{who}") }
         }
         :year_ends => {
-          expect end_year(members[0], game, year).status() == 204
+          end_year(members[0], game, year)
           year += 1
           for edit person in people { person.is_in_report = person.counts() }
         }
@@ -136,10 +140,10 @@ test "a place that's given up as two people ask for it goes to just one" {
     (members, game) = ann_and_others(29)
     (invited, newcomers) = (members[0].get(game), [sign_up("cy"), sign_up("di")])
     _ = simulate(only: [], () => tasks.map_index(3, i => {
-      if i == 2 { leave(members[1], game) } else { _ = join(newcomers[i], invited) }
+      if i == 2 { leave(members[1], game) } else { _ = ask_to_join(newcomers[i], invited) }
     }))
 
-    for newcomer in newcomers { _ = join(newcomer, invited) }
+    for newcomer in newcomers { _ = ask_to_join(newcomer, invited) }
     expect newcomers.map(each => each.get(game).status()).sorted() == [200, 404]
   })
 }
@@ -171,17 +175,18 @@ fn store_old_visitors(_program: Str) -> u8 {
 test "a stored game gets back the places of those who never played" {
   scenarios.run(main.main, other_programs: store_old_visitors, () => {
     (ann, bo, game) = ann_and_bo(years: 15)
-    expect end_year(ann, game, 1).status() == 204
+    end_year(ann, game, 1)
     (report, town) = (ann.get("{game}/years/1/report").body, bo.get("{game}/towns/bo").body)
     leave(bo, game)
     send_sigterm()
     expect run_command("", program: "old").exit_code == 0 and stored_rows("towns").size == 30
 
     start([])
-    expect join(sign_up("cy"), ann.get(game)).status() == 201
+    join(sign_up("cy"), ann.get(game))
     expect ann.get("{game}/years/1/report").body == report
     expect stored_rows("towns").size == 3 and not stored_rows("games")[0].value.contains("visitor")
-    expect join(bo, ann.get(game)).status() == 201 and bo.get("{game}/towns/bo").body == town
+    join(bo, ann.get(game))
+    expect bo.get("{game}/towns/bo").body == town
   })
 }
 
@@ -195,8 +200,8 @@ test "the server starts on a full disk, and those who never played still take no
     expect ann.get(game).status() == 200 and stored_rows("towns").size == 30
 
     set_disk_fault(:ok)
-    expect join(sign_up("cy"), ann.get(game)).status() == 201
-    expect end_year(ann, game, 1).status() == 204
+    join(sign_up("cy"), ann.get(game))
+    end_year(ann, game, 1)
     start([])
     expect stored_rows("towns").size == 3
   })

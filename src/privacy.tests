@@ -3,7 +3,8 @@
 import json
 import server/scenarios { Reply, TestClient, anonymous, kill, served_routes, start, stored_rows }
 import ./committee {
-  ann_and_bo, end_year, join, leave, order, sign_up, start_game, two_years_in, with_server,
+  ann_and_bo, ask_to_end_year, ask_to_join, ask_to_save, end_year, every_get, leave, order, path_in,
+  save_plan, sign_up, two_years_in, with_server,
 }
 
 with scenarios
@@ -21,15 +22,11 @@ test "the proofs know of every GET route" {
   })
 }
 
-fn path_in(game: Str, route: Str, year: Int) -> Text {
-  route.replace("/games/:id", game).replace(":member", "ann").replace(":year", "{year}")
-}
-
 test "to a leaver or a stranger, every route answers as if the game didn't exist" {
   played = each(2, 4)  // Of four.
   with_server(() => {
     (ann, bo, game) = two_years_in(years: 4)
-    for year in 3..=played { expect end_year(ann, game, year).status() == 204 }
+    for year in 3..=played { end_year(ann, game, year) }
     leave(bo, game)
     (seen_by_ann, nowhere) = (ann.get(game).body, "/games/{"0".repeat(32)}")
     routes = served_routes().filter(((_, route)) => route.starts_with("/games/:id"))
@@ -53,22 +50,6 @@ test "to a leaver or a stranger, every route answers as if the game didn't exist
 
 // It has all three parts, and each kind of order.
 const secret_plan = `{"redraw":{"D3":"F3"},"transfers":["D3"],"orders":[{"kind":"portable","site":"B3"},{"kind":"extension","site":"F3"},{"kind":"school","site":"I4","area":"nearest"}]}`
-
-// Every GET route, for each member and each year, and for some that don't exist.
-fn every_get(game: Str) -> List<Text> {
-  var paths = List<Text>()
-  for (method, route) in served_routes() {
-    if method != "GET" { continue }
-    for member in ["ann", "bo", "nobody"] {
-      for year in 0..=4 {
-        paths.push_unique(path_in(game, route.replace(":member", member), year))
-      }
-    }
-  }
-
-  expect not paths.any(path => path.contains(":"))  // A new kind of input needs values here.
-  paths
-}
 
 // Among these are trials that would be refused, or would work, only on top of the secret plan.
 fn some_trials(open_year: Int) -> List<Text> {
@@ -103,7 +84,7 @@ test "in each year of three, no GET or trial tells anyone else that Ann has a pl
   (year, bo_has_plan) = (each(1..=3), each(false, true))
   with_server(() => {
     (ann, bo, game) = ann_and_bo(years: 3)
-    for played in 1..year { expect end_year(ann, game, played).status() == 204 }
+    for played in 1..year { end_year(ann, game, played) }
     if bo_has_plan { order(bo, game, year, "portable", "F6") }
     others = [bo, sign_up("stranger"), anonymous()]
     anns_without = all_shown_to(ann, game, year)
@@ -113,7 +94,7 @@ test "in each year of three, no GET or trial tells anyone else that Ann has a pl
     // The server starts afresh and Ann looks first, so a cache would give her away and not hide it.
     kill()
     start([])
-    expect ann.put("{game}/years/{year}/plan", secret_plan).status() == 200
+    save_plan(ann, game, year, secret_plan)
     expect all_shown_to(ann, game, year) != anns_without
     for i, viewer in others {
       for at, shown in all_shown_to(viewer, game, year) { expect shown == without[i][at] }
@@ -132,10 +113,10 @@ test "each game has a seed of its own, which no write's reply shows" {
     game = "/games/{created.text_at("id")}"
     replies = [
       created,
-      join(bo, created),
-      bo.put("{game}/years/1/plan", `{"transfers":["D3"]}`),
-      bo.put("{game}/years/1/plan", `{"redraw":{"J1":"B3"}}`),
-      end_year(ann, game, 1),
+      ask_to_join(bo, created),
+      ask_to_save(bo, game, 1, `{"transfers":["D3"]}`),
+      ask_to_save(bo, game, 1, `{"redraw":{"J1":"B3"}}`),
+      ask_to_end_year(ann, game, 1),
       ann.post("{game}/invitation", ""),
       bo.delete("{game}/me"),
       ann.post("/games", `{"name":"Millbrook"}`),

@@ -1,7 +1,10 @@
 import json
 import tasks
 import server/scenarios { Reply, TestClient }
-import ./committee { ann_and_bo, end_year, leave, order, sign_up, try_plans, with_server }
+import ./committee {
+  ann_and_bo, ask_to_end_year, ask_to_save, end_year, every_get, leave, order, play_through,
+  save_plan, sign_up, try_plans, with_server,
+}
 
 with scenarios
 
@@ -27,19 +30,14 @@ fn expect_refusal(reply: Reply, code: Str, blocks: Str, year: Int) {
   expect reply.json_at("blocks") == blocks and reply.int_at("year") == year
 }
 
-fn every_get(member: TestClient, game: Str) -> List<Text> {
-  pages = [
-    "", "/census", "/forecast", "/towns/ann", "/towns/bo", "/towns/ann/map", "/towns/bo/map",
-    "/years/1/plan", "/years/1/report",
-  ]
-
-  (pages.map(page => "{game}{page}") + ["/games"]).map(path => member.get(path).body)
+fn pages_shown_to(member: TestClient, game: Str) -> List<Text> {
+  every_get(game).map(path => member.get(path).body)
 }
 
 test "a trial plays a building program for ten years, and changes nothing" {
   with_server(() => {
     (ann, bo, game) = ann_and_bo(years: 15)
-    before = (every_get(ann, game), every_get(bo, game))
+    before = (pages_shown_to(ann, game), pages_shown_to(bo, game))
     trial = try_plans(ann, game, program)
     expect trial.status() == 200 and each_year(trial, "year") == [1, 2, 3, 4, 5, 6, 7, 8, 9, 10]
     expect trial.text_at("years.0.schools.0.site") == "B3"
@@ -54,17 +52,17 @@ test "a trial plays a building program for ten years, and changes nothing" {
     expect each_year(trial, "this_year.cost") == program_costs
     expect trial.int_at("years.9.so_far.cost") == 23_500_000
     for i, moved in each_year(trial, "this_year.moved") { expect moved == 0 or i + 1 == 5 }
-    expect (every_get(ann, game), every_get(bo, game)) == before
+    expect (pages_shown_to(ann, game), pages_shown_to(bo, game)) == before
   })
 }
 
 // Saves the program's plan for this year, if it has one, and plays the year.
 fn follow_program(chair: TestClient, game: Str, year: Int) {
   if program.first_where(((key, _)) => key == year) is some((_, plan)) {
-    expect chair.put("{game}/years/{year}/plan", plan).status() == 200
+    save_plan(chair, game, year, plan)
   }
 
-  expect end_year(chair, game, year).status() == 204
+  end_year(chair, game, year)
 }
 
 test "a program that's saved year by year has the trial's areas, places and costs" {
@@ -120,7 +118,7 @@ test "a refusal is the one that saving the plan gets, with its year added" {
   with_server(() => {
     (ann, _, game) = ann_and_bo(years: 15)
     for plan in [`{"redraw":{"B3":"F3"}}`, `{"orders":[{"kind":"portable","site":"A1"}]}`] {
-      saving = ann.put("{game}/years/1/plan", plan).body
+      saving = ask_to_save(ann, game, 1, plan).body
       expect try_plans(ann, game, [(1, plan)]).body == "{saving.trim_suffix("}")},\"year\":1}"
     }
   })
@@ -171,8 +169,8 @@ test "a trial that races a new plan and the year's end sees one moment of the ga
     order(bo, game, 1, "extension", "F3")
     replies = simulate(only: [], () => tasks.map_index(3, i => match i {
       0 => bo.post("{game}/trial", `{"years":2}`)
-      1 => ann.put("{game}/years/1/plan", portables(1))
-      else => end_year(ann, game, 1)
+      1 => ask_to_save(ann, game, 1, portables(1))
+      else => ask_to_end_year(ann, game, 1)
     }))
 
     // Bo's extension is paid for once, whether it's still his plan or has been ordered.
@@ -190,7 +188,7 @@ test "a trial stops where the game does" {
     expect each_year(ann.post("{game}/trial", "\{}"), "year") == [1, 2, 3]
     expect_refusal(try_plans(ann, game, [(4, "\{}")]), "outside_trial", "[]", year: 4)
 
-    for year in 1..=3 { expect end_year(ann, game, year).status() == 204 }
+    play_through(ann, game, 3)
     expect ann.post("{game}/trial", "\{}").body == `{"years":[]}`
     expect_refusal(try_plans(ann, game, [(4, "\{}")]), "outside_trial", "[]", year: 4)
   })
