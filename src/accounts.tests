@@ -1,8 +1,8 @@
 // Who gets an account, and what it takes to delete one.
 import json
 import server/scenarios {
-  Reply, anonymous, as_user, checkpoint, count_writes_containing, kill, move_clock, served_routes,
-  start, stored_rows,
+  Reply, anonymous, as_user, checkpoint, count_writes_containing, day, move_clock, served_routes,
+  start, stored_rows, wait,
 }
 import ./committee { ann_and_bo, password, password_body, sign_up, start_game, with_server }
 
@@ -19,6 +19,15 @@ test "a member who has just signed up needs their password to delete the account
 
     expect ann.call("DELETE", "/me", password_body).status() == 204
     expect anonymous().post("/login", `{"name":"ann","password":"a long password"}`).status() == 401
+  })
+}
+
+test "an old session needs the password to delete the account" {
+  with_server(() => {
+    ann = sign_up("ann")
+    wait(day)
+    expect ann.delete("/me").status() == 403
+    expect ann.call("DELETE", "/me", password_body).status() == 204
   })
 }
 

@@ -45,6 +45,10 @@ pub fn leave(member: TestClient, game: Str) { expect member.delete("{game}/me").
 
 pub const extension_plan = `{"orders":[{"kind":"extension","site":"F3"}]}`
 
+// The shortest plan that has all three parts.
+pub const one_of_each =
+  `{"redraw":{"D3":"F3"},"transfers":["D3"],"orders":[{"kind":"extension","site":"F3"}]}`
+
 pub const full_plan = `{"redraw":{"D3":"F3","D4":"F3"},"transfers":["D3","D4"],"orders":[{"kind":"school","site":"I4","area":"nearest"},{"kind":"extension","site":"F3"}]}`
 
 pub fn ask_to_save(member: TestClient, game: Str, year: Int, plan: Str) -> Reply {

@@ -1,4 +1,4 @@
-// Drawing a game's invitation, and replacing it.
+// Joining a game by its invitation, and how that's drawn and replaced.
 import codec
 import tasks
 import server/scenarios { kill, start }
@@ -7,6 +7,34 @@ import ./committee {
 }
 
 with scenarios
+
+test "only those who were invited see a game, and only until they leave" {
+  with_server(() => {
+    (ann, bo, cy) = (sign_up("ann"), sign_up("bo"), sign_up("cy"))
+    game = start_game([ann, bo], years: 3)
+    expect bo.get(game).json_at("members") == `["ann","bo"]`
+    expect bo.get("/games").int_at("games.size") == 1
+
+    expect cy.get(game).status() == 404 and cy.get("/games").int_at("games.size") == 0
+    expect cy.post("/games/join", `{"invitation":"a guess"}`).status() == 404
+
+    leave(ann, game)
+    expect ann.get(game).status() == 404
+    expect bo.get(game).json_at("members") == `["bo"]`
+  })
+}
+
+test "people who join at the same moment each get one seat" {
+  with_server(() => {
+    (ann, bo, cy) = (sign_up("ann"), sign_up("bo"), sign_up("cy"))
+    game = start_game([ann], years: 3)
+    invited = ann.get(game)
+    statuses =
+      simulate(only: [], () => tasks.map([bo, bo, cy], who => ask_to_join(who, invited).status()))
+    expect statuses.sorted() == [201, 201, 409]
+    expect ann.get(game).int_at("members.size") == 3
+  })
+}
 
 // If any digit were fixed, a counter or a copy of another, there would be fewer to try.
 fn expect_drawn_at_random(invitations: [Text]) {

@@ -104,27 +104,6 @@ test "a deleted account's rows lose their name, and whoever takes it is someone 
   })
 }
 
-test "a full game keeps a leaver's place for them, and a deleted account's for nobody" {
-  with_server(() => {
-    (ann, bo, game) = two_years_in(years: 4)
-    invited = ann.get(game)
-    for i in 0..28 { join(sign_up("member{i}"), invited) }
-    cy = sign_up("cy")
-    refusal = ask_to_join(cy, invited)
-    expect refusal.status() == 409 and refusal.text_at("message") == "This game is full."
-
-    for _ in 0..2 {
-      leave(bo, game)
-      expect ask_to_join(cy, invited).body == refusal.body
-      join(bo, invited)
-    }
-
-    delete_account(bo)
-    expect ask_to_join(sign_up("bo"), invited).body == refusal.body
-    expect ann.get(game).int_at("members.size") == 29
-  })
-}
-
 test "leaving frees one of a member's 20 games, and coming back takes one" {
   with_server(() => {
     (ann, bo, game) = ann_and_bo(years: 3)

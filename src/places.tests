@@ -7,7 +7,7 @@ import server/scenarios {
 }
 import ./committee {
   ann_and_bo, ask_to_join, delete_account, end_year, join, leave, order, sign_up, start_game,
-  with_server,
+  two_years_in, with_server,
 }
 import ./main
 import ./state { database }
@@ -57,6 +57,27 @@ test "one report is enough to keep a place and a town, even for a deleted accoun
     expect is_full(ask_to_join(sign_up("cy"), invited))
     join(bo, invited)
     expect bo.get("{game}/towns/bo").text_at("projects.0.kind") == "extension"
+  })
+}
+
+test "a full game keeps a leaver's place for them, and a deleted account's for nobody" {
+  with_server(() => {
+    (ann, bo, game) = two_years_in(years: 4)
+    invited = ann.get(game)
+    for i in 0..28 { join(sign_up("member{i}"), invited) }
+    cy = sign_up("cy")
+    refusal = ask_to_join(cy, invited)
+    expect is_full(refusal)
+
+    for _ in 0..2 {
+      leave(bo, game)
+      expect ask_to_join(cy, invited).body == refusal.body
+      join(bo, invited)
+    }
+
+    delete_account(bo)
+    expect ask_to_join(sign_up("bo"), invited).body == refusal.body
+    expect ann.get(game).int_at("members.size") == 29
   })
 }
 

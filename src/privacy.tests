@@ -2,9 +2,10 @@
 // caller that a handler passes on.
 import json
 import server/scenarios { Reply, TestClient, anonymous, kill, served_routes, start, stored_rows }
+import server/two_worlds
 import ./committee {
-  ann_and_bo, ask_to_end_year, ask_to_join, ask_to_save, end_year, every_get, leave, order, path_in,
-  save_plan, sign_up, two_years_in, with_server,
+  ann_and_bo, ask_to_end_year, ask_to_join, ask_to_save, end_year, every_get, extension_plan, leave,
+  one_of_each, order, path_in, save_plan, sign_up, start_game, two_years_in, with_server,
 }
 
 with scenarios
@@ -48,6 +49,40 @@ test "to a leaver or a stranger, every route answers as if the game didn't exist
   })
 }
 
+test "the rest of the committee can't tell that Ann has a plan" {
+  set_time_limit(10m)  // It tries every number in a census in every part of every path.
+  two_worlds.run(with_server, worlds => {
+    (ann, bo) = (sign_up("ann"), sign_up("bo"))
+
+    // A longer game or plan has more numbers than one simulation can try. This forecast still shows
+    // all three parts of a plan, in its areas, its cost and who is moved.
+    game = start_game([ann, bo], years: 1)
+    _ = worlds.secretly(owner: ann, outsiders: [bo], () => ask_to_save(ann, game, 1, one_of_each))
+    worlds.also_get(["{game}/years/1/plan", "{game}/towns/ann"])
+  })
+}
+
+// A guest isn't in the test above, since so many refusals are more than one simulation can hold.
+test "a guest gets the same refusal from every read, whether or not Ann has a plan" {
+  with_server(() => {
+    ann = sign_up("ann")
+    game = start_game([ann], years: 3)
+    end_year(ann, game, 1)
+    pages = [
+      "", "/census", "/forecast", "/towns/ann", "/towns/ann/map", "/years/1/report",
+      "/years/2/plan",
+    ]
+    paths = pages.map(page => "{game}{page}") + ["/games"]
+    before = paths.map(path => anonymous().get(path).body)
+
+    save_plan(ann, game, 2, extension_plan)
+    for i, path in paths {
+      reply = anonymous().get(path)
+      expect ann.get(path).status() == 200 and reply.status() == 401 and reply.body == before[i]
+    }
+  })
+}
+
 // It has all three parts, and each kind of order.
 const secret_plan = `{"redraw":{"D3":"F3"},"transfers":["D3"],"orders":[{"kind":"portable","site":"B3"},{"kind":"extension","site":"F3"},{"kind":"school","site":"I4","area":"nearest"}]}`
 
@@ -79,7 +114,7 @@ fn all_shown_to(viewer: TestClient, game: Str, open_year: Int) -> List<(Int, Lis
   replies.map(lasting_parts)
 }
 
-// The two-worlds test in main.tests can only hold a one-year game, so this one lists its requests.
+// The two-worlds test above can only hold a one-year game, so this one lists its requests.
 test "in each year of three, no GET or trial tells anyone else that Ann has a plan" {
   (year, bo_has_plan) = (each(1..=3), each(false, true))
   with_server(() => {

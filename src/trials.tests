@@ -1,9 +1,10 @@
+// Trials, and the forecast, which is the trial of a member's saved plan.
 import json
 import tasks
 import server/scenarios { Reply, TestClient }
 import ./committee {
-  ann_and_bo, ask_to_end_year, ask_to_save, end_year, every_get, leave, order, play_through,
-  save_plan, sign_up, try_plans, with_server,
+  ann_and_bo, ask_to_end_year, ask_to_save, end_year, every_get, full_plan, leave, order,
+  play_through, save_plan, sign_up, start_game, try_plans, with_server,
 }
 
 with scenarios
@@ -215,6 +216,39 @@ test "a malformed trial gets 400, and a stranger or a leaver gets 404 whatever t
     ] {
       expect ann.post("{game}/trial", body).status() == 400
       for outsider in outsiders { expect outsider.post("{game}/trial", body).status() == 404 }
+    }
+  })
+}
+
+test "a forecast uses the caller's own plan, and knows all but those who arrive" {
+  with_server(() => {
+    (ann, bo, game) = ann_and_bo(years: 3)
+    anns_before = ann.get("{game}/forecast").body
+    save_plan(bo, game, 1, full_plan)
+    expect ann.get("{game}/forecast").body == anns_before
+
+    forecast = bo.get("{game}/forecast")
+    expect forecast.int_at("years.2.schools.1.places") == 500
+    expect ann.get("{game}/forecast").int_at("years.2.schools.1.places") == 400
+
+    end_year(ann, game, 1)
+    town = bo.get("{game}/towns/bo")
+    missed = List.filled_by(
+      4,
+      i => town.int_at("schools.{i}.pupils") - forecast.int_at("years.0.schools.{i}.known"),
+    )
+    expect missed.all(count => count >= 0)
+    expect 0 < missed.sum() <= bo.get("{game}/census").int_at("arrivals")
+  })
+}
+
+test "a forecast stops where the game does" {
+  with_server(() => {
+    ann = sign_up("ann")
+    game = start_game([ann], years: 2)
+    for played in 0..=2 {
+      if played > 0 { end_year(ann, game, played) }
+      expect ann.get("{game}/forecast").int_at("years.size") == 2 - played
     }
   })
 }
