@@ -8,6 +8,19 @@ import ./committee { ann_and_bo, password, password_body, sign_up, start_game, w
 
 with scenarios
 
+test "logging out ends just that session, even after a restart" {
+  with_server(() => {
+    ann = sign_up("ann")
+    game = start_game([ann], years: 15)
+    second = committee.log_in("ann")
+    expect second.post("/logout", "").status() == 204
+    expect second.get(game).status() == 401 and ann.get(game).status() == 200
+
+    start([])
+    expect second.get(game).status() == 401 and ann.get(game).status() == 200
+  })
+}
+
 test "a member who has just signed up needs their password to delete the account" {
   with_server(() => {
     ann = sign_up("ann")
@@ -28,6 +41,15 @@ test "an old session needs the password to delete the account" {
     wait(day)
     expect ann.delete("/me").status() == 403
     expect ann.call("DELETE", "/me", password_body).status() == 204
+  })
+}
+
+test "a body that's cut off gets 400, and deletes no account" {
+  with_server(() => {
+    ann = sign_up("ann")
+    game = start_game([ann], years: 15)
+    expect ann.call("DELETE", "/me", `{"password":`).status() == 400
+    expect ann.get(game).status() == 200
   })
 }
 
@@ -116,6 +138,24 @@ test "with no sign-up code or an empty one, anyone may sign up" {
   with_server(() => {
     if each(false, true) { start(["SIGNUP_CODE="]) }
     expect sign_up_with("ann", none).status() == 200 and sign_up_with("bo", "any").status() == 200
+  })
+}
+
+test "a code that can't be read is a wrong one, and is ignored if none is set" {
+  with_server(() => {
+    expect anonymous()
+        .post("/join", `{"name":"ann","password":"a long password","code":5}`)
+        .status()
+      == 200
+
+    start(["SIGNUP_CODE=maple-street-41"])
+    for body in ["", `{"name":"bo","password":"a long password","code":"maple-street-41"`] {
+      expect is_bad_code(anonymous().post("/join", body))
+    }
+
+    start(["SIGNUP_CODE="])  // A scene can't unset a variable, but an empty one counts as absent.
+    expect anonymous().post("/join", `{"name":"bo","password":"a long password","code":5}`).status()
+      == 200
   })
 }
 

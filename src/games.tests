@@ -14,3 +14,13 @@ test "a game needs a name, and lasts 15 years unless it asks for 1 to 40" {
     }
   })
 }
+
+test "a game's name may have 80 characters, however many bytes they take" {
+  with_server(() => {
+    (ann, name) = (sign_up("ann"), "é".repeat(80))
+    created = ann.post("/games", json.object().put("name", name).finish())
+    expect created.status() == 201
+    expect ann.get("/games/{created.text_at("id")}").text_at("name") == name
+    expect ann.post("/games", json.object().put("name", "{name}é").finish()).status() == 400
+  })
+}

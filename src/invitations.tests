@@ -24,6 +24,14 @@ test "only those who were invited see a game, and only until they leave" {
   })
 }
 
+test "a member can't join their own game" {
+  with_server(() => {
+    ann = sign_up("ann")
+    refusal = ask_to_join(ann, ann.get(start_game([ann], years: 15)))
+    expect refusal.status() == 409 and refusal.text_at("error") == "already_joined"
+  })
+}
+
 test "people who join at the same moment each get one seat" {
   with_server(() => {
     (ann, bo, cy) = (sign_up("ann"), sign_up("bo"), sign_up("cy"))

@@ -104,6 +104,24 @@ test "a deleted account's rows lose their name, and whoever takes it is someone 
   })
 }
 
+test "deleting an account reaches the games that it's in, those it has left, and its own" {
+  with_server(() => {
+    (ann, bo, first) = ann_and_bo(years: 15)
+    second = start_game([ann, bo], years: 15)
+    for game in [first, second] { end_year(ann, game, 1) }
+    leave(bo, second)
+    bos_own = bo.get(start_game([bo], years: 15))
+    delete_account(bo)
+
+    for game in [first, second] {
+      expect ann.get(game).json_at("members") == `["ann"]`
+      expect costs(ann, game, 1) == ["ann 1,200,000 #1", "null 1,200,000 #1"]
+    }
+
+    expect ask_to_join(ann, bos_own).status() == 404
+  })
+}
+
 test "leaving frees one of a member's 20 games, and coming back takes one" {
   with_server(() => {
     (ann, bo, game) = ann_and_bo(years: 3)
@@ -136,6 +154,31 @@ test "the last member can't leave without asking to delete the game" {
 
     expect ann.delete("{game}/me?delete_game=true").status() == 204
     expect ask_to_join(bo, invited).status() == 404
+  })
+}
+
+test "a `delete_game` that's neither true nor false gets 400" {
+  with_server(() => {
+    ann = sign_up("ann")
+    game = start_game([ann], years: 15)
+    expect ann.delete("{game}/me?delete_game=maybe").status() == 400
+    expect ann.get(game).status() == 200
+  })
+}
+
+test "a finished game is one of its member's 20 until they delete it" {
+  with_server(() => {
+    ann = sign_up("ann")
+    _ = start_game([ann], years: 15)
+    finished = List.filled_by(19, _ => start_game([ann], years: 1))
+    for game in finished { end_year(ann, game, 1) }
+    refusal = ann.post("/games", `{"name":"Millbrook"}`)
+    expect refusal.status() == 409
+    expect refusal.text_at("message") == "You're in too many games. Leave one first."
+
+    expect is_last_member(ann.delete("{finished[0]}/me"))
+    expect ann.delete("{finished[0]}/me?delete_game=true").status() == 204
+    expect ann.post("/games", `{"name":"Millbrook"}`).status() == 201
   })
 }
 

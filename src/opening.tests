@@ -143,6 +143,19 @@ test "schools that open in one year take their blocks in the order of `orders`" 
   })
 }
 
+test "two new schools can cut blocks off, or leave an island, on a map that nobody has redrawn" {
+  (f1, e1) = (`{"kind":"school","site":"F1"}`, `{"kind":"school","site":"E1","area":"nearest"}`)
+  with_server(() => {
+    (ann, _, game) = ann_and_bo(years: 15)
+    areas = areas_in(try_plans(ann, game, [(1, "\{\"orders\":[{f1},{e1}]}")]), 5)
+    expect areas.of("E1") == "C1 D1 E1 D2 E2" and areas.of("F1") == "F1"
+    expect areas.of("F3").starts_with("G1 H1 I1 J1")
+
+    swapped = areas_in(try_plans(ann, game, [(1, "\{\"orders\":[{e1},{f1}]}")]), 5)
+    expect swapped.of("E1") == "C1 D1 E1 D2 E2" and swapped.of("F1") == "F1 G1 H1 I1 J1"
+  })
+}
+
 test "a redraw while a school is being built can't leave an area in pieces, or stop the year" {
   (site, redraw, area) = each(
     // E1 is nearer to G3 than to B3, but would be an island.

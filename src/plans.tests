@@ -47,3 +47,14 @@ test "a refused plan names the blocks at fault, and leaves the saved one alone" 
     expect ann.get(plan).body == saved
   })
 }
+
+test "a plan may take 65,536 bytes, and can't transfer a block twice" {
+  with_server(() => {
+    ann = sign_up("ann")
+    game = start_game([ann], years: 15)
+    save_plan(ann, game, 1, `{"transfers":["D3"]}`.pad_end(65_536))
+    expect ask_to_save(ann, game, 1, "\{}".pad_end(65_537)).status() == 413
+    expect ask_to_save(ann, game, 1, `{"transfers":["D4","D4"]}`).status() == 400
+    expect ann.get("{game}/years/1/plan").json_at("transfers") == `["D3"]`
+  })
+}
