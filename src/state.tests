@@ -4,6 +4,7 @@ import server/members
 import ./grid { block }
 
 const deadline = Moment.epoch() + 168h
+const cy = Member { id: "cy", name: "cy" }
 
 fn game_of(invitation: Str, ids: [Str]) -> Game {
   Game {
@@ -24,13 +25,19 @@ fn sample() -> State {
   state
 }
 
-// Returns the name or the message of the first rule that this edit of the sample breaks.
-fn broken_rule(user_id: Str, make_edit: fn(edit State), now: Moment = Moment.epoch()) -> Text? {
-  before = sample()
-  var after = copy before, tx = saved_state.fake_tx(user_id, now)
+fn change_by(user_id: Str, now: Moment = Moment.epoch()) -> Tx { saved_state.fake_tx(user_id, now) }
+
+// Returns the name or the message of the first rule that this edit breaks.
+fn broken_rule_from(before: State, take tx: Tx, make_edit: fn(edit State)) -> Text? {
+  var after = copy before
   make_edit(edit after)
   saved_state.run_rules(before, after, edit tx)
   tx.broken_rule.map(broken => "{broken.text()}")
+}
+
+// The same, for an edit of the sample.
+fn broken_rule(user_id: Str, make_edit: fn(edit State), now: Moment = Moment.epoch()) -> Text? {
+  broken_rule_from(sample(), change_by(user_id, now), make_edit)
 }
 
 fn start_games(edit state: State, count: Int) {
@@ -50,11 +57,8 @@ test "a game has 30 places, for its members and for leavers who are in a report"
   before.start_game("g", game_of("g", ids.map(id => id[..])), seed: 1)
   if is_played { before.play_year("g", Moment.epoch()) }
   for id in ids[..leavers] { before.leave("g", id) }
-  var after = copy before, tx = saved_state.fake_tx("cy", Moment.epoch())
-  _ = after.join("g", Member { id: "cy", name: "cy" })
-  saved_state.run_rules(before, after, edit tx)
   is_full = count == 30 and (is_played or leavers == 0)
-  expect tx.broken_rule.map(rule => "{rule.text()}")
+  expect broken_rule_from(before, change_by("cy"), state => { _ = state.join("g", cy) })
     == if is_full { some("This game is full.") } else { none }
 }
 
@@ -66,8 +70,7 @@ test "every town of a game has the same children" {
     _ = state.worlds.update("g", world => world.population.advance())
   }) == rule
 
-  expect broken_rule("cy", state => { _ = state.join("g", Member { id: "cy", name: "cy" }) })
-    is none
+  expect broken_rule("cy", state => { _ = state.join("g", cy) }) is none
 }
 
 // Takes the sample through these years, with no plans, and leaves a week for the next.
@@ -95,12 +98,9 @@ test "years are played one at a time, up to the last" {
   expect broken_rule("ann", state => skip_years(edit state, 1)) is none
   expect broken_rule("", state => skip_years(edit state, 2)) == rule
 
-  var finished = sample(), tx = saved_state.fake_tx("", Moment.epoch())
+  var finished = sample()
   skip_years(edit finished, 15)
-  var beyond = copy finished
-  skip_years(edit beyond, 1)
-  saved_state.run_rules(finished, beyond, edit tx)
-  expect tx.broken_rule.map(broken => "{broken.text()}") == rule
+  expect broken_rule_from(finished, change_by(""), state => skip_years(edit state, 1)) == rule
 
   expect broken_rule("", state => {
     _ = state.games.update("g", game => game.rosters.push(game.members))
@@ -109,7 +109,6 @@ test "years are played one at a time, up to the last" {
 
 test "a member joins and leaves only by their own request" {
   rule = "a member joins and leaves only by their own request"
-  cy = Member { id: "cy", name: "cy" }
   expect broken_rule("ann", state => state.leave("g", "ann")) is none
   expect broken_rule("bo", state => state.leave("g", "ann")) == rule
   expect broken_rule("ann", state => { _ = state.join("g", cy) }) == rule
@@ -126,13 +125,11 @@ test "a town is deleted only with its game or its place" {
   expect broken_rule(user_id, state => state.towns.remove(("g", "ann"))) == rule
 
   // A leaver who is in a report still has their place.
-  var before = sample(), tx = saved_state.fake_tx(user_id, Moment.epoch())
+  var before = sample()
   skip_years(edit before, 1)
   before.leave("g", "ann")
-  var after = copy before
-  after.towns.remove(("g", "ann"))
-  saved_state.run_rules(before, after, edit tx)
-  expect tx.broken_rule.map(broken => "{broken.text()}") == rule
+  expect broken_rule_from(before, change_by(user_id), state => state.towns.remove(("g", "ann")))
+    == rule
 }
 
 test "whoever gives up a place leaves no name or town" {
@@ -156,17 +153,16 @@ test "a year's roster is its members as it was played" {
 }
 
 test "only a deleted account has a place and no name" {
-  var before = sample(), tx = saved_state.fake_tx("", Moment.epoch())
-  cy = members.add_account(edit tx, "cy", members.no_password(), database)
-  _ = before.join("g", Member { id: cy.id, name: "cy" })
+  var before = sample(), tx = change_by("")
+  account = members.add_account(edit tx, "cy", members.no_password(), database)
+  _ = before.join("g", Member { id: account.id, name: "cy" })
   (id, broken) = each<(Str, Str?)>(
     ("ann", none),
-    (cy.id, some("only a deleted account has a place and no name")),
+    (account.id, some("only a deleted account has a place and no name")),
   )
-  var after = copy before
-  expect after.games.update("g", game => { _ = game.names.swap_remove(id) })
-  saved_state.run_rules(before, after, edit tx)
-  expect tx.broken_rule.map(rule => "{rule.text()}") == broken
+  expect broken_rule_from(before, tx, state => {
+    expect state.games.update("g", game => { _ = game.names.swap_remove(id) })
+  }) == broken
 }
 
 test "only its member changes a plan" {
@@ -248,7 +244,7 @@ test "a plan is late from the deadline on, even if the year hasn't been played y
 }
 
 test "a deleted account leaves its games, and a game goes with its last member" {
-  var state = sample(), tx = saved_state.fake_tx("ann", Moment.epoch())
+  var state = sample(), tx = change_by("ann")
   skip_years(edit state, 1)
   start_games(edit state, 2)
   for id in ["ann", "bo"] { state.plans.put(("g", id), Plan {}) }
