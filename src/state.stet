@@ -7,7 +7,8 @@ import ./calendar
 import ./population { Child, Population }
 import ./town { Plan, Town }
 
-part state/game, state/upgrade, state/membership, state/playing, state/rules
+part state/game, state/upgrade, state/membership, state/playing
+part state/rules, state/year_rules, state/member_rules, state/plan_rules, state/history_rules
 
 pub const max_games_each = 20
 pub const max_places = 30

@@ -100,16 +100,16 @@ spec fn has_only_left(before: State, after: State, user_id: Text) -> Bool {
         or (after.plans.row(key) is none and (key.1 == user_id or is_deleted))
     })
     and every game_id: Text {
-      now = after.games.row(game_id)
-      others_in(before.games.row(game_id), besides: user_id) == others_in(now, besides: user_id)
-        and if now is some(game) {
-          before.games.row(game_id) is some(was)
-            and game.rosters == was.rosters
-            and game.invitation == was.invitation
-            and game.deadline == was.deadline
-            and every id in was.members {
-              game.has_place_for(id)
-                or (not game.names.has(id) and after.towns.row((game_id, id)) is none)
+      (old_row, new_row) = (before.games.row(game_id), after.games.row(game_id))
+      others_in(old_row, besides: user_id) == others_in(new_row, besides: user_id)
+        and if new_row is some(new_game) {
+          old_row is some(old_game)
+            and new_game.rosters == old_game.rosters
+            and new_game.invitation == old_game.invitation
+            and new_game.deadline == old_game.deadline
+            and every id in old_game.members {
+              new_game.has_place_for(id)
+                or (not new_game.names.has(id) and after.towns.row((game_id, id)) is none)
             }
         }
     }
