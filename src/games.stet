@@ -3,7 +3,6 @@ import codec
 import error
 import json { Json }
 import server/http { Created, Reply, Request, Response, SignedIn }
-import server/rules
 import server/saved_state { Tx }
 import server/verbs { Verbs }
 import ./access
@@ -12,10 +11,10 @@ import ./state { database, Game, GameName, Member, State, YearCount }
 
 pub fn add_routes(edit router: http.Router<Text>) {
   router.write("POST /games", create)
-  router.write("POST /games/join", join)
+  router.write("POST /games/join", join_game)
   router.read("GET /games", list)
   router.read("GET /games/:id", show)
-  router.write("DELETE /games/:id/me", leave)
+  router.write("DELETE /games/:id/me", leave_game)
   router.write("POST /games/:id/invitation", replace_invitation)
 }
 
@@ -77,14 +76,14 @@ fn create(caller: SignedIn<Text>, request: Request, new: NewGame) -> Response {
 
 data Invitation is Json { invitation: Text }
 
-fn join(caller: SignedIn<Text>, request: Request, given: Invitation) -> Response {
+fn join_game(caller: SignedIn<Text>, request: Request, given: Invitation) -> Response {
   database.write(request, caller, (state, tx) => {
     (id, game) = access.invited_game(state, given.invitation)
     if game.has_member(tx.user_id) {
       fail error.conflict("you're already in this game", code: "already_joined")
     }
 
-    joined = state.join(id, calling_member(tx))
+    joined = state.join_game(id, calling_member(tx))
     tx.mark_response_secret()
     Created(reply_for(id, joined)).respond()
   })
@@ -118,7 +117,7 @@ fn show(caller: SignedIn<Text>, request: Request, id: Str) -> GameReply {
 
 data Leaving is http.Query { delete_game: Bool = false }
 
-fn leave(caller: SignedIn<Text>, request: Request, id: Str, asked: Leaving) -> Response {
+fn leave_game(caller: SignedIn<Text>, request: Request, id: Str, asked: Leaving) -> Response {
   claim if not asked.delete_game { State.leave_or_delete_game never called }
 
   database.write(request, caller, (state, tx) => {
@@ -126,7 +125,7 @@ fn leave(caller: SignedIn<Text>, request: Request, id: Str, asked: Leaving) -> R
     if asked.delete_game {
       state.leave_or_delete_game(seat.game_id, seat.member_id)
     } else {
-      state.leave(seat.game_id, seat.member_id)
+      state.leave_game(seat.game_id, seat.member_id)
     }
 
     http.empty(204)
@@ -142,21 +141,4 @@ fn replace_invitation(caller: SignedIn<Text>, request: Request, id: Str) -> Resp
     tx.mark_response_secret()
     http.json_of(200, reply_for(id, game))
   })
-}
-
-// Older builds kept a name and a town for everyone who had ever joined. Those take no place, so the
-// server can start without this, as it has to if the disk is full.
-pub fn forget_old_visitors() {
-  stored = database.state()
-  for (id, game) in stored.games.all().to_list() {
-    visitors = stored.towns.keys_in(:under(id))
-      .map(key => key.1)
-      .filter(each => not game.has_place_for(each))
-    if visitors.is_empty() { continue }
-    database.change(rules.no_caller(), (state, _) => {
-      for visitor in visitors { state.forget_unless_placed(id, visitor) }
-    }) catch e {
-      return Log.line("old visitors' towns stay until the next start: {e}")
-    }
-  }
 }

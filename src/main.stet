@@ -15,6 +15,7 @@ import ./games
 import ./map_page
 import ./plans
 import ./privacy
+import ./repairs
 import ./reports
 import ./state { database, State }
 import ./towns
@@ -30,6 +31,7 @@ fn add_routes(edit router: http.Router<Text>) {
   trials.add_routes(edit router)
   years.add_routes(edit router)
   reports.add_routes(edit router)
+  repairs.add_background_task(edit router)
   router.health("/healthz", () => true)
 }
 
@@ -53,7 +55,7 @@ fn main() {
   // Check the settings first, since opening the data may upgrade it, and that can't be undone.
   http_config.validate(host)
   with saved_state.Store = database.open(), settings.Given = settings.give(sign_up) {
-    games.forget_old_visitors()
+    repairs.forget_people_without_places()
     cores.each(config.core_count(port), _ => {
       http.serve(
         host,

@@ -28,7 +28,7 @@ fn set_up_customer(name: Str) -> Customer {
     expect member.post("{game}/trial", "\{\"plans\":\{{plans}}}").status() == 200
   }
 
-  delete_account(sign_up("{name}_visitor"))
+  delete_account(sign_up("{name}_deleted"))
   deletion = leaver.new_request("DELETE", "/me", password_body)
   Customer { people: [chair, member], leavers: [(leaver, deletion)] }
 }

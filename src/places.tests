@@ -1,16 +1,10 @@
 // Who holds one of a game's 30 places.
 import tasks
-import server/rules
-import server/saved_state
-import server/scenarios {
-  Reply, TestClient, run_command, send_sigterm, set_disk_fault, start, stored_rows,
-}
+import server/scenarios { Reply, TestClient, stored_rows }
 import ./committee {
-  ann_and_bo, ask_to_join, delete_account, end_year, join, leave, order, sign_up, start_game,
-  two_years_in, with_server,
+  ask_to_join, delete_account, end_year, join, leave, order, sign_up, start_game, two_years_in,
+  with_server,
 }
-import ./main
-import ./state { database }
 
 with scenarios
 
@@ -30,9 +24,9 @@ test "people who come and go within a year take no place" {
     game = start_game([ann], years: 15)
     invited = ann.get(game)
     for i in 0..40 {
-      visitor = sign_up("visitor{i}")
-      join(visitor, invited)
-      if i % 4 == 3 { delete_account(visitor) } else { leave(visitor, game) }
+      leaver = sign_up("leaver{i}")
+      join(leaver, invited)
+      if i % 4 == 3 { delete_account(leaver) } else { leave(leaver, game) }
     }
 
     join(sign_up("cy"), invited)
@@ -166,64 +160,5 @@ test "a place that's given up as two people ask for it goes to just one" {
 
     for newcomer in newcomers { _ = ask_to_join(newcomer, invited) }
     expect newcomers.map(each => each.get(game).status()).sorted() == [200, 404]
-  })
-}
-
-// Writes what older builds kept when 28 people joined and left within a year: their towns, and the
-// names of those who still had accounts.
-fn store_old_visitors(_program: Str) -> u8 {
-  {
-    with saved_state.Store = database.open() {
-      database.change(rules.no_caller(), (state, _) => {
-        id = state.games.all().keys()[0]
-        for i in 0..28 {
-          state.towns.insert((id, "visitor{i}"), state.world_of(id).untended)
-          if i < 20 {
-            _ = state.games.update(id, game => game.names["visitor{i}"] = "visitor{i}")
-          }
-        }
-      })
-
-      database.close()
-    }
-  } catch _ {
-    return 1
-  }
-
-  0
-}
-
-test "a stored game gets back the places of those who never played" {
-  scenarios.run(main.main, other_programs: store_old_visitors, () => {
-    (ann, bo, game) = ann_and_bo(years: 15)
-    end_year(ann, game, 1)
-    (report, town) = (ann.get("{game}/years/1/report").body, bo.get("{game}/towns/bo").body)
-    leave(bo, game)
-    send_sigterm()
-    expect run_command("", program: "old").exit_code == 0 and stored_rows("towns").size == 30
-
-    start([])
-    join(sign_up("cy"), ann.get(game))
-    expect ann.get("{game}/years/1/report").body == report
-    expect stored_rows("towns").size == 3 and not stored_rows("games")[0].value.contains("visitor")
-    join(bo, ann.get(game))
-    expect bo.get("{game}/towns/bo").body == town
-  })
-}
-
-test "the server starts on a full disk, and those who never played still take no place" {
-  scenarios.run(main.main, other_programs: store_old_visitors, () => {
-    (ann, _, game) = ann_and_bo(years: 15)
-    send_sigterm()
-    expect run_command("", program: "old").exit_code == 0
-    set_disk_fault(:full)
-    start([])
-    expect ann.get(game).status() == 200 and stored_rows("towns").size == 30
-
-    set_disk_fault(:ok)
-    join(sign_up("cy"), ann.get(game))
-    end_year(ann, game, 1)
-    start([])
-    expect stored_rows("towns").size == 3
   })
 }

@@ -56,9 +56,9 @@ test "a game has 30 places, for its members and for leavers who are in a report"
   var before = State {}
   before.start_game("g", game_of("g", ids.map(id => id[..])), seed: 1)
   if is_played { before.play_year("g", Moment.epoch()) }
-  for id in ids[..leavers] { before.leave("g", id) }
+  for id in ids[..leavers] { before.leave_game("g", id) }
   is_full = count == 30 and (is_played or leavers == 0)
-  expect broken_rule_from(before, change_by("cy"), state => { _ = state.join("g", cy) })
+  expect broken_rule_from(before, change_by("cy"), state => { _ = state.join_game("g", cy) })
     == if is_full { some("This game is full.") } else { none }
 }
 
@@ -70,7 +70,7 @@ test "every town of a game has the same children" {
     _ = state.worlds.update("g", world => world.population.advance())
   }) == rule
 
-  expect broken_rule("cy", state => { _ = state.join("g", cy) }) is none
+  expect broken_rule("cy", state => { _ = state.join_game("g", cy) }) is none
 }
 
 // Takes the sample through these years, with no plans, and leaves a week for the next.
@@ -109,9 +109,9 @@ test "years are played one at a time, up to the last" {
 
 test "a member joins and leaves only by their own request" {
   rule = "a member joins and leaves only by their own request"
-  expect broken_rule("ann", state => state.leave("g", "ann")) is none
-  expect broken_rule("bo", state => state.leave("g", "ann")) == rule
-  expect broken_rule("ann", state => { _ = state.join("g", cy) }) == rule
+  expect broken_rule("ann", state => state.leave_game("g", "ann")) is none
+  expect broken_rule("bo", state => state.leave_game("g", "ann")) == rule
+  expect broken_rule("ann", state => { _ = state.join_game("g", cy) }) == rule
   expect broken_rule("ann", state => state.games.remove("g")) == rule
 
   // Nor can anyone make another member the chair.
@@ -127,7 +127,7 @@ test "a town is deleted only with its game or its place" {
   // A leaver who is in a report still has their place.
   var before = sample()
   skip_years(edit before, 1)
-  before.leave("g", "ann")
+  before.leave_game("g", "ann")
   expect broken_rule_from(before, change_by(user_id), state => state.towns.remove(("g", "ann")))
     == rule
 }
@@ -135,7 +135,7 @@ test "a town is deleted only with its game or its place" {
 test "whoever gives up a place leaves no name or town" {
   keeps_name = each(false, true)
   expect broken_rule("ann", state => {
-    state.leave("g", "ann")
+    state.leave_game("g", "ann")
     if keeps_name {
       expect state.games.update("g", game => game.names["ann"] = "ann")
     } else {
@@ -155,7 +155,7 @@ test "a year's roster is its members as it was played" {
 test "only a deleted account has a place and no name" {
   var before = sample(), tx = change_by("")
   account = members.add_account(edit tx, "cy", members.no_password(), database)
-  _ = before.join("g", Member { id: account.id, name: "cy" })
+  _ = before.join_game("g", Member { id: account.id, name: "cy" })
   (id, broken) = each<(Str, Str?)>(
     ("ann", none),
     (account.id, some("only a deleted account has a place and no name")),
@@ -179,7 +179,7 @@ test "a plan is saved only before its year's deadline" {
   expect broken_rule("ann", state => state.plans.put(("g", "ann"), Plan {}), now) == broken
 
   // Leaving takes the plan away, however late it is.
-  expect broken_rule("bo", state => state.leave("g", "bo"), now) is none
+  expect broken_rule("bo", state => state.leave_game("g", "bo"), now) is none
 }
 
 test "only the chair ends a year before its deadline" {
@@ -244,16 +244,16 @@ test "a plan is late from the deadline on, even if the year hasn't been played y
 }
 
 test "a deleted account leaves its games, and a game goes with its last member" {
-  var state = sample(), tx = change_by("ann")
+  var state = sample()
   skip_years(edit state, 1)
   start_games(edit state, 2)
   for id in ["ann", "bo"] { state.plans.put(("g", id), Plan {}) }
-  state.remove_member(edit tx, "ann")
+  state.forget_account("ann")
   expect state.games.all().keys() == ["g"] and state.worlds.all().keys() == ["g"]
   expect state.towns.all().keys() == [("g", "ann"), ("g", "bo")]
   expect state.plans.all().keys() == [("g", "bo")] and state.games.get("g")?.members == ["bo"]
 
-  expect state.leave("g", "bo") fails error.Error { status: 409, .. }
+  expect state.leave_game("g", "bo") fails error.Error { status: 409, .. }
   state.leave_or_delete_game("g", "bo")
   expect [state.games.size(), state.worlds.size(), state.towns.size(), state.plans.size()] == [0; 4]
 }

@@ -11,7 +11,7 @@ pub fn State.start_game(edit self, game_id: Str, game: Game, seed: Int) {
 
 // Someone who kept their place still has their town. A newcomer takes over the untended one, so
 // they've had the same children too.
-pub fn State.join(edit self, game_id: Str, member: Member) -> Game {
+pub fn State.join_game(edit self, game_id: Str, member: Member) -> Game {
   var game = @games.get(game_id) else panic("a member joins only a game that exists")
   game.members.push(member.id)
   if not game.names.has(member.id) {
@@ -24,7 +24,7 @@ pub fn State.join(edit self, game_id: Str, member: Member) -> Game {
 }
 
 // It fails for the last member, since a game can't go on with none.
-pub fn State.leave(edit self, game_id: Str, member_id: Str) {
+pub fn State.leave_game(edit self, game_id: Str, member_id: Str) {
   // Leaving never costs anyone a game.
   claim every id: Text { (@games.row(id) is none) == ((old @games).row(id) is none) }
 
@@ -42,12 +42,12 @@ pub fn State.leave(edit self, game_id: Str, member_id: Str) {
   @forget_unless_placed(game_id, member_id)
 }
 
-// Like `leave`, but the last member takes the whole game with them.
+// Like `leave_game`, but the last member takes the whole game with them.
 pub fn State.leave_or_delete_game(edit self, game_id: Str, member_id: Str) {
   State { games: _, worlds: _, towns: _, plans: _ } = self  // This has to list every table.
 
   game = @games.get(game_id) else panic("a member leaves only a game that exists")
-  if not game.has_nobody_but(member_id) { return @leave(game_id, member_id) }
+  if not game.has_nobody_but(member_id) { return @leave_game(game_id, member_id) }
   @games.remove(game_id)
   @worlds.remove(game_id)
   _ = @towns.remove_range(:under(game_id))
@@ -66,20 +66,21 @@ pub fn State.forget_unless_placed(edit self, game_id: Str, id: Str) {
   @towns.remove((game_id, id))
 }
 
-// Call this as the member whose account is deleted. Towns that are in reports stay.
-pub fn State.remove_member(edit self, edit tx: Tx, _member_id: Str) {
-  claim if succeeds { has_only_left(old self, self, tx.user_id) }
+// Takes a deleted account out of its games, and its name out of their reports. Its towns stay if
+// they're in a report.
+pub fn State.forget_account(edit self, account_id: Str) {
+  claim if succeeds { has_only_left(old self, self, account_id) }
 
-  for id in @games.all_with_key(it => it.member, tx.user_id).keys() {
-    invariant has_only_left(old self, self, tx.user_id)
+  for game_id in @games.all_with_key(it => it.member, account_id).keys() {
+    invariant has_only_left(old self, self, account_id)
 
-    @leave_or_delete_game(id, tx.user_id)
+    @leave_or_delete_game(game_id, account_id)
   }
 
-  for id in @games.all_with_key(it => it.named, tx.user_id).keys() {
-    invariant has_only_left(old self, self, tx.user_id)
+  for game_id in @games.all_with_key(it => it.named, account_id).keys() {
+    invariant has_only_left(old self, self, account_id)
 
-    _ = @games.update(id, game => { _ = game.names.swap_remove(tx.user_id) })
+    _ = @games.update(game_id, game => { _ = game.names.swap_remove(account_id) })
   }
 }
 
