@@ -7,18 +7,18 @@ import ./state { Game, State }
 import ./town { Town }
 
 // Shows that the caller is a member of a game.
-pub check Seat { pub game_id: Text, pub member_id: Text, pub game: Game }
+pub check Membership { pub game_id: Text, pub member_id: Text, pub game: Game }
 
 // Another committee's game gets 404, as if it didn't exist.
-pub fn seat(state: State, member_id: Str, game_id: Str) -> Seat {
+pub fn membership(state: State, member_id: Str, game_id: Str) -> Membership {
   claim if succeeds { result.game.members.any(member => member == member_id) }
 
   game = error.found(state.games.get(game_id))
   if not game.has_member(member_id) { fail error.not_found() }
-  Seat { game_id, member_id, game }
+  Membership { game_id, member_id, game }
 }
 
-pub fn Seat.check_is_chair(self) {
+pub fn Membership.check_is_chair(self) {
   if @game.members[0] != @member_id {
     fail error.forbidden("only the chair may do that", code: "not_chair")
   }
@@ -26,7 +26,7 @@ pub fn Seat.check_is_chair(self) {
 
 // Members may look at each other's towns, which show only the years that have been played.
 // Nobody sees a leaver's.
-pub fn Seat.town_of(self, state: State, name: Str) -> Town {
+pub fn Membership.town_of(self, state: State, name: Str) -> Town {
   member = error.found(@game.members.first_where(each => @game.member_name(each) == name))
   state.town_of(@game_id, member)
 }

@@ -96,13 +96,13 @@ test "no request deletes an account without its password" (events: [Event; 2], a
   })
 }
 
-test "whatever fails, an account and its seat go together" {
+test "whatever fails, an account and its membership go together" {
   with_server(() => {
     (ann, bo, game) = ann_and_bo(years: 15)
     deletion = simulate(() => bo.call("DELETE", "/me", password_body))
-    seats = ann.get(game).int_at("members.size")
-    expect seats == accounts().size
-    if deletion.end is :status(204) { expect seats == 1 }
+    member_count = ann.get(game).int_at("members.size")
+    expect member_count == accounts().size
+    if deletion.end is :status(204) { expect member_count == 1 }
   })
 }
 

@@ -35,7 +35,7 @@ pub fn Census.new_homes(self, block: Block, year: Int) -> Int {
 // Children are whole, so what's left of one is carried on to the next block, and the next year.
 type RunningTotal { thousandths: Int = 0 }
 
-// Returns the children that this completes, each by their place in the total, from 0.
+// Returns the children that this completes, each by their position in the total, from 0.
 fn RunningTotal.add(edit self, thousandths: Int) -> List<Int> {
   before = @thousandths / 1000
   @thousandths += thousandths
@@ -57,7 +57,7 @@ pub fn Census.newcomers(self, years: Size) -> List<List<Child>> {
           + arrivals_per_thousand_other_homes * (homes - filled)
       )
 
-      for age in babies.map(_ => 0) + arrived.map(place => 1 + place % oldest_age) {
+      for age in babies.map(_ => 0) + arrived.map(position => 1 + position % oldest_age) {
         id -= 1
         newcomers.push(Child { id, home, born: year - age })
       }

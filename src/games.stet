@@ -108,7 +108,7 @@ fn list(caller: SignedIn<Text>, request: Request) -> GamesReply {
 }
 
 pub fn game_for(state: State, member_id: Str, id: Str) -> GameReply {
-  reply_for(id, access.seat(state, member_id, id).game)
+  reply_for(id, access.membership(state, member_id, id).game)
 }
 
 fn show(caller: SignedIn<Text>, request: Request, id: Str) -> GameReply {
@@ -121,11 +121,11 @@ fn leave_game(caller: SignedIn<Text>, request: Request, id: Str, asked: Leaving)
   claim if not asked.delete_game { State.leave_or_delete_game never called }
 
   database.write(request, caller, (state, tx) => {
-    seat = access.seat(state, tx.user_id, id)
+    membership = access.membership(state, tx.user_id, id)
     if asked.delete_game {
-      state.leave_or_delete_game(seat.game_id, seat.member_id)
+      state.leave_or_delete_game(membership.game_id, membership.member_id)
     } else {
-      state.leave_game(seat.game_id, seat.member_id)
+      state.leave_game(membership.game_id, membership.member_id)
     }
 
     http.empty(204)
@@ -134,10 +134,10 @@ fn leave_game(caller: SignedIn<Text>, request: Request, id: Str, asked: Leaving)
 
 fn replace_invitation(caller: SignedIn<Text>, request: Request, id: Str) -> Response {
   database.write(request, caller, (state, tx) => {
-    seat = access.seat(state, tx.user_id, id)
-    seat.check_is_chair()
-    game = Game { ..seat.game, invitation: new_invitation() }
-    state.games.put(seat.game_id, game)
+    membership = access.membership(state, tx.user_id, id)
+    membership.check_is_chair()
+    game = Game { ..membership.game, invitation: new_invitation() }
+    state.games.put(membership.game_id, game)
     tx.mark_response_secret()
     http.json_of(200, reply_for(id, game))
   })

@@ -55,7 +55,7 @@ fn main() {
   // Check the settings first, since opening the data may upgrade it, and that can't be undone.
   http_config.validate(host)
   with saved_state.Store = database.open(), settings.Given = settings.give(sign_up) {
-    repairs.forget_people_without_places()
+    repairs.forget_people_without_seats()
     cores.each(config.core_count(port), _ => {
       http.serve(
         host,

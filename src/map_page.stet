@@ -18,9 +18,9 @@ const style: Html = embed "map_style.html"
 const side = 90  // Of a block, in pixels.
 
 pub fn map_for(state: State, member_id: Str, id: Str, name: Str) -> Html {
-  seat = access.seat(state, member_id, id)
-  estates = state.world_of(seat.game_id).population.estates
-  draw("{seat.game.name}: {name}", seat.town_of(state, name), estates)
+  membership = access.membership(state, member_id, id)
+  estates = state.world_of(membership.game_id).population.estates
+  draw("{membership.game.name}: {name}", membership.town_of(state, name), estates)
 }
 
 fn show(caller: SignedIn<Text>, request: Request, id: Str, member: Str) -> Response {

@@ -74,7 +74,7 @@ pub fn Measures.over(years: [Outcome]) -> Measures {
   }
 }
 
-// This town's place on each measure, where 1 is the best. Towns that are level share a place.
+// This town's rank on each measure, where 1 is the best. Towns that are level share a rank.
 pub fn Measures.ranks_among(self, all: [Measures]) -> Measures {
   Measures {
     crowding: 1 + all.count(other => other.crowding < @crowding),

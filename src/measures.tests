@@ -32,7 +32,7 @@ test "over several years, the walk is averaged by pupil and the rest are added u
   expect Measures.over(years) == Measures { crowding: 3, walk: 467, cost: 30, moved: 300 }
 }
 
-test "each measure is ranked by itself, and ties share a place" {
+test "each measure is ranked by itself, and ties share a rank" {
   all = [
     Measures { crowding: 0, walk: 500, cost: 9, moved: 5 },
     Measures { crowding: 0, walk: 400, cost: 8, moved: 7 },

@@ -26,9 +26,9 @@ pub fn PlanBody.plan(self) -> Plan {
 }
 
 pub fn plan_for(state: State, member_id: Str, id: Str, year: Int) -> PlanBody {
-  seat = access.seat(state, member_id, id)
-  seat.game.check_is_open(year)
-  Plan { redraw, transfers, orders } = state.plan_of(seat.game_id, seat.member_id)
+  membership = access.membership(state, member_id, id)
+  membership.game.check_is_open(year)
+  Plan { redraw, transfers, orders } = state.plan_of(membership.game_id, membership.member_id)
   PlanBody { redraw, transfers, orders }
 }
 
@@ -40,13 +40,13 @@ fn show(caller: SignedIn<Text>, request: Request, id: Str, year: Int) -> PlanBod
 fn save(caller: SignedIn<Text>, request: Request, id: Str, year: Int, body: PlanBody) -> Response {
   plan = body.plan()
   database.write(request, caller, (state, tx) => {
-    seat = access.seat(state, tx.user_id, id)
-    seat.game.check_takes_plans(year, tx.now)
-    if refusal_of(plan, state.town_of(seat.game_id, seat.member_id)) is some(refusal) {
+    membership = access.membership(state, tx.user_id, id)
+    membership.game.check_takes_plans(year, tx.now)
+    if refusal_of(plan, state.town_of(membership.game_id, membership.member_id)) is some(refusal) {
       return refusal.response()
     }
 
-    state.plans.put((seat.game_id, seat.member_id), plan)
+    state.plans.put((membership.game_id, membership.member_id), plan)
     http.json_of(200, body)
   })
 }

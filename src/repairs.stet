@@ -16,19 +16,19 @@ fn finish_deletion(edit state: State, edit tx: Tx, _account_id: Str) {
   state.forget_account(tx.user_id)
 }
 
-// Older builds kept a name and a town for everyone who had ever joined. Those take no place, so the
+// Older builds kept a name and a town for everyone who had ever joined. Those take no seat, so the
 // server can start without this, as it has to if the disk is full.
-pub fn forget_people_without_places() {
+pub fn forget_people_without_seats() {
   stored = database.state()
   for (game_id, game) in stored.games.all().to_list() {
     people = stored.towns.keys_in(:under(game_id))
       .map(key => key.1)
-      .filter(id => not game.has_place_for(id))
+      .filter(id => not game.has_seat_for(id))
     if people.is_empty() { continue }
     database.change(rules.no_caller(), (state, _) => {
-      for id in people { state.forget_unless_placed(game_id, id) }
+      for id in people { state.forget_unless_seated(game_id, id) }
     }) catch e {
-      return Log.line("the towns of those who have no place stay until the next start: {e}")
+      return Log.line("the towns of those who have no seat stay until the next start: {e}")
     }
   }
 }

@@ -29,7 +29,7 @@ fn store_old_leavers(_program: Str) -> u8 {
   0
 }
 
-test "a stored game gets back the places of those who never played" {
+test "a stored game gets back the seats of those who never played" {
   scenarios.run(main.main, other_programs: store_old_leavers, () => {
     (ann, bo, game) = ann_and_bo(years: 15)
     end_year(ann, game, 1)
@@ -47,7 +47,7 @@ test "a stored game gets back the places of those who never played" {
   })
 }
 
-test "the server starts on a full disk, and those who never played still take no place" {
+test "the server starts on a full disk, and those who never played still take no seat" {
   scenarios.run(main.main, other_programs: store_old_leavers, () => {
     (ann, _, game) = ann_and_bo(years: 15)
     send_sigterm()

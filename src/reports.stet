@@ -77,17 +77,17 @@ pub fn report_for(state: State, member_id: Str, id: Str, year: Int) -> Report {
     }
   }
 
-  seat = access.seat(state, member_id, id)
-  if year < 1 or year > seat.game.years_played() {
+  membership = access.membership(state, member_id, id)
+  if year < 1 or year > membership.game.years_played() {
     fail error.not_found("that year hasn't been played")
   }
 
-  all = seat.game.rosters[year - 1].map(
-    member => (member, results(state.town_of(seat.game_id, member), year))
+  all = membership.game.rosters[year - 1].map(
+    member => (member, results(state.town_of(membership.game_id, member), year))
   )
 
-  untended = results(state.world_of(seat.game_id).untended, year)
-  Report { year, towns: standings(all, seat.game.names), untended }
+  untended = results(state.world_of(membership.game_id).untended, year)
+  Report { year, towns: standings(all, membership.game.names), untended }
 }
 
 fn show(caller: SignedIn<Text>, request: Request, id: Str, year: Int) -> Report {
@@ -120,9 +120,9 @@ pub fn a_report_is_final(
 
   spec is_allowed = keeps_the_past(before, after, id, changed_by)
   earlier = report_for(before, first_reader, id, year) catch _ { return proof_only(true) }
-  seat = access.seat(after, reader, id) catch _ { return proof_only(true) }
+  membership = access.membership(after, reader, id) catch _ { return proof_only(true) }
   report = report_for(after, reader, id, year) catch _ { return proof_only(not is_allowed) }
-  roster = seat.game.rosters[year - 1]
+  roster = membership.game.rosters[year - 1]
 
   prove if is_allowed {
     every i, row in report.towns { row.so_far == earlier.towns[i].so_far }

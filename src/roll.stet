@@ -46,8 +46,8 @@ pub fn Roll.next_year(self, children: Set<Child>, areas: Areas, transfers: Set<B
   var pupils = Map<Child, Block>()
   for child in children {
     if child.grade_in(year) is none { continue }
-    kept_place = if transfers.has(child.home) { none } else { @pupils.get(child) }
-    pupils[child] = kept_place else areas.school_for(child.home)
+    kept_school = if transfers.has(child.home) { none } else { @pupils.get(child) }
+    pupils[child] = kept_school else areas.school_for(child.home)
   }
 
   moved = pupils.count((child, school) => @pupils.get(child) is some(last) and last != school)

@@ -11,7 +11,7 @@ part state/game, state/upgrade, state/membership, state/playing
 part state/rules, state/year_rules, state/member_rules, state/plan_rules, state/history_rules
 
 pub const max_games_each = 20
-pub const max_places = 30
+pub const max_seats = 30
 
 pub type GameName = Text where 1 <= it.char_count() <= 80
 pub type YearCount = Int where 1 <= it <= 40
@@ -22,7 +22,7 @@ pub data Game {
   name: GameName,
   years: YearCount,
   invitation: Text,
-  names: Map<Text, Text>,          // By id, for all who have a place and still have an account.
+  names: Map<Text, Text>,          // By id, for all who have a seat and still have an account.
   members: List<Text>,             // In the order that they last joined. The first is the chair.
   rosters: List<List<Text>> = [],  // The members as each year was played, from year 1 on.
   deadline: Moment,                // When the open year ends, if there is one.
@@ -34,7 +34,7 @@ pub data World { population: Population, untended: Town }
 pub type State {
   pub games: store.Table<Text, Game, store.InMemory, GameIndexes> = store.Table(),
   pub worlds: store.Table<Text, World> = store.Table(),        // By game.
-  pub towns: store.Table<(Text, Text), Town> = store.Table(),  // By game and whoever has a place.
+  pub towns: store.Table<(Text, Text), Town> = store.Table(),  // By game and whoever has a seat.
   pub plans: store.Table<(Text, Text), Plan> = store.Table(),  // The same, for the open year.
 }
 
@@ -47,7 +47,7 @@ pub fn State.world_of(self, game_id: Str) -> World {
 }
 
 pub fn State.town_of(self, game_id: Str, member_id: Str) -> Town {
-  @towns.get((game_id, member_id)) else panic("whoever has a place has a town")
+  @towns.get((game_id, member_id)) else panic("whoever has a seat has a town")
 }
 
 pub fn State.plan_of(self, game_id: Str, member_id: Str) -> Plan {

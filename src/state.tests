@@ -50,7 +50,7 @@ test "a member is in at most 20 games" {
     == "You're in too many games. Leave one first."
 }
 
-test "a game has 30 places, for its members and for leavers who are in a report" {
+test "a game has 30 seats, for its members and for leavers who are in a report" {
   (count, is_played) = (each(29, 30), each(false, true))
   (ids, leavers) = (List.filled_by(count, i => "{i}"), each(0, 1, count - 1))
   var before = State {}
@@ -119,12 +119,12 @@ test "a member joins and leaves only by their own request" {
     == rule
 }
 
-test "a town is deleted only with its game or its place" {
-  rule = "a town is deleted only with its game or its place"
+test "a town is deleted only with its game or its seat" {
+  rule = "a town is deleted only with its game or its seat"
   user_id = each("ann", "bo", "")
   expect broken_rule(user_id, state => state.towns.remove(("g", "ann"))) == rule
 
-  // A leaver who is in a report still has their place.
+  // A leaver who is in a report still has their seat.
   var before = sample()
   skip_years(edit before, 1)
   before.leave_game("g", "ann")
@@ -132,7 +132,7 @@ test "a town is deleted only with its game or its place" {
     == rule
 }
 
-test "whoever gives up a place leaves no name or town" {
+test "whoever gives up a seat leaves no name or town" {
   keeps_name = each(false, true)
   expect broken_rule("ann", state => {
     state.leave_game("g", "ann")
@@ -141,7 +141,7 @@ test "whoever gives up a place leaves no name or town" {
     } else {
       state.towns.put(("g", "ann"), state.world_of("g").untended)
     }
-  }) == "whoever gives up a place leaves no name or town"
+  }) == "whoever gives up a seat leaves no name or town"
 }
 
 test "a year's roster is its members as it was played" {
@@ -152,13 +152,13 @@ test "a year's roster is its members as it was played" {
   }) == "a year's roster is its members as it was played"
 }
 
-test "only a deleted account has a place and no name" {
+test "only a deleted account has a seat and no name" {
   var before = sample(), tx = change_by("")
   account = members.add_account(edit tx, "cy", members.no_password(), database)
   _ = before.join_game("g", Member { id: account.id, name: "cy" })
   (id, broken) = each<(Str, Str?)>(
     ("ann", none),
-    (account.id, some("only a deleted account has a place and no name")),
+    (account.id, some("only a deleted account has a seat and no name")),
   )
   expect broken_rule_from(before, tx, state => {
     expect state.games.update("g", game => { _ = game.names.swap_remove(id) })

@@ -167,7 +167,7 @@ pub fn Town.next_year(self, plan: Plan, children: Set<Child>) -> Town {
 pub fn Town.after_checked(self, plan: Plan, children: Set<Child>) -> Town {
   claim result.follows(self, plan, children)
 
-  // However the map is redrawn, a family that isn't transferred keeps its child's place to the end.
+  // However the map is redrawn, a child who isn't transferred stays at their school to the end.
   claim every child, school in @roll.pupils {
     if children.has(child)
         and result.year() - child.born <= 10

@@ -68,7 +68,7 @@ fn census_reply(population: Population) -> CensusReply {
 }
 
 pub fn census_for(state: State, member_id: Str, id: Str) -> CensusReply {
-  census_reply(state.world_of(access.seat(state, member_id, id).game_id).population)
+  census_reply(state.world_of(access.membership(state, member_id, id).game_id).population)
 }
 
 fn show_census(caller: SignedIn<Text>, request: Request, id: Str) -> CensusReply {
@@ -154,7 +154,7 @@ fn town_reply(town: Town) -> TownReply {
 }
 
 pub fn town_for(state: State, member_id: Str, id: Str, name: Str) -> TownReply {
-  town_reply(access.seat(state, member_id, id).town_of(state, name))
+  town_reply(access.membership(state, member_id, id).town_of(state, name))
 }
 
 fn show_town(caller: SignedIn<Text>, request: Request, id: Str, member: Str) -> TownReply {

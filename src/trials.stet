@@ -64,12 +64,12 @@ fn Trial.plans_in_order(self, saved: Plan, played: Int, last_year: Int) -> List<
 }
 
 pub fn trial_for(state: State, member_id: Str, id: Str, trial: Trial) -> Forecast {
-  seat = access.seat(state, member_id, id)
-  saved = state.plan_of(seat.game_id, seat.member_id)
+  membership = access.membership(state, member_id, id)
+  saved = state.plan_of(membership.game_id, membership.member_id)
   forecast.forecast(
-    state.town_of(seat.game_id, seat.member_id),
-    trial.plans_in_order(saved, seat.game.years_played(), last_year: seat.game.years),
-    Census.of(state.world_of(seat.game_id).population),
+    state.town_of(membership.game_id, membership.member_id),
+    trial.plans_in_order(saved, membership.game.years_played(), last_year: membership.game.years),
+    Census.of(state.world_of(membership.game_id).population),
   )
 }
 
@@ -90,7 +90,7 @@ fn try_out(caller: SignedIn<Text>, request: Request, id: Str, body: Later<Trial>
   claim never uses files
 
   // Anyone but a member gets 404, whatever they sent.
-  database.read(request, state => { _ = access.seat(state, caller.id, id) })
+  database.read(request, state => { _ = access.membership(state, caller.id, id) })
   respond(caller, request, id, body.read())
 }
 

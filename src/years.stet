@@ -17,10 +17,10 @@ pub fn add_routes(edit router: http.Router<Text>) {
 // The year is in the path so that a request that's sent twice can't end two years.
 fn end_early(caller: SignedIn<Text>, request: Request, id: Str, year: Int) -> Response {
   database.write(request, caller, (state, tx) => {
-    seat = access.seat(state, tx.user_id, id)
-    seat.check_is_chair()
-    seat.game.check_is_open(year)
-    play_year(edit state, edit tx, seat.game_id)
+    membership = access.membership(state, tx.user_id, id)
+    membership.check_is_chair()
+    membership.game.check_is_open(year)
+    play_year(edit state, edit tx, membership.game_id)
     http.empty(204)
   })
 }

@@ -5,12 +5,13 @@ pub fn Game.has_member(self, id: Str) -> Bool { @members.any(member => member ==
 
 fn Game.has_nobody_but(self, id: Str) -> Bool { @members.all(member => member == id) }
 
-// Being in a report keeps someone's place, even if they leave or delete their account.
-pub fn Game.has_place_for(self, id: Str) -> Bool {
+// A seat is one of a game's 30. Each member has one, and so does anyone who is in a report, even if
+// they've left or deleted their account.
+pub fn Game.has_seat_for(self, id: Str) -> Bool {
   @has_member(id) or @rosters.any(roster => roster.any(member => member == id))
 }
 
-fn Game.places_taken(self) -> Int {
+fn Game.seats_taken(self) -> Int {
   var holders = Set.of(@members)
   for roster in @rosters { holders.extend(roster) }
   holders.size

@@ -42,14 +42,14 @@ spec fn children_stay(before: State, after: State) -> Bool {
 }
 
 // For as long as a game lasts, nothing that has been played in it is lost or rewritten. All that
-// may go is the name of the user who makes the change, and whoever has no place.
+// may go is the name of the user who makes the change, and whoever has no seat.
 pub spec fn keeps_the_past(before: State, after: State, game_id: Text, user_id: Text) -> Bool {
   if before.games.row(game_id) is some(old_game) and after.games.row(game_id) is some(new_game) {
     old_game.rosters.size <= new_game.rosters.size
       and new_game.rosters[..old_game.rosters.size] == old_game.rosters
       and (every id, name in old_game.names {
         new_game.names.get(id) == name
-          or (not new_game.names.has(id) and (id == user_id or not new_game.has_place_for(id)))
+          or (not new_game.names.has(id) and (id == user_id or not new_game.has_seat_for(id)))
       })
       and (every id, _ in new_game.names {
         old_game.names.has(id) or before.towns.row((game_id, id)) is none
@@ -62,7 +62,7 @@ pub spec fn keeps_the_past(before: State, after: State, game_id: Text, user_id: 
         if before.towns.row((game_id, member_id)) is some(old_town) {
           match after.towns.row((game_id, member_id)) {
             some(new_town) => has_record_of(new_town, old_town)
-            none => not new_game.has_place_for(member_id)
+            none => not new_game.has_seat_for(member_id)
           }
         }
       }

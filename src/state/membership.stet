@@ -9,7 +9,7 @@ pub fn State.start_game(edit self, game_id: Str, game: Game, seed: Int) {
   @games.insert(game_id, game)
 }
 
-// Someone who kept their place still has their town. A newcomer takes over the untended one, so
+// Someone who kept their seat still has their town. A newcomer takes over the untended one, so
 // they've had the same children too.
 pub fn State.join_game(edit self, game_id: Str, member: Member) -> Game {
   var game = @games.get(game_id) else panic("a member joins only a game that exists")
@@ -39,7 +39,7 @@ pub fn State.leave_game(edit self, game_id: Str, member_id: Str) {
   game.members.retain(member => member != member_id)
   @plans.remove((game_id, member_id))
   @games.put(game_id, game)
-  @forget_unless_placed(game_id, member_id)
+  @forget_unless_seated(game_id, member_id)
 }
 
 // Like `leave_game`, but the last member takes the whole game with them.
@@ -54,13 +54,13 @@ pub fn State.leave_or_delete_game(edit self, game_id: Str, member_id: Str) {
   _ = @plans.remove_range(:under(game_id))
 }
 
-// A game keeps nothing of someone who has no place in it. No plan of theirs was ever played, so
+// A game keeps nothing of someone who has no seat in it. No plan of theirs was ever played, so
 // their town is only the untended one.
-pub fn State.forget_unless_placed(edit self, game_id: Str, id: Str) {
+pub fn State.forget_unless_seated(edit self, game_id: Str, id: Str) {
   require not @plans.has((game_id, id))
 
   var game = @games.get(game_id) else panic("only a game that exists has towns")
-  if game.has_place_for(id) { return }
+  if game.has_seat_for(id) { return }
   _ = game.names.swap_remove(id)
   @games.put(game_id, game)
   @towns.remove((game_id, id))
@@ -109,7 +109,7 @@ spec fn has_only_left(before: State, after: State, user_id: Text) -> Bool {
             and new_game.invitation == old_game.invitation
             and new_game.deadline == old_game.deadline
             and every id in old_game.members {
-              new_game.has_place_for(id)
+              new_game.has_seat_for(id)
                 or (not new_game.names.has(id) and after.towns.row((game_id, id)) is none)
             }
         }

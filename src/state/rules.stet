@@ -21,8 +21,8 @@ pub State is saved_state.Stored {
 
     // These are in member_rules.stet.
     members_come_and_go_by_themselves(before, after, edit tx)
-    a_town_lasts_as_long_as_its_place(before, after, edit tx)
-    a_freed_place_leaves_nothing(before, after, edit tx)
+    a_town_lasts_as_long_as_its_seat(before, after, edit tx)
+    a_freed_seat_leaves_nothing(before, after, edit tx)
     only_a_deleted_account_is_nameless(before, after, edit tx)
     only_the_chair_replaces_the_invitation(before, after, edit tx)
 
@@ -34,7 +34,7 @@ pub State is saved_state.Stored {
     // These limits are in member_rules.stet. An honest request can break one, and gets 409. They
     // come last because only the first broken rule is reported, and any other means a bug.
     a_member_has_at_most_20_games(after, edit tx)
-    a_game_has_30_places(before, after, edit tx)
+    a_game_has_30_seats(before, after, edit tx)
 
     // These are in history_rules.stet.
     if not tx.skips_proof {

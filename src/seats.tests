@@ -1,4 +1,4 @@
-// Who holds one of a game's 30 places.
+// Who holds one of a game's 30 seats.
 import tasks
 import server/scenarios { Reply, TestClient, stored_rows }
 import ./committee {
@@ -18,7 +18,7 @@ fn is_full(reply: Reply) -> Bool {
   reply.status() == 409 and reply.text_at("message") == "This game is full."
 }
 
-test "people who come and go within a year take no place" {
+test "people who come and go within a year take no seat" {
   with_server(() => {
     ann = sign_up("ann")
     game = start_game([ann], years: 15)
@@ -37,7 +37,7 @@ test "people who come and go within a year take no place" {
   })
 }
 
-test "one report is enough to keep a place and a town, even for a deleted account" {
+test "one report is enough to keep a seat and a town, even for a deleted account" {
   with_server(() => {
     (members, game) = ann_and_others(28)
     (ann, bo) = (members[0], sign_up("bo"))
@@ -54,7 +54,7 @@ test "one report is enough to keep a place and a town, even for a deleted accoun
   })
 }
 
-test "a full game keeps a leaver's place for them, and a deleted account's for nobody" {
+test "a full game keeps a leaver's seat for them, and a deleted account's for nobody" {
   with_server(() => {
     (ann, bo, game) = two_years_in(years: 4)
     invited = ann.get(game)
@@ -105,7 +105,7 @@ data Person { client: TestClient, is_member: Bool = false, is_in_report: Bool = 
 
 fn Person.counts(self) -> Bool { @is_member or @is_in_report }
 
-// Four people compete for the last two places.
+// Four people compete for the last two seats.
 test "a game counts and keeps just its members and those in its reports" (moves: [Move; 14]) {
   set_time_limit(2m)
   with_server(() => {
@@ -150,7 +150,7 @@ test "a game counts and keeps just its members and those in its reports" (moves:
   })
 }
 
-test "a place that's given up as two people ask for it goes to just one" {
+test "a seat that's given up as two people ask for it goes to just one" {
   with_server(() => {
     (members, game) = ann_and_others(29)
     (invited, newcomers) = (members[0].get(game), [sign_up("cy"), sign_up("di")])
