@@ -46,7 +46,7 @@ fn Game.save(edit self, player: Int, plan: Plan) -> Bool {
 
 fn Game.compare_trial(self, player: Player, trial: Trial, reply: Reply) {
   match player.town.try_out(trial, player.plan, @census, last_year: @years) {
-    :played(forecast) => expect reply.body == json.encode(forecast)
+    :played(outlook) => expect reply.body == json.encode(outlook)
     :outside_trial(year) => {
       expect reply.status() == 422 and reply.int_at("year") == year
       expect reply.text_at("error") == "outside_trial"
@@ -342,7 +342,7 @@ test "ten years of random plans are tried as the model says, and then come true"
     var game = Game(["ann"], years: 15), rng = random.new(seed)
     for _ in 0..3 { game.play_year() }
     trial = random_program(edit rng, game.players[0].town, game.census, years: 10)
-    said = json.decode_strict<model.Forecast>(game.try_out(game.players[0], trial).body)
+    said = json.decode_strict<model.Outlook>(game.try_out(game.players[0], trial).body)
     expect said.years.size == 10
 
     for outlook in said.years {

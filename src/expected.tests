@@ -1,6 +1,7 @@
 import ./grid { block, by_block }
 
-// The ticket's made-up town, which has no children yet.
+// A town that's small enough to work out by hand. It has one block of homes, one estate on its way,
+// and no children yet.
 pub const hamlet = Census {
   year: 0,
   homes: by_block(each => if each == block("A1") { 250 } else { 0 }),

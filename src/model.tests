@@ -125,7 +125,7 @@ fn Town.open(edit self, school: Project) {
   for block in @cut_off() { @school_for[block] = before[block] }  // These would be islands.
 }
 
-// Returns none if the plan isn't allowed. The census may be an old one, as in a forecast.
+// Returns none if the plan isn't allowed. The census may be an old one, as in a trial.
 pub fn Town.next_year(self, plan: Plan, census: Census) -> Town? {
   var town = Town { ..self, year: @year + 1 }
   for project in @projects {
@@ -303,10 +303,10 @@ pub data YearOutlook {
   schools: List<SchoolOutlook>,
 }
 
-pub data Forecast is Json { years: List<YearOutlook> }
+pub data Outlook is Json { years: List<YearOutlook> }
 
 pub data Trial is Json { years: Int, plans: Map<Text, Plan> = Map() }
-pub type Answer = played(Forecast) | outside_trial(year: Int) | refused(year: Int)
+pub type Answer = played(Outlook) | outside_trial(year: Int) | refused(year: Int)
 
 // It has only the census to go by, so a trial that agrees with it gives nothing else away.
 pub fn Town.try_out(self, trial: Trial, saved: Plan, census: Census, last_year: Int) -> Answer {
@@ -324,7 +324,7 @@ pub fn Town.try_out(self, trial: Trial, saved: Plan, census: Census, last_year: 
     years.push(town.outlook(known, census))
   }
 
-  :played(Forecast { years })
+  :played(Outlook { years })
 }
 
 fn Town.outlook(self, known: Town, census: Census) -> YearOutlook {

@@ -2,7 +2,7 @@
 import json
 import server/scenarios { Reply, TestClient, kill, start }
 import ./committee { ann_and_bo, ask_to_save, play_through, save_plan, try_plans, with_server }
-import ./model { Census, Forecast, TownReply }
+import ./model { Census, Outlook, TownReply }
 
 with scenarios
 
@@ -28,7 +28,7 @@ fn areas_of(member: TestClient, game: Str) -> Areas {
 
 // For a trial or a forecast that starts with year 1.
 fn areas_in(trial: Reply, year: Int) -> Areas {
-  schools = json.decode_strict<Forecast>(trial.body).years[year - 1].schools
+  schools = json.decode_strict<Outlook>(trial.body).years[year - 1].schools
   Areas { by_site: Map.of(schools, school => (school.site, school.area)) }
 }
 

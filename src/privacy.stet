@@ -3,7 +3,7 @@
 // one of the functions in `reply_to`.
 import error
 import markup
-import ./forecast { Forecast }
+import ./outlook { Outlook }
 import ./games { GameReply, GamesReply }
 import ./map_page
 import ./plans { PlanBody, Refusal }
@@ -14,30 +14,31 @@ import ./town { Plan }
 import ./towns { CensusReply, TownReply }
 import ./trials { Trial }
 
-// Every GET route that reads the stored data. privacy.tests fails if one is missing.
-pub type Get =
+// Every request that reads the stored data and changes nothing, which is each GET and the trial's
+// POST. privacy.tests fails if a GET is missing.
+pub type Query =
   | games
   | game(id: Text)
   | census(id: Text)
   | town(id: Text, member: Text)
   | map(id: Text, member: Text)
   | plan(id: Text, year: Int)
-  | trial(id: Text, trial: Trial)  // The forecast is one of these, and the others are POSTs.
+  | trial(id: Text, trial: Trial)  // This covers the forecast too.
   | report(id: Text, year: Int)
 
-type Outcome =
+type Answer =
   | games(GamesReply)
   | game(GameReply)
   | census(CensusReply)
   | town(TownReply)
   | map(Html)
   | plan(PlanBody)
-  | trial(Forecast)
+  | trial(Outlook)
   | report(Report)
   | refused(error.Error)
   | plan_refused(Refusal)
 
-spec fn Get.game_id(self) -> Text? {
+spec fn Query.game_id(self) -> Text? {
   match self {
     :games => none
     :game(id) | :census(id) | :trial(id, _) => id
@@ -49,9 +50,9 @@ spec fn is_member(state: State, viewer: Str, game_id: Text) -> Bool {
   state.games.row(game_id) is some(game) and game.members.has(viewer)
 }
 
-fn reply_to(state: State, viewer: Str, get: Get) -> Outcome {
+fn reply_to(state: State, viewer: Str, query: Query) -> Answer {
   // Only its present members see a game, whether or not it's finished, and whoever was once in it.
-  claim if get.game_id() is some(id) and not is_member(state, viewer, id) {
+  claim if query.game_id() is some(id) and not is_member(state, viewer, id) {
     fails error.Error { status: 404, .. }
   }
 
@@ -59,7 +60,7 @@ fn reply_to(state: State, viewer: Str, get: Get) -> Outcome {
     every game in list.games { is_member(state, viewer, game.id) }
   }
 
-  match get {
+  match query {
     :games => :games(games.list_for(state, viewer))
     :game(id) => :game(games.game_for(state, viewer, id))
     :census(id) => :census(towns.census_for(state, viewer, id))
@@ -72,8 +73,8 @@ fn reply_to(state: State, viewer: Str, get: Get) -> Outcome {
 }
 
 // A refusal could give a secret away too.
-fn outcome_of(state: State, viewer: Str, get: Get) -> Outcome {
-  reply_to(state, viewer, get) catch e {
+fn answer_to(state: State, viewer: Str, query: Query) -> Answer {
+  reply_to(state, viewer, query) catch e {
     match e {
       error.Error(refusal) => :refused(refusal)
       Refusal(refusal) => :plan_refused(refusal)
@@ -85,7 +86,7 @@ fn outcome_of(state: State, viewer: Str, get: Get) -> Outcome {
 pub fn a_plan_changes_no_other_reply(
   edit state: State,
   viewer: Str,
-  get: Get,
+  query: Query,
   game_id: Text,
   owner: Text,
   other: Plan?,
@@ -93,13 +94,13 @@ pub fn a_plan_changes_no_other_reply(
   claim result
 
   if viewer == owner { return proof_only(true) }
-  before = outcome_of(state, viewer, get)
+  before = answer_to(state, viewer, query)
   match other {
     some(plan) => state.plans.put((game_id, owner), plan)
     none => state.plans.remove((game_id, owner))
   }
 
-  after = outcome_of(state, viewer, get)
+  after = answer_to(state, viewer, query)
   proof_only(identical(before, after))
 }
 
@@ -107,7 +108,7 @@ pub fn a_plan_changes_no_other_reply(
 pub fn the_future_changes_no_reply(
   edit state: State,
   viewer: Str,
-  get: Get,
+  query: Query,
   game_id: Text,
   other: Population,
 ) -> ProofOnly<Bool> fails nothing {
@@ -115,8 +116,8 @@ pub fn the_future_changes_no_reply(
 
   world = state.worlds.get(game_id) else return proof_only(true)
   spec is_only_reseeded = world.population.differs_only_in_seed(other)
-  before = outcome_of(state, viewer, get)
+  before = answer_to(state, viewer, query)
   state.worlds.put(game_id, World { ..world, population: other })
-  after = outcome_of(state, viewer, get)
+  after = answer_to(state, viewer, query)
   proof_only(if is_only_reseeded { identical(before, after) })
 }

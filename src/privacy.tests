@@ -14,7 +14,7 @@ test "the proofs know of every GET route" {
   with_server(() => {
     gets = served_routes().filter(((method, _)) => method == "GET").map(((_, path)) => path)
 
-    // Before you add a route here, give it a case in `Get`.
+    // Before you add a route here, give it a case in `Query`.
     expect gets.sorted() == [
       "/games", "/games/:id", "/games/:id/census", "/games/:id/forecast",
       "/games/:id/towns/:member", "/games/:id/towns/:member/map", "/games/:id/years/:year/plan",

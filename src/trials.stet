@@ -5,13 +5,15 @@ import server/saved_state
 import server/verbs { Verbs }
 import ./access
 import ./expected { Census }
-import ./forecast { Forecast }
+import ./outlook { Outlook }
 import ./plans { PlanBody, Refusal }
 import ./state { database, State }
 import ./town { Plan }
 
 pub fn add_routes(edit router: http.Router<Text>) {
-  // As a `read`, this would get more made-up bodies from the two-worlds test than it can hold.
+  // A trial saves nothing, as `try_out` claims, and is a `write` only for the sake of a test.
+  // privacy.tests checks that nobody can tell Ann has a plan, by making up requests for every
+  // route. It makes up far more for a `read`, and with a trial's body those overflow the simulator.
   router.write("POST /games/:id/trial", try_out)
   router.read("GET /games/:id/forecast", show_forecast)
 }
@@ -63,10 +65,10 @@ fn Trial.plans_in_order(self, saved: Plan, played: Int, last_year: Int) -> List<
   })
 }
 
-pub fn trial_for(state: State, member_id: Str, id: Str, trial: Trial) -> Forecast {
+pub fn trial_for(state: State, member_id: Str, id: Str, trial: Trial) -> Outlook {
   membership = access.membership(state, member_id, id)
   saved = state.plan_of(membership.game_id, membership.member_id)
-  forecast.forecast(
+  outlook.outlook(
     state.town_of(membership.game_id, membership.member_id),
     trial.plans_in_order(saved, membership.game.years_played(), last_year: membership.game.years),
     Census.of(state.world_of(membership.game_id).population),

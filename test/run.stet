@@ -19,7 +19,7 @@ data Plan is Json { transfers: List<Text>, orders: List<Order> }
 data School { places: Int, pupils: Int }
 data Town is Json { year: Int, schools: List<School> }
 data Trial is Json { plans: Map<Text, Plan> }
-data Forecast is Json { years: List<Town> }
+data Outlook is Json { years: List<Town> }
 data Block { children_by_age: List<Int> }
 data Census is Json { blocks: List<Block> }
 
@@ -58,11 +58,11 @@ fn try_out(member: web.Client, id: Str, open_year: Int) {
   coming = List.filled_by(min(10, years - open_year + 1), i => open_year + i)
   trial = Trial { plans: Map.of(coming, year => ("{year}", largest_plan(year))) }
   began = Clock.monotonic()
-  forecast = member.post_json<Forecast>("/games/{id}/trial", json.encode(trial))
+  outlook = member.post_json<Outlook>("/games/{id}/trial", json.encode(trial))
   if open_year == years - 9 { Console.print("a trial took {Clock.monotonic() - began}") }
 
-  if forecast.years.map(town => town.year) != coming { panic("a trial has the wrong years") }
-  last = forecast.years[coming.size - 1]
+  if outlook.years.map(town => town.year) != coming { panic("a trial has the wrong years") }
+  last = outlook.years[coming.size - 1]
   if last.schools.size != 80 or last.schools.any(school => school.places != 700) {
     panic("a trial's last year isn't fully built")
   }

@@ -6,7 +6,7 @@ import ./population { Child, Estate }
 // Babies at A1, who reach kindergarten in year 5.
 const babies = Set.of(List.filled_by(430, id => Child { id, home: block("A1"), born: 0 }))
 
-test "a forecast follows a wave into school, and the plan's rooms as they open" {
+test "an outlook follows a wave into school, and the plan's rooms as they open" {
   plan = Plan { orders: [Order { kind: :portable, site: block("B3") }] }
   estates = [
     Estate { block: block("B1"), homes: 100, opens: 0 },
@@ -18,7 +18,7 @@ test "a forecast follows a wave into school, and the plan's rooms as they open" 
   homes[block("B1").index] = 60
   census = Census { year: 0, homes, estates, children: babies }
   plans = [plan] + List.filled(4, Plan {})
-  at_b3 = forecast(Town(babies), plans, census).years.map(year => year.schools[0])
+  at_b3 = outlook(Town(babies), plans, census).years.map(year => year.schools[0])
   expect at_b3.map(school => school.places) == [400, 425, 425, 425, 425]
   expect at_b3.map(school => school.known) == [0, 0, 0, 0, 430]
   expect at_b3.map(school => school.new_homes) == [40, 40, 40, 100, 160]
@@ -29,7 +29,7 @@ test "a forecast follows a wave into school, and the plan's rooms as they open" 
 }
 
 test "the expected children enroll, move up and walk like any others" {
-  years = forecast(Town(Set()), [Plan {}, Plan {}], hamlet).years
+  years = outlook(Town(Set()), [Plan {}, Plan {}], hamlet).years
   at_f3 = years.map(year => year.schools[1])
   expect at_f3.map(school => school.grades) == [[4, 4, 4, 3, 3, 3], [6, 6, 6, 6, 6, 6]]
   expect at_f3.map(school => (school.known, school.new_homes)) == [(0, 60), (0, 100)]

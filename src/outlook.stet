@@ -1,5 +1,5 @@
-// Where some plans would take a town. It uses only what the census shows, so it gives nobody a look
-// at future births and arrivals.
+// A town's outlook is where some plans would take it, and is the reply to every trial. It uses only
+// what the census shows, so it gives nobody a look at future births and arrivals.
 import json { Json }
 import ./buildings { cost_in, finished_places }
 import ./expected { Census }
@@ -29,11 +29,11 @@ pub data YearOutlook {
   schools: List<SchoolOutlook>,
 }
 
-pub data Forecast is Json { years: List<YearOutlook> }
+pub data Outlook is Json { years: List<YearOutlook> }
 
 // It fails with the Refusal of the first plan that isn't allowed.
-pub fn forecast(town: Town, plans: [Plan], census: Census) -> Forecast {
-  Forecast { years: play(town, plans, census).map(future => year_outlook(future, census)) }
+pub fn outlook(town: Town, plans: [Plan], census: Census) -> Outlook {
+  Outlook { years: play(town, plans, census).map(future => year_outlook(future, census)) }
 }
 
 // The town after each plan's year, with the census's children and those who are expected by then.
@@ -129,7 +129,7 @@ pub fn a_trial_comes_true(
   require children.size == plans.size
   claim result
 
-  trial = forecast(town, plans, census) catch _ { return proof_only(true) }
+  trial = outlook(town, plans, census) catch _ { return proof_only(true) }
   tried = play(town, plans, census) catch _ { return proof_only(false) }
   var real = town, played = List<Town>()
   for done, plan in plans {
