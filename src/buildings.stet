@@ -99,19 +99,20 @@ pub spec fn Buildings.has_school(self, site: Block, year: Int) -> Bool {
   any project in @projects { is_open_school(project, year) and project.site == site }
 }
 
-// The sites of the schools that are open in this year, in the order that they were built.
+// The schools that are open in this year, in the order that they were built.
+pub fn Buildings.open_schools(self, year: Int) -> List<Project> {
+  claim result == @projects.filter(project => is_open_school(project, year))
+
+  @projects.filter(project => project.kind is :school and project.is_in_use(year))
+}
+
+// Where those schools stand.
 pub fn Buildings.schools(self, year: Int) -> List<Block> {
   claim every site: Block { result.has(site) == @has_school(site, year) }
   claim result
     == @projects.filter(project => is_open_school(project, year)).map(project => project.site)
 
-  open = @projects.filter(project => project.kind is :school and project.is_in_use(year))
-  open.map(project => project.site)
-}
-
-// Whether the school on this site was ordered with its nearest blocks.
-pub fn Buildings.takes_nearest(self, site: Block) -> Bool {
-  @projects.any(project => project.site == site and project.area is some(:nearest))
+  @open_schools(year).map(project => project.site)
 }
 
 pub fn Buildings.order(edit self, order: Order, year: Int) {

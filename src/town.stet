@@ -105,10 +105,11 @@ fn Town.planned(self, plan: Plan) -> (Areas, Buildings) {
 
   year = @year() + 1
   var areas = @areas, buildings = copy @buildings
-  finished = @buildings.schools(year)
-  for done, site in finished {
+  schools = @buildings.open_schools(year)
+  for done, school in schools {
     invariant every each: Block {
-      areas.has_school(each) == (@areas.has_school(each) or finished[..done].has(each))
+      areas.has_school(each)
+        == (@areas.has_school(each) or schools[..done].any(open => open.site == each))
     }
 
     invariant every each: Block {
@@ -116,8 +117,8 @@ fn Town.planned(self, plan: Plan) -> (Areas, Buildings) {
         or not @areas.has_school(areas.school_for(each))
     }
 
-    if not areas.has_school(site) {
-      areas = areas.with_school(site, @buildings.takes_nearest(site))
+    if not areas.has_school(school.site) {
+      areas = areas.with_school(school.site, takes_nearest: school.area is some(:nearest))
     }
   }
 

@@ -40,78 +40,109 @@ pub fn Areas.with_school(self, site: Block, takes_nearest: Bool = false) -> Area
 
   claim never panics
 
-  asked = by_block(block => {
+  proof every_block_attends_a_school(self)
+  asked = @ask_for_blocks(site, takes_nearest)
+  widened = asked.take_cut_off_blocks()
+  widened.leave_islands(before: self)
+}
+
+// A map with a new school at `site`. Unlike Areas, it may have an area that's in pieces.
+type Draft { site: Block, schools: [Block; block_count], steps: [Int; block_count] }
+  claim is_sound(@schools, @steps) and is_complete(@schools, @steps)
+
+fn Draft.new(site: Block, schools: [Block; block_count]) -> Draft {
+  Draft { site, schools, steps: steps_from_schools(schools) }
+}
+
+fn Draft.school_for(self, block: Block) -> Block { @schools[block.index] }
+
+fn Draft.is_cut_off(self, block: Block) -> Bool { @steps[block.index] == unreached }
+
+// Step 1. The school asks for its own block, and maybe for those that are nearer to it.
+fn Areas.ask_for_blocks(self, site: Block, takes_nearest: Bool) -> Draft {
+  claim result.site == site
+  claim every block: Block {
+    result.school_for(block) == @asked_for(block, site, takes_nearest)
+  }
+
+  // If that map has every area in one piece, no block is cut off.
+  claim every map: Areas, block: Block {
+    if every each: Block { map.school_for(each) == result.school_for(each) } {
+      not result.is_cut_off(block)
+    }
+  } by {
+    search_follows_every_way(map.schools, map.steps, result.schools, result.steps, block)
+  }
+
+  Draft(site, by_block(block => {
     school = @school_for(block)
     is_taken = block == site or (takes_nearest and block.meters_to(site) < block.meters_to(school))
     if is_taken { site } else { school }
-  })
+  }))
+}
 
-  // The cut-off blocks are taken first, since they may join an island to the new school.
-  asked_steps = steps_from_schools(asked)
-  widened =
-    by_block(block => if asked_steps[block.index] == unreached { site } else { asked[block.index] })
-  widened_steps = steps_from_schools(widened)
-  schools = by_block(block => if widened_steps[block.index] == unreached {
-    @school_for(block)
+// Step 2. It takes the blocks that are cut off from their school. This comes before step 3, since
+// they may join an island to the new school.
+fn Draft.take_cut_off_blocks(self) -> Draft {
+  claim result.site == @site
+  claim every block: Block {
+    result.school_for(block) == if @is_cut_off(block) { @site } else { @school_for(block) }
+  }
+
+  // That cuts off no other block.
+  claim every block: Block {
+    if not @is_cut_off(block) { not result.is_cut_off(block) }
+  } by {
+    search_follows_every_way(@schools, @steps, result.schools, result.steps, block)
+  }
+
+  Draft(@site, by_block(block => if @is_cut_off(block) { @site } else { @school_for(block) }))
+}
+
+// Step 3. Any block that's still cut off is on an island of the new area, and stays as it was.
+fn Draft.leave_islands(self, before: Areas) -> Areas {
+  proved require @only_adds_to_new_area(before)
+  claim every block: Block {
+    result.school_for(block)
+      == if @is_cut_off(block) { before.school_for(block) } else { @school_for(block) }
+  }
+
+  if not @steps.has(unreached) { return Areas { schools: @schools, steps: @steps } }
+  settled = Draft(@site, by_block(block => if @is_cut_off(block) {
+    before.school_for(block)
   } else {
-    widened[block.index]
-  })
+    @school_for(block)
+  }))
 
-  // With no island, the map is the one that was just searched.
-  steps = if widened_steps.has(unreached) { steps_from_schools(schools) } else { widened_steps }
-
-  prove every block: Block { asked[block.index] == @asked_for(block, site, takes_nearest) }
-  prove every block: Block {
-    if asked_steps[block.index] >= 0 { widened_steps[block.index] >= 0 }
-  } by {
-    search_follows_every_way(asked, asked_steps, widened, widened_steps, block)
+  prove every block: Block { not settled.is_cut_off(block) } by {
+    an_island_can_stay(before, self, settled, block)
   }
 
-  prove every block: Block { steps[block.index] >= 0 } by {
-    if widened_steps.has(unreached) {
-      an_island_can_stay(self, site, widened, widened_steps, schools, steps, block)
-    }
-  }
+  Areas { schools: settled.schools, steps: settled.steps }
+}
 
-  prove every map: Areas, block: Block {
-    if every each: Block { map.school_for(each) == asked[each.index] } {
-      asked_steps[block.index] >= 0
-    }
-  } by {
-    search_follows_every_way(map.schools, map.steps, asked, asked_steps, block)
+// Each block is in the new school's area, or else is still joined to the school that it had.
+spec fn Draft.only_adds_to_new_area(self, before: Areas) -> Bool {
+  every block: Block {
+    @school_for(block) == @site
+      or (@school_for(block) == before.school_for(block) and not @is_cut_off(block))
   }
-
-  proof every_block_attends_a_school(self)
-  Areas { schools, steps }
 }
 
 // If a block is on an island of the new area, its old walk to school crosses only that island, and
 // then blocks that are still joined to their school. So it's joined again once the island is left.
-proof fn an_island_can_stay(
-  before: Areas,
-  site: Block,
-  widened: [Block; block_count],
-  widened_steps: [Int; block_count],
-  schools: [Block; block_count],
-  steps: [Int; block_count],
-  block: Block,
-) {
-  require is_sound(widened, widened_steps), is_complete(widened, widened_steps)
-  require is_complete(schools, steps)
+proof fn an_island_can_stay(before: Areas, widened: Draft, settled: Draft, block: Block) {
+  require widened.only_adds_to_new_area(before)
   require every each: Block {
-    if widened_steps[each.index] == unreached {
-      widened[each.index] == site and schools[each.index] == before.school_for(each)
-    } else {
-      schools[each.index] == widened[each.index]
-        and (widened[each.index] == site or widened[each.index] == before.school_for(each))
-    }
+    settled.school_for(each)
+      == if widened.is_cut_off(each) { before.school_for(each) } else { widened.school_for(each) }
   }
 
-  claim steps[block.index] >= 0
+  claim not settled.is_cut_off(block)
   decreases max(before.steps[block.index], 0)
 
-  if widened_steps[block.index] != unreached {
-    search_follows_every_way(widened, widened_steps, schools, steps, block)
+  if not widened.is_cut_off(block) {
+    search_follows_every_way(widened.schools, widened.steps, settled.schools, settled.steps, block)
     return
   }
 
@@ -120,5 +151,5 @@ proof fn an_island_can_stay(
       and 0 <= before.steps[next.index] < before.steps[block.index]
   }) else return
 
-  an_island_can_stay(before, site, widened, widened_steps, schools, steps, nearer)
+  an_island_can_stay(before, widened, settled, nearer)
 }

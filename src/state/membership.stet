@@ -44,6 +44,8 @@ pub fn State.leave_game(edit self, game_id: Str, member_id: Str) {
 
 // Like `leave_game`, but the last member takes the whole game with them.
 pub fn State.leave_or_delete_game(edit self, game_id: Str, member_id: Str) {
+  claim if succeeds { has_only_left(old self, self, member_id) }
+
   State { games: _, worlds: _, towns: _, plans: _ } = self  // This has to list every table.
 
   game = @games.get(game_id) else panic("a member leaves only a game that exists")
@@ -108,6 +110,8 @@ spec fn has_only_left(before: State, after: State, user_id: Text) -> Bool {
             and new_game.rosters == old_game.rosters
             and new_game.invitation == old_game.invitation
             and new_game.deadline == old_game.deadline
+            and (every id in new_game.members { old_game.has_member(id) })
+            and (every id, _ in new_game.names { old_game.names.has(id) })
             and every id in old_game.members {
               new_game.has_seat_for(id)
                 or (not new_game.names.has(id) and after.towns.row((game_id, id)) is none)
