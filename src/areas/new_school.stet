@@ -96,7 +96,13 @@ fn Draft.take_cut_off_blocks(self) -> Draft {
     search_follows_every_way(@schools, @steps, result.schools, result.steps, block)
   }
 
-  Draft(@site, by_block(block => if @is_cut_off(block) { @site } else { @school_for(block) }))
+  // This loop and the one in step 3 are faster than `by_block`, which shows in a large trial.
+  var schools = @schools
+  for index in 0..block_count {
+    if @steps[index] == unreached { schools[index] = @site }
+  }
+
+  Draft(@site, schools)
 }
 
 // Step 3. Any block that's still cut off is on an island of the new area, and stays as it was.
@@ -108,12 +114,12 @@ fn Draft.leave_islands(self, before: Areas) -> Areas {
   }
 
   if not @steps.has(unreached) { return Areas { schools: @schools, steps: @steps } }
-  settled = Draft(@site, by_block(block => if @is_cut_off(block) {
-    before.school_for(block)
-  } else {
-    @school_for(block)
-  }))
+  var schools = @schools
+  for index in 0..block_count {
+    if @steps[index] == unreached { schools[index] = before.schools[index] }
+  }
 
+  settled = Draft(@site, schools)
   prove every block: Block { not settled.is_cut_off(block) } by {
     an_island_can_stay(before, self, settled, block)
   }
